@@ -1,0 +1,63 @@
+// One request to the upstream and its reply, as recordings and reports show them.
+import json { Json }
+
+pub type Body = text(Text) | base64(List<u8>)
+pub Body is Json
+
+pub fn Body.of(take bytes: List<u8>) -> Body {
+  if bytes.utf8() is some(text) { :text(text) } else { :base64(bytes) }
+}
+
+pub fn Body.bytes(self) -> [u8] {
+  match self {
+    :text(text) => text.bytes
+    :base64(bytes) => bytes
+  }
+}
+
+pub type Headers = Map<Text, Text>
+pub type Status = Int where 200 <= it <= 599
+
+// `path` includes the query, and is percent-encoded as it was sent.
+pub data Request { method: Text, path: Text, headers: Headers = Map(), body: Body = :text("") }
+pub Request is Json
+
+pub data Reply { status: Status, headers: Headers = Map(), body: Body = :text("") }
+pub Reply is Json
+
+pub data Exchange { started_at: Moment, ended_at: Moment, request: Request, reply: Reply }
+
+// These describe one connection and not the message. Comparing content-length would also turn a
+// volatile field of another length into a divergence.
+const connection_headers: List<Text> = [
+  "connection", "content-length", "keep-alive", "proxy-connection", "te", "trailer",
+  "transfer-encoding", "upgrade",
+]
+
+// The client writes its own. It asks for no compression, so that it can look inside a body.
+const client_headers: List<Text> = ["accept-encoding", "expect", "host"]
+
+const credential_headers: List<Text> = ["authorization", "cookie", "dpop", "proxy-authorization"]
+
+// Returns the headers that are sent again in a replay.
+pub fn request_headers(lines: [(Text, Text)]) -> Headers {
+  var headers = reply_headers(lines)
+  headers.retain((name, _) => not client_headers.has(name) and not credential_headers.has(name))
+  headers
+}
+
+// Returns the headers that are compared, with names in lower case and repeated lines joined.
+pub fn reply_headers(lines: [(Text, Text)]) -> Headers {
+  var headers = Map<Text, Text>()
+  for (spelling, value) in lines {
+    name = spelling.lower_ascii()
+    if connection_headers.has(name) { continue }
+    if edit headers.get(name) is some(earlier) {
+      earlier.add(", {value.trim()}")
+    } else {
+      headers[name] = value.trim()
+    }
+  }
+
+  headers
+}
