@@ -8,6 +8,7 @@ import server/auth
 import server/config
 import server/http
 import server/saved_state
+import ./errors
 import ./recordings
 import ./state { database }
 
@@ -32,7 +33,7 @@ fn main() {
         port,
         http_config,
         request => auth.by_token(request.bearer(), operators),
-        http.coded_errors,
+        errors.respond,
         add_routes,
         store: database.upkeep(),
       )
