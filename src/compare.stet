@@ -1,0 +1,152 @@
+// Finds where a live reply differs from the recorded one, outside the volatile fields.
+import ./fields { Content, Field, FieldPath }
+import ./pointers { Pattern, Step }
+
+// Whether one of the patterns names the field at `path`, or a field that it's inside.
+spec fn is_volatile(volatile: [Pattern], path: [Text]) -> Bool {
+  any pattern in volatile { covers(pattern, path) }
+}
+
+spec fn covers(pattern: [Step], path: [Text]) -> Bool {
+  if pattern.size == 0 { return true }
+  path.size > 0
+    and (pattern[0] is :any or pattern[0] == :named(path[0]))
+    and covers(pattern[1..], path[1..])
+}
+
+// This is none if there's no field at `path`.
+spec fn content_at(field: Field?, path: [Text]) -> Content? {
+  some(here) = field else return none
+  if path.size == 0 { here.content } else { content_at(here.children.get(path[0]), path[1..]) }
+}
+
+spec fn is_difference(recorded: Field?, live: Field?, volatile: [Pattern], path: [Text]) -> Bool {
+  not is_volatile(volatile, path) and content_at(recorded, path) != content_at(live, path)
+}
+
+spec fn is_reported(found: [FieldPath], path: [Text]) -> Bool {
+  any outer in found { outer.size <= path.size and path[..outer.size] == outer }
+}
+
+// Returns the paths of the first `most` differences, in the recorded reply's order, with an
+// object's new members after its old ones. A field that's missing on one side, or of another kind,
+// is one difference, whatever is inside it.
+pub fn differences(
+  recorded: read Field?,
+  live: read Field?,
+  volatile: [Pattern],
+  most: Size,
+) -> List<FieldPath> {
+  claim result.size <= most
+
+  // Nothing volatile is reported, and nor is a field that's the same on both sides.
+  claim every path in result { is_difference(recorded, live, volatile, path) }
+
+  // Unless the list is full, every other difference is reported, or is inside a field that is.
+  claim if result.size < most {
+    every path: FieldPath {
+      if is_difference(recorded, live, volatile, path) { is_reported(result, path) }
+    }
+  }
+
+  if most == 0 or volatile.any(pattern => pattern.is_empty()) { return [] }
+  if recorded?.content != live?.content { return [[]] }
+  some(old_field) = recorded else return []
+  some(new_field) = live else return []
+
+  names = names_in_either(old_field, new_field)
+  var found = List<FieldPath>()
+  for done, name in names {
+    invariant found.size < most
+    invariant every path in found { is_difference(recorded, live, volatile, path) }
+    invariant every path: FieldPath {
+      if path.size > 0
+          and names[..done].has(path[0])
+          and is_difference(recorded, live, volatile, path) {
+        is_reported(found, path)
+      }
+    }
+
+    spec earlier = found
+    more = differences_in_child(old_field, new_field, name, volatile, most - found.size)
+    spec added = more
+    found.append(more)
+    prove every path: FieldPath {
+      if is_reported(earlier, path) or is_reported(added, path) { is_reported(found, path) }
+    }
+
+    if found.size == most { return found }
+  }
+
+  found
+}
+
+fn differences_in_child(
+  recorded: Field,
+  live: Field,
+  name: Str,
+  volatile: [Pattern],
+  most: Size,
+) -> List<FieldPath> {
+  proved require every pattern in volatile { pattern.size > 0 }
+  claim result.size <= most
+  claim every path in result { is_difference(recorded, live, volatile, path) }
+  claim if result.size < most {
+    every path: FieldPath {
+      if path.size > 0 and path[0] == name and is_difference(recorded, live, volatile, path) {
+        is_reported(result, path)
+      }
+    }
+  }
+
+  inside = patterns_inside(volatile, name)
+  inner = differences(recorded.children.get(name), live.children.get(name), inside, most)
+  found: List<FieldPath> = inner.map(path => [name] + path)
+  prove every i in 0..found.size {
+    found[i].size > 0 and found[i][0] == name and found[i][1..] == inner[i]
+  }
+
+  prove every path: FieldPath {
+    if path.size > 0 and path[0] == name and is_reported(inner, path[1..]) {
+      is_reported(found, path)
+    }
+  }
+
+  found
+}
+
+fn names_in_either(first: Field, second: Field) -> List<Text> {
+  claim every name: Text {
+    result.has(name) == (first.children.has(name) or second.children.has(name))
+  }
+
+  first.children.keys() + second.children.keys().filter(name => not first.children.has(name))
+}
+
+// Returns the patterns that reach into the child called `name`, as they're seen from that child.
+fn patterns_inside(volatile: [Pattern], name: Str) -> List<Pattern> {
+  proved require every pattern in volatile { pattern.size > 0 }
+  claim every path: FieldPath {
+    if path.size > 0 and path[0] == name {
+      is_volatile(volatile, path) == is_volatile(result, path[1..])
+    }
+  }
+
+  var inside = List<Pattern>()
+  for done, pattern in volatile {
+    invariant every path: FieldPath {
+      if path.size > 0 and path[0] == name {
+        is_volatile(volatile[..done], path) == is_volatile(inside, path[1..])
+      }
+    }
+
+    is_match = match pattern[0] {
+      :any => true
+      :named(wanted) => wanted == name
+    }
+
+    if is_match { inside.push(copy pattern[1..]) }
+  }
+
+  inside
+}
