@@ -1,0 +1,29 @@
+// Finds the causal key of a request, such as its order id.
+import codec
+import json
+import sha256
+import ./exchange { Request }
+import ./fields { FieldPath }
+
+// Requests that have no key share this one, so they keep their order too.
+pub const no_key = ""
+
+const max_key_bytes = 1_000
+
+// Returns the value at the first of `places` that has one. The number 7 and the string "7" are the
+// same key, since a path or a header can only have the string.
+pub fn of(request: Request, places: [FieldPath]) -> Text {
+  if places.is_empty() { return no_key }
+  tree = fields.of_request(request)
+  for place in places {
+    field = tree.at(place) else continue
+    :scalar(value) = field.content else continue
+    if value == "null" or value == `""` { continue }
+    key = json.unquote(value) else value
+
+    // The store limits the size of an index's keys.
+    return if key.size <= max_key_bytes { key } else { "sha256:{codec.hex(sha256.sha256(key))}" }
+  }
+
+  no_key
+}
