@@ -1,7 +1,65 @@
 // Sends requests to a live upstream.
+import error
 import net
+import settings
 import web
-import ./exchange { Request }
+import ./exchange { Body, Reply, Request, Status }
+
+pub const max_reply_bytes = 16 << 20
+
+// The origins that requests may go to, and the credential for each if there is one.
+pub type Upstreams { origins: List<Url>, credentials: List<web.Auth> = [] }
+
+pub fn from_settings() -> Upstreams {
+  origins = settings.origins("UPSTREAMS") else fail settings.invalid("UPSTREAMS", "it isn't set")
+  if not settings.has("UPSTREAM_TOKEN") { return Upstreams { origins } }
+  credentials = origins.map(origin => web.bearer_from_env("UPSTREAM_TOKEN", origin))
+  Upstreams { origins, credentials }
+}
+
+// `base` is an origin, and perhaps a path that goes before each request's own.
+pub fn Upstreams.allows(self, base: Str) -> Bool {
+  if base.has('?') or base.has('#') { return false }
+  _ = net.check_allowed_url(@origins, base) catch net.NotAllowed(_) { return false }
+  true
+}
+
+// `no_reply` says why a request that the upstream may have acted on got no whole reply.
+pub type Outcome = reply(Reply) | no_reply(Text)
+
+// Fails if the request never reached the upstream, or this server is stopping. Neither says
+// anything about what the upstream would answer.
+pub fn Upstreams.send(self, base: Str, request: Request, timeout: Duration) -> Outcome {
+  address: Text = "{base.trim_suffix("/")}{request.path}"
+  headers = header_lines(request)
+  call = web.Request { ..call_for(request, headers), timeout, max_body: max_reply_bytes }
+  credential = @credentials.first_where(it => it.is_for(address))
+  sent = web.send_listed(
+    @origins,
+    web.full_url(address),
+    call,
+    credential,
+  ) catch net.NotAllowed(_) {
+    fail error.new(502, "the upstream is no longer in UPSTREAMS", code: "upstream_not_allowed")
+  }
+
+  match take sent {
+    :response(response) => outcome_of(response)
+    :too_large(_, _) => :no_reply("the reply was too large")
+    :truncated(_, _) => :no_reply("the reply broke off")
+    :lost(_) => :no_reply("the connection ended without a valid reply")
+    :timed_out => :no_reply("no reply came within {timeout}")
+    :not_sent(cause) => fail error.other("the upstream wasn't reached: {cause.reason()}")
+    :invalid(_) => fail error.other("the request can't be sent")
+    :canceled(_) => fail error.other("the request was canceled")
+  }
+}
+
+fn outcome_of(take response: web.Response) -> Outcome {
+  status = Status.of(response.status) else return :no_reply("the status was {response.status}")
+  headers = exchange.reply_headers(response.headers.list())
+  :reply(Reply { status, headers, body: Body.of(take response.body) })
+}
 
 // Says why no upstream could be sent this request, or returns none if one could.
 pub fn why_unsendable(request: Request) -> Text? {
