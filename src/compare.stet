@@ -20,7 +20,12 @@ spec fn content_at(field: Field?, path: [Text]) -> Content? {
   if path.size == 0 { here.content } else { content_at(here.children.get(path[0]), path[1..]) }
 }
 
-spec fn is_difference(recorded: Field?, live: Field?, volatile: [Pattern], path: [Text]) -> Bool {
+pub spec fn is_difference(
+  recorded: Field?,
+  live: Field?,
+  volatile: [Pattern],
+  path: [Text],
+) -> Bool {
   not is_volatile(volatile, path) and content_at(recorded, path) != content_at(live, path)
 }
 

@@ -1,6 +1,7 @@
 // Replays a service's recorded upstream exchanges against a live upstream, and reports the first
 // divergence. NOTES.md lists the rules that must always hold.
 
+import client
 import cores
 import settings
 import system
@@ -10,10 +11,15 @@ import server/http
 import server/saved_state
 import ./errors
 import ./recordings
+import ./replays
+import ./runner
 import ./state { database }
+import ./upstream
 
 fn add_routes(edit router: http.Router<Text>) {
   recordings.add_routes(edit router)
+  replays.add_routes(edit router)
+  runner.add_jobs(edit router)
   router.health("/healthz", () => true)
 }
 
@@ -22,21 +28,24 @@ fn main() {
   host = settings.host("HOST") else "127.0.0.1"
   port = settings.port("PORT") else 8080
   operators = config.tokens_from_env("OPERATOR_TOKENS")
-  http_config = http.Config { max_body: 65_536, logged_params: ["name"] }
+  upstreams = upstream.from_settings()
+  http_config = http.Config { max_body: 65_536, logged_params: ["id", "name"] }
 
   // Check the settings first, since opening the data may upgrade it, and that can't be undone.
   http_config.validate(host)
   with saved_state.Store = database.open() {
     cores.each(config.core_count(port), _ => {
-      http.serve(
-        host,
-        port,
-        http_config,
-        request => auth.by_token(request.bearer(), operators),
-        errors.respond,
-        add_routes,
-        store: database.upkeep(),
-      )
+      with settings.Given = settings.give(copy upstreams), Http = client.new_pool() {
+        http.serve(
+          host,
+          port,
+          http_config,
+          request => auth.by_token(request.bearer(), operators),
+          errors.respond,
+          add_routes,
+          store: database.upkeep(),
+        )
+      }
     })
   }
 }

@@ -4,6 +4,9 @@ import server/attachments
 import server/saved_state { Tx }
 import server/store
 import ./exchange { Exchange }
+import ./plan { Plan }
+import ./progress { Progress }
+import ./verdict { Verdict }
 
 // `file` is the upload exactly as it came. Its exchanges are also kept as rows, so that a replay
 // can go on from any of them without reading the file again.
@@ -11,23 +14,56 @@ pub data Recording { file: attachments.File, uploaded_by: Text, uploaded_at: Mom
 
 pub data Session { exchange_count: Size }
 
+pub data Replay { plan: Plan, exchange_count: Size, started_by: Text, started_at: Moment }
+
+pub data ReplayIndexes { recording: store.Index<Text> }
+
+pub ReplayIndexes is store.Indexes<Text, Replay> {
+  fn add_keys(edit self, _id: Text, replay: Replay) { @recording.add(replay.plan.recording) }
+}
+
+pub data VerdictIndexes { key: store.Index<(Text, Text)> }  // by replay and causal key
+
+pub VerdictIndexes is store.Indexes<(Text, Int), Verdict> {
+  fn add_keys(edit self, id: (Text, Int), verdict: Verdict) { @key.add((id.0, verdict.key)) }
+}
+
+// An exchange's index is its place in its session's recording order, from 0.
 pub type State {
-  pub recordings: store.Table<Text, Recording> = store.Table(),      // by name
-  pub sessions: store.Table<(Text, Text), Session> = store.Table(),  // by recording and name
-  // By recording, session and index. An exchange's index is its place in recording order, from 0.
+  // By name.
+  pub recordings: store.Table<Text, Recording> = store.Table(),
+  // By recording and name.
+  pub sessions: store.Table<(Text, Text), Session> = store.Table(),
+  // By recording, session and index.
   pub exchanges: store.Table<(Text, Text, Int), Exchange> = store.Table(),
+  // By id.
+  pub replays: store.Table<Text, Replay, store.InMemory, ReplayIndexes> = store.Table(),
+  // By replay. It's apart from the replay's row because every verdict rewrites it.
+  pub progress: store.Table<Text, Progress> = store.Table(),
+  // By replay and index.
+  pub verdicts: store.Table<(Text, Int), Verdict, store.InMemory, VerdictIndexes> = store.Table(),
 }
 
 pub State is store.Tables
 
 pub const database = saved_state.Database<State>.new()
 
+pub fn State.exchange(self, replay: Replay, index: Int) -> Exchange {
+  @exchanges.get((replay.plan.recording, replay.plan.session, index))
+    else panic("a recording is kept while it has replays")
+}
+
+pub fn State.progress_of(self, replay_id: Str) -> Progress {
+  @progress.get(replay_id) else panic("every replay has its progress")
+}
+
 pub State is saved_state.Stored {
   keeps_files = true
+  keeps_jobs = true
 
   fn rules(before: State, after: State, edit tx: Tx) {
     // A new table won't compile until it's listed here.
-    State { recordings, sessions, exchanges } = after
+    State { recordings, sessions, exchanges, replays: _, progress: _, verdicts: _ } = after
 
     is_fixed = recordings.all_changes(
       before.recordings,
@@ -41,7 +77,18 @@ pub State is saved_state.Stored {
         before.exchanges,
         ((name, _, _), _, _) => comes_or_goes(before, after, name),
       )
+
     tx.guard_rule("a recording never changes once it's uploaded", is_fixed)
+
+    is_unused = recordings.all_changes(before.recordings, (name, _, now) => {
+      now is not none or after.replays.count_by(it => it.recording, name) == 0
+    })
+
+    tx.guard_rule(
+      "a recording is kept while it has replays",
+      is_unused,
+      message: "Delete its replays first.",
+    )
   }
 }
 

@@ -18,10 +18,16 @@ pub fn from_settings() -> Upstreams {
 }
 
 // `base` is an origin, and perhaps a path that goes before each request's own.
-pub fn Upstreams.allows(self, base: Str) -> Bool {
+fn Upstreams.allows(self, base: Str) -> Bool {
   if base.has('?') or base.has('#') { return false }
   _ = net.check_allowed_url(@origins, base) catch net.NotAllowed(_) { return false }
   true
+}
+
+pub fn Upstreams.require_allowed(self, base: Str) {
+  if not @allows(base) {
+    fail error.bad_request("the upstream isn't one in UPSTREAMS", code: "upstream_not_allowed")
+  }
 }
 
 // `no_reply` says why a request that the upstream may have acted on got no whole reply.
@@ -67,15 +73,21 @@ pub fn why_unsendable(request: Request) -> Text? {
     return "the method has to be a word in capitals, such as GET"
   }
 
-  if not request.path.starts_with("/") or request.path.has('#') {
-    return "the path has to begin with / and can't have a #"
+  if not is_path(request.path) {
+    return "the path has to begin with /, be percent-encoded, and have no # and no . or .. segment"
   }
 
-  address: Text = "http://upstream{request.path}"
-  _ = net.check_allowed_url(["http://upstream"], address) catch e { return "{e}" }
   headers = header_lines(request)
   call_for(request, headers).check() catch reason { return "{reason}" }
   none
+}
+
+// Such a path can't lead to another host, or above the upstream's own path.
+fn is_path(target: Str) -> Bool {
+  (path, _) = target.cut('?')
+  path.starts_with("/")
+    and target.bytes.all(c => c is '!'..='~' and c != '#')
+    and Url.inside("/base/", "/base/below{path}") is not none
 }
 
 // CONNECT opens a tunnel, which isn't an exchange.

@@ -69,3 +69,13 @@ test "only a listed upstream is allowed" {
   )
   expect not listed.allows(other)
 }
+
+test "a path that's accepted at upload can be sent" (picks: List<u8>) {
+  pieces: [Str] = [
+    "/", ".", "..", "%2e", "%2F", "%", "?", "#", "\\", ";", " ", "\"", "é", "a", "@", "[",
+  ]
+  path = "/" + picks.first_items(6).map(pick => pieces[pick % 16]).join("")
+  if why_unsendable(Request { ..get, path }) is none {
+    expect send_once(Request { ..get, path }, "HTTP/1.1 204 X\r\n\r\n").1 is :reply(_)
+  }
+}

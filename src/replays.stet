@@ -1,0 +1,79 @@
+// The routes that start replays and show them.
+import error
+import json { Json }
+import settings
+import server/http { Request, Response, SignedIn }
+import server/verbs { Verbs }
+import ./plan { Plan }
+import ./runner
+import ./state { Replay, State, database }
+import ./upstream { Upstreams }
+
+pub fn add_routes(edit router: http.Router<Text>) {
+  router.read("GET /replays/:id", show)
+
+  // Finding a causal key may mean parsing a body as large as a recording.
+  router.with(http.Options { cpu: 20s, memory: 1 << 30 }, slow => {
+    slow.write("POST /replays", start)
+  })
+}
+
+type Status = running | matched | diverged
+
+data Summary is Json {
+  id: Text,
+  status: Status,
+  plan: Plan,
+  started_by: Text,
+  started_at: Moment,
+  exchange_count: Int,
+  checked_count: Int,
+  divergence_count: Int,
+}
+
+fn summary_of(state: State, id: Str, replay: Replay) -> Summary {
+  Replay { plan, exchange_count, started_by, started_at } = replay
+  checked_count = state.verdicts.count_under(id)
+  divergence_count = state.progress_of(id).divergence_count
+  status: Status = if checked_count < exchange_count {
+    :running
+  } else if divergence_count > 0 {
+    :diverged
+  } else {
+    :matched
+  }
+
+  Summary {
+    id,
+    status,
+    plan,
+    started_by,
+    started_at,
+    exchange_count,
+    checked_count,
+    divergence_count,
+  }
+}
+
+fn start(caller: SignedIn<Text>, request: Request, plan: Plan) -> Response {
+  settings.Given<Upstreams>.get().require_allowed(plan.upstream)
+  database.write(request, caller, (state, tx) => {
+    session = state.sessions.get((plan.recording, plan.session))
+      else fail error.new(404, "there's no such recording or session", code: "no_such_session")
+
+    id = tx.new_id()
+    replay = Replay {
+      plan,
+      exchange_count: session.exchange_count,
+      started_by: tx.user_id,
+      started_at: tx.now,
+    }
+
+    runner.start(edit state, edit tx, id, replay)
+    http.json_of(202, summary_of(state, id, replay))
+  })
+}
+
+fn show(_: SignedIn<Text>, request: Request, id: Str) -> Summary {
+  database.read(request, state => summary_of(state, id, error.found(state.replays.get(id))))
+}

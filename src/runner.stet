@@ -1,0 +1,103 @@
+// Runs replays. Each exchange that's due has one job, which sends it. The change that saves its
+// verdict also removes that job, and adds the jobs that were waiting for it. So after a restart the
+// saved jobs are just the exchanges that are due and have no verdict.
+import json { Json }
+import logging
+import settings
+import tasks
+import server/http
+import server/jobs
+import server/saved_state { Tx }
+import ./causal_key
+import ./progress { Progress }
+import ./state { Replay, State, database }
+import ./upstream { Upstreams }
+import ./verdict { Finding, Verdict }
+
+data Check { replay: Text, index: Size }
+Check is Json { is_saved = true }
+
+data Checks {}
+
+Checks is jobs.Queue {
+  name = "checks"
+  Value = Check
+}
+
+// A request may take this much longer than it did in the recording.
+const extra_time = 60s
+
+pub fn add_jobs(edit router: http.Router<Text>) {
+  options = jobs.Options {
+    waits: jobs.doubling(1s, 1m),
+    give_up: :not_ever,
+    max_concurrent_per_owner: progress.max_open,
+    try_timeout: forever,  // Each request has a limit of its own.
+    limits: tasks.Limits { cpu: :total(60s) },
+  }
+
+  router.background(() => Checks {}.run(database, :exact, check_exchange, save_verdict, options))
+}
+
+pub fn start(edit state: State, edit tx: Tx, id: Str, replay: Replay) {
+  var progress = Progress()
+  open_exchanges(state, replay, edit progress)
+  for index in progress.due_indexes() { Checks {}.add(edit tx, id, Check { replay: id, index }) }
+  state.replays.insert(id, replay)
+  state.progress.insert(id, progress)
+}
+
+fn open_exchanges(state: State, replay: Replay, edit progress: Progress) {
+  places = replay.plan.key_places()
+  while progress.opened_count < replay.exchange_count {
+    next = state.exchange(replay, progress.opened_count)
+    if not progress.can_open(next.started_at) { return }
+    progress.open_next(causal_key.of(next.request, places), next.ended_at)
+  }
+}
+
+// Returns none if the replay has been deleted.
+fn check_exchange(job: jobs.Job<Check>) -> Finding? {
+  Check { replay: id, index } = job.value
+  state = database.state()
+  replay = try state.replays.get(id)
+  turn = state.progress_of(id).due_turn(index) else panic("only a due exchange has a job")
+  recorded = state.exchange(replay, index)
+
+  timeout = (recorded.ended_at - recorded.started_at) + extra_time
+  outcome = settings.Given<Upstreams>.get().send(replay.plan.upstream, recorded.request, timeout)
+  finding = verdict.judge(recorded.reply, outcome, replay.plan.patterns())
+  if finding.pointer() is some(path) {
+    logging.warn("divergence", [
+      ("replay", "{id}"),
+      ("session", "{replay.plan.session}"),
+      ("key", "{turn.key}"),
+      ("index", "{index}"),
+      ("path", "{path}"),
+    ])
+  }
+
+  finding
+}
+
+fn save_verdict(edit state: State, edit tx: Tx, job: Check, answer: Finding?) {
+  Check { replay: id, index } = job
+  finding = answer else return
+  replay = state.replays.get(id) else return
+  var progress = state.progress_of(id)
+  turn = progress.due_turn(index) else panic("only a due exchange has a job")
+
+  // A key's exchanges are checked one at a time, so the live reply at each position within the key
+  // answers the request that was recorded at that position.
+  position = state.verdicts.count_by(it => it.key, (id, turn.key))
+  state.verdicts.insert((id, index), Verdict { key: turn.key, position, finding })
+
+  were_due = progress.due_indexes()
+  progress.close(index, has_diverged: finding is not :matched)
+  open_exchanges(state, replay, edit progress)
+  for due in progress.due_indexes() {
+    if not were_due.has(due) { Checks {}.add(edit tx, id, Check { replay: id, index: due }) }
+  }
+
+  state.progress.put(id, progress)
+}

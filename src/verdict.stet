@@ -1,0 +1,45 @@
+// What checking one exchange found.
+import ./compare { is_difference }
+import ./exchange { Reply }
+import ./fields { FieldPath }
+import ./pointers { Pattern }
+import ./upstream { Outcome }
+
+// `path` is the first difference. The others can be found again from the live reply.
+pub type Finding = matched | differed(path: FieldPath, live: Reply) | no_reply(reason: Text)
+
+// `position` counts the session's earlier exchanges that have the same key.
+pub data Verdict { key: Text, position: Int, finding: Finding }
+
+pub fn judge(recorded: Reply, outcome: Outcome, volatile: [Pattern]) -> Finding {
+  // Two replies match if they differ only in volatile fields, and not otherwise.
+  claim if outcome is :reply(live) {
+    (result is :matched) == every path: FieldPath {
+      not is_difference(fields.of_reply(recorded), fields.of_reply(live), volatile, path)
+    }
+  }
+
+  // The path that's reported is one at which they really differ.
+  claim if result is :differed(path, live) {
+    is_difference(fields.of_reply(recorded), fields.of_reply(live), volatile, path)
+  }
+
+  claim (result is :no_reply(_)) == (outcome is :no_reply(_))
+
+  match outcome {
+    :no_reply(reason) => :no_reply(reason)
+    :reply(live) => {
+      found = compare.differences(fields.of_reply(recorded), fields.of_reply(live), volatile, 1)
+      if found.first() is some(path) { :differed(path, live) } else { :matched }
+    }
+  }
+}
+
+// Returns where the replies first differ. If none came, it's the status that's missing.
+pub fn Finding.pointer(self) -> Text? {
+  match self {
+    :matched => none
+    :differed(path, _) => pointers.format(path)
+    :no_reply(_) => "/status"
+  }
+}
