@@ -1,20 +1,21 @@
 // The routes that start replays and show them.
 import error
+import format
 import json { Json }
 import settings
 import server/http { Request, Response, SignedIn }
 import server/verbs { Verbs }
 import ./plan { Plan }
+import ./report
 import ./runner
 import ./state { Replay, State, database }
 import ./upstream { Upstreams }
 
 pub fn add_routes(edit router: http.Router<Text>) {
-  router.read("GET /replays/:id", show)
-
-  // Finding a causal key may mean parsing a body as large as a recording.
+  // These may parse a body as large as a recording.
   router.with(http.Options { cpu: 20s, memory: 1 << 30 }, slow => {
     slow.write("POST /replays", start)
+    slow.read("GET /replays/:id", show)
   })
 }
 
@@ -74,6 +75,14 @@ fn start(caller: SignedIn<Text>, request: Request, plan: Plan) -> Response {
   })
 }
 
-fn show(_: SignedIn<Text>, request: Request, id: Str) -> Summary {
-  database.read(request, state => summary_of(state, id, error.found(state.replays.get(id))))
+data Report is Json { summary: format.Flat<Summary>, first_divergence: report.Divergence? }
+
+fn show(_: SignedIn<Text>, request: Request, id: Str) -> Report {
+  database.read(request, state => {
+    replay = error.found(state.replays.get(id))
+    Report {
+      summary: format.Flat { value: summary_of(state, id, replay) },
+      first_divergence: report.first_divergence(state, id, replay),
+    }
+  })
 }

@@ -1,5 +1,7 @@
 import json
-import server/scenarios { FakeResponse, PeerRequest, Peers, checkpoint, peer_address }
+import server/scenarios {
+  FakeResponse, PeerRequest, Peers, checkpoint, peer_address, set_peer, wait,
+}
 import ./samples { line }
 import ./scenes { operator, plan, report_when_done, start_replay, upload, with_server }
 
@@ -62,5 +64,78 @@ test "a recording can't be deleted while it has a replay" {
     upload(line("/orders/a", 0, 1))
     _ = start_replay()
     expect operator().delete("/recordings/monday").status() == 409
+  })
+}
+
+test "the report has the request, the path, both values and what led up to it" {
+  with_server(() => {
+    upload(
+      line("/orders/a", 0, 1, nth(1))
+        + line("/orders/b", 1, 2, nth(1))
+        + line("/orders/a?x", 2, 3, nth(7))
+        + line("/orders/c", 3, 4, nth(9))
+    )
+    report = report_when_done(start_replay())
+    expect report.int_at("first_divergence.index") == 2
+    expect report.text_at("first_divergence.key") == "a"
+      and report.int_at("first_divergence.position") == 1
+    expect report.text_at("first_divergence.request.path") == "/orders/a?x"
+    expect report.text_at("first_divergence.path") == "/body/n"
+    expect report.int_at("first_divergence.recorded") == 7
+      and report.int_at("first_divergence.live") == 2
+    expect report.int_at("first_divergence.led_up_to_it.size") == 2
+    expect report.text_at("first_divergence.led_up_to_it.1.request.path") == "/orders/b"
+    expect report.text_at("first_divergence.led_up_to_it.1.reply.body.text") == nth(1)
+  })
+}
+
+test "a field that's missing is told apart from one that's null" {
+  with_server(() => {
+    upload(line("/orders/a", 0, 1, `{"n":1,"note":null}`))
+    report = report_when_done(start_replay())
+    expect report.body.contains(`"path":"/body/note","recorded":null,"led_up_to_it":[]`)
+  })
+}
+
+test "what led up to a divergence includes its key's exchanges from long before" {
+  with_server(() => {
+    var file = line("/orders/a", 0, 1, nth(1))
+    for i in 1..=25 { file.add(line("/orders/b", i, i + 1, nth(i))) }
+    upload(file + line("/orders/a", 30, 31, nth(9)))
+    report = report_when_done(start_replay())
+    expect report.int_at("first_divergence.led_up_to_it.size") == 21
+    expect report.int_at("first_divergence.led_up_to_it.0.index") == 0
+    expect report.int_at("first_divergence.led_up_to_it.1.index") == 6
+    expect report.int_at("first_divergence.led_up_to_it.20.index") == 25
+  })
+}
+
+test "the earliest divergence is reported, even if a later one comes back first" {
+  with_server(() => {
+    upload(line("/orders/a?ms=5000", 0, 9, nth(7)) + line("/orders/b", 1, 9, nth(7)))
+    replay = start_replay()
+    wait(2s)
+    early = operator().get(replay)
+    expect early.text_at("status") == "running" and early.int_at("first_divergence.index") == 1
+    expect early.json_at("first_divergence.is_final") == "false"
+    expect early.text_at("first_divergence.led_up_to_it.0.key") == "a"
+
+    report = report_when_done(replay)
+    expect report.int_at("first_divergence.index") == 0 and report.int_at("divergence_count") == 2
+    expect report.json_at("first_divergence.is_final") == "true"
+  })
+}
+
+test "a request that the upstream takes and never answers is a divergence, and isn't sent again" {
+  with_server(() => {
+    upload(line("/orders/a", 0, 1, nth(1)))
+    set_peer("live", each(:stall, :drop))
+    since = checkpoint()
+    report = report_when_done(start_replay())
+    expect report.text_at("status") == "diverged"
+      and report.text_at("first_divergence.path") == "/status"
+    expect report.int_at("first_divergence.recorded") == 200
+    expect not report.text_at("first_divergence.no_reply").is_empty()
+    expect since.outgoing_calls("GET").size == 1
   })
 }

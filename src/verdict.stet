@@ -43,3 +43,7 @@ pub fn Finding.pointer(self) -> Text? {
     :no_reply(_) => "/status"
   }
 }
+
+pub fn Finding.reason_for_no_reply(self) -> Text? {
+  if self is :no_reply(reason) { reason } else { none }
+}

@@ -1,0 +1,101 @@
+// What an operator is shown of a replay's verdicts.
+import json { Json }
+import ./compare
+import ./exchange { Reply, Request }
+import ./fields { Field }
+import ./pointers
+import ./state { Replay, State }
+import ./verdict { Finding }
+
+// A value is left out if that reply has no such field.
+pub data Difference { path: Text, recorded: json.RawJson?, live: json.RawJson? }
+pub Difference is Json
+
+// Returns the first `most` of a finding's differences.
+pub fn differences(
+  replay: Replay,
+  recorded: Reply,
+  finding: Finding,
+  most: Size,
+) -> List<Difference> {
+  was = fields.of_reply(recorded)
+  match finding {
+    :matched => []
+    :no_reply(_) => [
+      Difference { path: "/status", recorded: value_at(was, ["status"]), live: none },
+    ]
+    :differed(_, live) => {
+      now = fields.of_reply(live)
+      compare.differences(was, now, replay.plan.patterns(), most).map(path => Difference {
+        path: pointers.format(path),
+        recorded: value_at(was, path),
+        live: value_at(now, path),
+      })
+    }
+  }
+}
+
+fn value_at(reply: Field, path: [Text]) -> json.RawJson? {
+  json.RawJson.read_json((try reply.at(path)).json()) else panic("a field is written as JSON")
+}
+
+// An exchange as it was recorded.
+pub data Earlier { index: Int, key: Text, request: Request, reply: Reply }
+
+// `is_final` is false while an earlier exchange has no verdict, since that may diverge too.
+pub data Divergence {
+  index: Int,
+  key: Text,
+  position: Int,
+  is_final: Bool,
+  request: Request,
+  path: Text,
+  recorded: json.RawJson?,
+  live: json.RawJson?,
+  no_reply: Text?,
+  led_up_to_it: List<Earlier>,
+}
+
+pub Divergence is Json
+
+pub fn first_divergence(state: State, id: Str, replay: Replay) -> Divergence? {
+  progress = state.progress_of(id)
+  index = try progress.first_divergence
+  verdict = state.verdicts.get((id, index)) else panic("a divergence has a verdict")
+  recorded = state.exchange(replay, index)
+  [difference] = differences(replay, recorded.reply, verdict.finding, 1)
+    else panic("a divergence has a difference")
+
+  Divergence {
+    index,
+    key: verdict.key,
+    position: verdict.position,
+    is_final: progress.open.all(turn => turn.index > index),
+    request: recorded.request,
+    path: difference.path,
+    recorded: difference.recorded,
+    live: difference.live,
+    no_reply: verdict.finding.reason_for_no_reply(),
+    led_up_to_it: lead_up(state, id, replay, index, verdict.key),
+  }
+}
+
+const lead_up_size = 20
+
+// Returns the session's latest exchanges before `index`, and the latest that have its key however
+// long ago those were, in recording order.
+fn lead_up(state: State, id: Str, replay: Replay, index: Int, key: Str) -> List<Earlier> {
+  same_key = state.verdicts.all_with_key(it => it.key, (id, key)).before((id, index))
+  var indexes = same_key.reversed().limit(lead_up_size).keys().map(it => it.1)
+  for recent in max(index - lead_up_size, 0)..index { indexes.push_unique(recent) }
+
+  open = state.progress_of(id).open
+  indexes.sorted().map(earlier => {
+    recorded = state.exchange(replay, earlier)
+    its_key = state.verdicts.read((id, earlier), it => it.key)
+      else open.first_where(turn => turn.index == earlier)?.key
+      else panic("exchanges are opened in order")
+
+    Earlier { index: earlier, key: its_key, request: recorded.request, reply: recorded.reply }
+  })
+}
