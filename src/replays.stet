@@ -1,21 +1,27 @@
-// The routes that start replays and show them.
+// The routes that start, show and delete replays.
 import error
 import format
 import json { Json }
 import settings
 import server/http { Request, Response, SignedIn }
 import server/verbs { Verbs }
+import ./paging { Page, Wanted }
 import ./plan { Plan }
-import ./report
+import ./report { VerdictDetail, VerdictSummary }
 import ./runner
 import ./state { Replay, State, database }
 import ./upstream { Upstreams }
 
 pub fn add_routes(edit router: http.Router<Text>) {
-  // These may parse a body as large as a recording.
+  router.read("GET /replays", list)
+  router.read("GET /replays/:id/verdicts", list_verdicts)
+
+  // These may parse a body as large as a recording, or remove a row for each of its exchanges.
   router.with(http.Options { cpu: 20s, memory: 1 << 30 }, slow => {
     slow.write("POST /replays", start)
     slow.read("GET /replays/:id", show)
+    slow.read("GET /replays/:id/verdicts/:index", show_verdict)
+    slow.write("DELETE /replays/:id", delete)
   })
 }
 
@@ -81,8 +87,59 @@ fn show(_: SignedIn<Text>, request: Request, id: Str) -> Report {
   database.read(request, state => {
     replay = error.found(state.replays.get(id))
     Report {
-      summary: format.Flat { value: summary_of(state, id, replay) },
+      summary: format.Flat(summary_of(state, id, replay)),
       first_divergence: report.first_divergence(state, id, replay),
     }
+  })
+}
+
+// The newest comes first.
+fn list(_: SignedIn<Text>, request: Request, wanted: Wanted) -> Page<Summary> {
+  database.read(request, state => {
+    rows = state.replays.all().reversed()
+    Page.of(rows.page(wanted.from, wanted.limit, (id, replay) => summary_of(state, id, replay)))
+  })
+}
+
+fn list_verdicts(
+  _: SignedIn<Text>,
+  request: Request,
+  id: Str,
+  wanted: Wanted,
+) -> Page<VerdictSummary> {
+  database.read(request, state => {
+    _ = error.found(state.replays.get(id))
+    rows = state.verdicts.all().under(id)
+    Page.of(
+      rows.page(
+        wanted.from,
+        wanted.limit,
+        ((_, index), verdict) => report.verdict_summary(index, verdict),
+      )
+    )
+  })
+}
+
+data DifferencesWanted is http.Query { limit: u32 = 100 }
+
+fn show_verdict(
+  _: SignedIn<Text>,
+  request: Request,
+  id: Str,
+  index: Int,
+  wanted: DifferencesWanted,
+) -> VerdictDetail {
+  database.read(request, state => {
+    replay = error.found(state.replays.get(id))
+    verdict = error.found(state.verdicts.get((id, index)))
+    report.verdict_detail(state, replay, index, verdict, wanted.limit)
+  })
+}
+
+fn delete(caller: SignedIn<Text>, request: Request, id: Str) -> Response {
+  database.write(request, caller, (state, tx) => {
+    _ = error.found(state.replays.get(id))
+    runner.remove(edit state, edit tx, id)
+    http.empty(204)
   })
 }

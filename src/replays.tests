@@ -1,6 +1,6 @@
 import json
 import server/scenarios {
-  FakeResponse, PeerRequest, Peers, checkpoint, peer_address, set_peer, wait,
+  FakeResponse, PeerRequest, Peers, checkpoint, peer_address, set_peer, stored_rows, wait,
 }
 import ./samples { line }
 import ./scenes { operator, plan, report_when_done, start_replay, upload, with_server }
@@ -62,8 +62,10 @@ test "a replay is refused unless its upstream, session and paths are valid" {
 test "a recording can't be deleted while it has a replay" {
   with_server(() => {
     upload(line("/orders/a", 0, 1))
-    _ = start_replay()
+    replay = start_replay()
     expect operator().delete("/recordings/monday").status() == 409
+    expect operator().delete(replay).status() == 204
+    expect operator().delete("/recordings/monday").status() == 204
   })
 }
 
@@ -137,5 +139,67 @@ test "a request that the upstream takes and never answers is a divergence, and i
     expect report.int_at("first_divergence.recorded") == 200
     expect not report.text_at("first_divergence.no_reply").is_empty()
     expect since.outgoing_calls("GET").size == 1
+  })
+}
+
+test "overlapping requests are paired by key and position, whichever reply comes first" {
+  with_server(() => {
+    upload(
+      line("/orders/a?ms=900", 0, 9, nth(1))
+        + line("/orders/b?ms=300", 1, 9, nth(1))
+        + line("/orders/a", 2, 9, nth(2))
+        + line("/orders/b", 3, 9, nth(2))
+    )
+    replay = start_replay()
+    expect report_when_done(replay).text_at("status") == "matched"
+
+    verdicts = operator().get("{replay}/verdicts?limit=3")
+    pairs =
+      [0, 1, 2].map(i => (verdicts.text_at("items.{i}.key"), verdicts.int_at("items.{i}.position")))
+    expect pairs == [("a", 0), ("b", 0), ("a", 1)]
+    expect operator().get("{replay}/verdicts?from={verdicts.text_at("next")}").json_at("items")
+      == `[{"index":3,"key":"b","position":1,"verdict":"matched"}]`
+  })
+}
+
+test "replies that were swapped between two keys both diverge" {
+  with_server(() => {
+    upload(
+      line("/orders/a", 0, 1, nth(1))
+        + line("/orders/a", 2, 9, nth(1))
+        + line("/orders/b", 2, 9, nth(2))
+    )
+    expect report_when_done(start_replay()).int_at("divergence_count") == 2
+  })
+}
+
+test "a verdict lists each of its differences" {
+  with_server(() => {
+    upload(line("/orders/a", 0, 1, `{"n":2,"gone":[1]}`).replace("200", "201"))
+    replay = start_replay()
+    _ = report_when_done(replay)
+
+    verdict = operator().get("{replay}/verdicts/0")
+    expect verdict.json_at("differences")
+      == `[{"path":"/status","recorded":201,"live":200},`
+        + `{"path":"/body/n","recorded":2,"live":1},{"path":"/body/gone","recorded":[1]}]`
+    expect verdict.int_at("live_reply.status") == 200
+    expect operator().get("{replay}/verdicts/0?limit=3").json_at("has_more_differences") == "false"
+    expect operator().get("{replay}/verdicts/0?limit=2").json_at("has_more_differences") == "true"
+    expect operator().get("{replay}/verdicts/1").status() == 404
+  })
+}
+
+test "deleting a replay stops it, and leaves another that's running beside it" {
+  with_server(() => {
+    upload(line("/orders/a", 0, 1) + line("/orders/b?ms=5000", 1, 2) + line("/orders/c", 2, 3))
+    (deleted, kept) = (start_replay(), start_replay())
+    wait(2s)
+    expect operator().delete(deleted).status() == 204
+    expect report_when_done(kept).int_at("checked_count") == 3
+    expect Peers.counts == Map.of_pairs([("a", 2), ("b", 2), ("c", 1)])
+    expect operator().get(deleted).status() == 404
+    expect operator().get("/replays").int_at("items.size") == 1
+      and stored_rows("verdicts").size == 3
   })
 }

@@ -1,23 +1,19 @@
 // What an operator is shown of a replay's verdicts.
+import format
 import json { Json }
 import ./compare
 import ./exchange { Reply, Request }
 import ./fields { Field }
 import ./pointers
 import ./state { Replay, State }
-import ./verdict { Finding }
+import ./verdict { Finding, Verdict }
 
 // A value is left out if that reply has no such field.
 pub data Difference { path: Text, recorded: json.RawJson?, live: json.RawJson? }
 pub Difference is Json
 
 // Returns the first `most` of a finding's differences.
-pub fn differences(
-  replay: Replay,
-  recorded: Reply,
-  finding: Finding,
-  most: Size,
-) -> List<Difference> {
+fn differences(replay: Replay, recorded: Reply, finding: Finding, most: Size) -> List<Difference> {
   was = fields.of_reply(recorded)
   match finding {
     :matched => []
@@ -98,4 +94,47 @@ fn lead_up(state: State, id: Str, replay: Replay, index: Int, key: Str) -> List<
 
     Earlier { index: earlier, key: its_key, request: recorded.request, reply: recorded.reply }
   })
+}
+
+// `path` is where the replies first differ.
+pub data VerdictSummary { index: Int, key: Text, position: Int, verdict: Text, path: Text? }
+pub VerdictSummary is Json
+
+pub fn verdict_summary(index: Int, verdict: Verdict) -> VerdictSummary {
+  Verdict { key, position, finding } = verdict
+  word = if finding is :matched { "matched" } else { "diverged" }
+  VerdictSummary { index, key, position, verdict: word, path: finding.pointer() }
+}
+
+// A live reply is kept only if it differed.
+pub data VerdictDetail {
+  summary: format.Flat<VerdictSummary>,
+  request: Request,
+  recorded_reply: Reply,
+  live_reply: Reply?,
+  no_reply: Text?,
+  differences: List<Difference>,
+  has_more_differences: Bool,
+}
+
+pub VerdictDetail is Json
+
+pub fn verdict_detail(
+  state: State,
+  replay: Replay,
+  index: Int,
+  verdict: Verdict,
+  limit: Size,
+) -> VerdictDetail {
+  recorded = state.exchange(replay, index)
+  found = differences(replay, recorded.reply, verdict.finding, limit + 1)
+  VerdictDetail {
+    summary: format.Flat(verdict_summary(index, verdict)),
+    request: recorded.request,
+    recorded_reply: recorded.reply,
+    live_reply: if verdict.finding is :differed(_, live) { live } else { none },
+    no_reply: verdict.finding.reason_for_no_reply(),
+    differences: found.first_items(limit),
+    has_more_differences: found.size > limit,
+  }
 }

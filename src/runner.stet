@@ -47,6 +47,14 @@ pub fn start(edit state: State, edit tx: Tx, id: Str, replay: Replay) {
   state.progress.insert(id, progress)
 }
 
+// A request that's already under way may still reach the upstream, but no other is sent.
+pub fn remove(edit state: State, edit tx: Tx, id: Str) {
+  Checks {}.remove_for(edit tx, id)
+  state.replays.remove(id)
+  state.progress.remove(id)
+  _ = state.verdicts.remove_range(:under(id))
+}
+
 fn open_exchanges(state: State, replay: Replay, edit progress: Progress) {
   places = replay.plan.key_places()
   while progress.opened_count < replay.exchange_count {
