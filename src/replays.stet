@@ -81,13 +81,19 @@ fn start(caller: SignedIn<Text>, request: Request, plan: Plan) -> Response {
   })
 }
 
-data Report is Json { summary: format.Flat<Summary>, first_divergence: report.Divergence? }
+data Report is Json {
+  summary: format.Flat<Summary>,
+  retrying_because: Text?,
+  first_divergence: report.Divergence?,
+}
 
 fn show(_: SignedIn<Text>, request: Request, id: Str) -> Report {
+  queues = database.jobs()
   database.read(request, state => {
     replay = error.found(state.replays.get(id))
     Report {
       summary: format.Flat(summary_of(state, id, replay)),
+      retrying_because: runner.last_failure(queues, id),
       first_divergence: report.first_divergence(state, id, replay),
     }
   })

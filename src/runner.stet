@@ -4,6 +4,7 @@
 import json { Json }
 import logging
 import settings
+import system
 import tasks
 import server/http
 import server/jobs
@@ -53,6 +54,28 @@ pub fn remove(edit state: State, edit tx: Tx, id: Str) {
   state.replays.remove(id)
   state.progress.remove(id)
   _ = state.verdicts.remove_range(:under(id))
+}
+
+// Call this once as the server starts. The saved jobs are what resume each replay.
+pub fn log_resumed_replays() {
+  state = database.state()
+  for row in state.replays.all() {
+    (id, replay) = (row.key(), row.value())
+    progress = state.progress_of(id)
+    next = progress.open.first() else continue
+    logging.info("replay resumed", [
+      ("replay", "{id}"),
+      ("session", "{replay.plan.session}"),
+      ("key", "{next.key}"),
+      ("index", "{next.index}"),
+    ])
+  }
+}
+
+// Says why one of the replay's exchanges is waiting to be tried again, if one is.
+pub fn last_failure(queues: jobs.Snapshot, id: Str) -> Text? {
+  queues.stuck(Checks {}, most: system.no_limit)
+    .first_where(job => job.value.replay == id)?.last_error
 }
 
 fn open_exchanges(state: State, replay: Replay, edit progress: Progress) {
