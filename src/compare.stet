@@ -36,6 +36,7 @@ spec fn is_reported(found: [FieldPath], path: [Text]) -> Bool {
 // Returns the paths of the first `most` differences, in the recorded reply's order, with an
 // object's new members after its old ones. A field that's missing on one side, or of another kind,
 // is one difference, whatever is inside it.
+// allow(may-not-terminate): each call goes a level down a tree, whose depth the parser limits.
 pub fn differences(
   recorded: read Field?,
   live: read Field?,

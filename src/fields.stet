@@ -86,6 +86,7 @@ fn json_in(bytes: [u8]) -> json.Doc? {
   json.parse_with(bytes, json.Options { max_depth: 100 }) catch json.Error(_) { none }
 }
 
+// allow(may-not-terminate): each call goes a level down a document, whose depth the parser limits.
 fn of_json(node: json.Node) -> Field {
   match node.value() {
     :null | :bool(_) | :number(_) => Field { content: :scalar(node.json()) }
