@@ -10,6 +10,7 @@ import server/config
 import server/http
 import server/saved_state
 import ./errors
+import ./recorders
 import ./recordings
 import ./replays
 import ./runner
@@ -17,6 +18,7 @@ import ./state { database }
 import ./upstream
 
 fn add_routes(edit router: http.Router<Text>) {
+  recorders.add_routes(edit router)
   recordings.add_routes(edit router)
   replays.add_routes(edit router)
   runner.add_jobs(edit router)

@@ -13,6 +13,11 @@ data Line is Json {
   reply: Reply,
 }
 
+pub fn line_for(session: SessionName, recorded: Exchange) -> Text {
+  Exchange { started_at, ended_at, request, reply } = recorded
+  json.encode(Line { session, started_at, ended_at, request, reply }) + "\n"
+}
+
 pub data BadLine { number: Int, reason: Text }
 
 // Returns each session's exchanges in recording order. That's the order in which they started, and

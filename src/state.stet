@@ -8,6 +8,8 @@ import ./plan { Plan }
 import ./progress { Progress }
 import ./verdict { Verdict }
 
+pub data Recorder { upstream: Text, is_on: Bool }
+
 // `file` is the upload exactly as it came. Its exchanges are also kept as rows, so that a replay
 // can go on from any of them without reading the file again.
 pub data Recording { file: attachments.File, uploaded_by: Text, uploaded_at: Moment }
@@ -30,6 +32,10 @@ pub VerdictIndexes is store.Indexes<(Text, Int), Verdict> {
 
 // An exchange's index is its place in its session's recording order, from 0.
 pub type State {
+  // By name.
+  pub recorders: store.Table<Text, Recorder> = store.Table(),
+  // By recorder, session and an id that rises with each line.
+  pub recorded_lines: store.Table<(Text, Text, Text), Text> = store.Table(),
   // By name.
   pub recordings: store.Table<Text, Recording> = store.Table(),
   // By recording and name.
@@ -63,7 +69,16 @@ pub State is saved_state.Stored {
 
   fn rules(before: State, after: State, edit tx: Tx) {
     // A new table won't compile until it's listed here.
-    State { recordings, sessions, exchanges, replays: _, progress: _, verdicts: _ } = after
+    State {
+      recorders: _,
+      recorded_lines: _,
+      recordings,
+      sessions,
+      exchanges,
+      replays: _,
+      progress: _,
+      verdicts: _,
+    } = after
 
     is_fixed = recordings.all_changes(
       before.recordings,

@@ -5,7 +5,7 @@ import settings
 import web
 import ./exchange { Body, Reply, Request, Status }
 
-pub const max_reply_bytes = 16 << 20
+pub const max_body_bytes = 16 << 20
 
 // The origins that requests may go to, and the credential for each if there is one.
 pub type Upstreams { origins: List<Url>, credentials: List<web.Auth> = [] }
@@ -38,7 +38,7 @@ pub type Outcome = reply(Reply) | no_reply(Text)
 pub fn Upstreams.send(self, base: Str, request: Request, timeout: Duration) -> Outcome {
   address: Text = "{base.trim_suffix("/")}{request.path}"
   headers = header_lines(request)
-  call = web.Request { ..call_for(request, headers), timeout, max_body: max_reply_bytes }
+  call = web.Request { ..call_for(request, headers), timeout, max_body: max_body_bytes }
   credential = @credentials.first_where(it => it.is_for(address))
   sent = web.send_listed(
     @origins,

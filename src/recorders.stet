@@ -1,0 +1,160 @@
+// Recording. A service in staging calls /via/NAME in place of its upstream, and the recorder of
+// that name passes each request on. While it's on, it also saves the exchange, as a line of a
+// recording.
+import error
+import json { Json }
+import settings
+import tasks
+import server/http { Request, Response, SignedIn }
+import server/verbs { Verbs }
+import ./errors
+import ./exchange { Body, Exchange }
+import ./paging { Page, Wanted }
+import ./recording_file { SessionName }
+import ./state { Recorder, State, database }
+import ./upstream { Upstreams }
+
+const upstream_timeout = 5m
+
+pub fn add_routes(edit router: http.Router<Text>) {
+  router.read("GET /recorders", list)
+  router.write("PUT /recorders/:name", set)
+  router.stream("GET /recorders/:name/recording", download)
+  router.with(http.Options { cpu: 20s, memory: 1 << 30 }, slow => {
+    slow.write("DELETE /recorders/:name", delete)
+  })
+
+  relayed = http.Options {
+    max_body: upstream.max_body_bytes,
+    time_limit: upstream_timeout + 1m,
+    cpu: 5s,
+  }
+
+  router.with(relayed, group => group.any_raw_tail(raw => {
+    raw.write("GET HEAD POST PUT PATCH DELETE OPTIONS /via/:name/*", pass_on)
+  }))
+}
+
+// It goes in the service's base URL, so it has to need no escapes.
+type RecorderName = Text
+  where 1 <= it.size <= 100 and it.bytes.all(c => c.is_letter() or c.is_digit() or c is '-' | '_')
+
+data Settings is Json { upstream: Text, is_on: Bool }
+data RecorderView is Json { name: Text, upstream: Text, is_on: Bool, exchange_count: Int }
+
+fn view_of(state: State, name: Str, recorder: Recorder) -> RecorderView {
+  Recorder { upstream, is_on } = recorder
+  RecorderView { name, upstream, is_on, exchange_count: state.recorded_lines.count_under(name) }
+}
+
+fn set(caller: SignedIn<Text>, request: Request, name: RecorderName, wanted: Settings) -> Response {
+  settings.Given<Upstreams>.get().require_allowed(wanted.upstream)
+  database.write(request, caller, (state, _) => {
+    recorder = Recorder { upstream: wanted.upstream, is_on: wanted.is_on }
+    state.recorders.put(name, recorder)
+    http.json_of(200, view_of(state, name, recorder))
+  })
+}
+
+fn list(_: SignedIn<Text>, request: Request, wanted: Wanted) -> Page<RecorderView> {
+  database.read(request, state => {
+    rows = state.recorders.all()
+    Page.of(
+      rows.page(wanted.from, wanted.limit, (name, recorder) => view_of(state, name, recorder))
+    )
+  })
+}
+
+fn delete(caller: SignedIn<Text>, request: Request, name: Str) -> Response {
+  database.write(request, caller, (state, _) => {
+    _ = error.found(state.recorders.get(name))
+    state.recorders.remove(name)
+    _ = state.recorded_lines.remove_range(:under(name))
+    http.empty(204)
+  })
+}
+
+data SessionFilter is http.Query { session: SessionName? }
+
+fn download(_: SignedIn<Text>, edit out: http.Stream, name: Str, filter: SessionFilter) {
+  _ = error.found(database.state().recorders.get(name))
+  out.send_with(http.bytes(200, "application/jsonl", []), body => {
+    var cursor = ""
+    loop {
+      state = database.state()
+      all = state.recorded_lines.all()
+      rows = if filter.session is some(session) {
+        all.under((name, session))
+      } else {
+        all.under(name)
+      }
+
+      page = rows.page(cursor, 1_000, (_, line) => line)
+      for line in page.items { body.add(line) }
+      cursor = page.next else break
+    }
+  })
+}
+
+const session_header = "x-replay-session"
+
+data SessionHeader is http.Header { x_replay_session: SessionName = "unnamed" }
+
+fn pass_on(
+  caller: SignedIn<Text>,
+  request: Request,
+  name: Str,
+  header: SessionHeader,
+  body: http.Body,
+) -> Response {
+  recorder = error.found(database.state().recorders.get(name))
+  outgoing = request_to_pass_on(request, body)
+
+  (started_at, began) = (Clock.now(), Clock.monotonic())
+  outcome = settings.Given<Upstreams>.get()
+      .send(recorder.upstream, outgoing, upstream_timeout) catch e {
+    fail error.with_context(error.new(502, "the upstream wasn't reached"), "{e}")
+  }
+
+  :reply(reply) = outcome else fail error.new(502, "the upstream gave no reply")
+  ended_at = started_at + (Clock.monotonic() - began)
+
+  if recorder.is_on {
+    session = header.x_replay_session
+    line =
+      recording_file.line_for(session, Exchange { started_at, ended_at, request: outgoing, reply })
+
+    // The upstream has acted, so this is saved even if the service has hung up. It isn't a `write`,
+    // because an idempotency key here is meant for the upstream.
+    tasks.uncanceled(30s, () => database.change(caller, (state, tx) => {
+      if state.recorders.has(name) {
+        state.recorded_lines.insert((name, session, tx.new_id()), line)
+      }
+    }))
+  }
+
+  // The upstream is one that this server was set up with, and the service needs its whole reply.
+  var headers = List<(Str, Str)>()
+  for header_name, value in reply.headers { headers.push((header_name, value)) }
+  http.any_relay_trusted(u16(reply.status), headers, reply.body.bytes())
+}
+
+fn request_to_pass_on(request: Request, body: http.Body) -> exchange.Request {
+  (_, tail) = request.target().trim_prefix("/via/").cut('/')
+  lines: List<(Text, Text)> = request.headers_with_prefix("")
+    .filter(((name, _)) => not name.equals_no_case_ascii(session_header))
+    .map(((name, value)) => (name, value))
+
+  outgoing = exchange.Request {
+    method: request.method,
+    path: "/{tail else ""}",
+    headers: exchange.request_headers(lines),
+    body: Body.of(body.bytes),
+  }
+
+  if upstream.why_unsendable(outgoing) is some(reason) {
+    fail errors.with_detail(error.bad_request("this request can't be passed on"), reason)
+  }
+
+  outgoing
+}

@@ -1,0 +1,125 @@
+import json
+import tasks
+import server/scenarios {
+  FakeResponse, PeerRequest, Peers, Reply, TestClient, anonymous, checkpoint, peer_address,
+  set_disk_fault, set_peer,
+}
+import ./scenes { operator, report_when_done, start_replay, upload, with_server }
+
+// Echoes each request's body, and answers a path that ends in "slow" after a second.
+shared type Shop { version: Int = 1 }
+
+Shop is Peers {
+  fn respond(edit self, request: PeerRequest) -> FakeResponse {
+    body =
+      json.object().put("got", request.body).put("version", @version).put("at", request.at).finish()
+    delay_ms = if request.route.last() == "slow" { 1_000 } else { 0 }
+    FakeResponse { status: 201, headers: [("location", "/orders/7")], body, delay_ms }
+  }
+}
+
+with scenarios, Peers = Shop {}
+
+fn set_recorder(is_on: Bool, peer: Str = "live") -> Reply {
+  operator().put(
+    "/recorders/shop",
+    json.object().put("upstream", peer_address(peer)).put("is_on", is_on).finish(),
+  )
+}
+
+fn service(session: Str = "s1") -> TestClient {
+  operator().with_header("x-replay-session", session)
+}
+
+fn recorded(query: Str = "") -> Text { operator().get("/recorders/shop/recording{query}").body }
+
+test "what's recorded can be uploaded, and matches until the upstream changes" {
+  with_server(() => {
+    expect set_recorder(true).status() == 200
+    reply = service().post("/via/shop/orders/7", `{"n":1}`)
+    expect reply.status() == 201 and reply.header("location") == "/orders/7"
+    expect reply.text_at("got") == `{"n":1}`
+    expect service().get("/via/shop/orders/7").status() == 201
+
+    upload(recorded())
+    same = report_when_done(start_replay())
+    expect same.text_at("status") == "matched" and same.int_at("checked_count") == 2
+
+    Peers.version = 2
+    expect report_when_done(start_replay()).text_at("first_divergence.path") == "/body/version"
+  })
+}
+
+test "requests that overlap are recorded in the order that they started, each in its session" {
+  with_server(() => {
+    expect set_recorder(true).status() == 200
+    paths: [Str] = ["/a/slow", "/b", "/c"]
+    _ = simulate(only: [], () => tasks.map_index(3, i => {
+      scenarios.wait(300ms * i)
+      service(if i == 2 { "s2" } else { "s1" }).get("/via/shop{paths[i]}")
+    }))
+
+    expect recording_file.read_sessions(recorded("?session=s2")).keys() == ["s2"]
+    [slow, quick] =
+      recording_file.read_sessions(recorded())["s1"] else panic("s1 has two exchanges")
+    expect slow.request.path == "/a/slow" and quick.started_at < slow.ended_at
+  })
+}
+
+test "a request is passed on as it came, without the operator's token" {
+  with_server(() => {
+    expect set_recorder(true).status() == 200
+    since = checkpoint()
+    path = each("/", "/a%2Fb//c?x=%20&x=+", "/via/shop/")
+    for _ in 0..2 {
+      expect service().with_header("idempotency-key", "k").put("/via/shop{path}", "[]").status()
+        == 201
+    }
+
+    calls = since.outgoing_calls("PUT")
+    expect calls.size == 2
+      and calls[1].contains("PUT {path} ")
+      and calls[1].header("idempotency-key") == "k"
+    expect not calls[1].contains("x-replay-session") and not calls[1].contains("Bearer")
+    expect recording_file.read_sessions(recorded())["s1"].map(it => it.request.path) == [path, path]
+    expect not recorded().contains("Bearer")
+  })
+}
+
+test "a recorder that's off passes requests on, and keeps what it has until it's deleted" {
+  with_server(() => {
+    expect set_recorder(true).status() == 200
+    expect operator().get("/via/shop/a").status() == 201
+    expect set_recorder(false).int_at("exchange_count") == 1
+    expect operator().get("/via/shop/b").status() == 201
+    expect recorded().lines().size == 1 and recorded().contains(`"session":"unnamed"`)
+
+    expect operator().delete("/recorders/shop").status() == 204
+    expect operator().get("/via/shop/c").status() == 404
+    expect set_recorder(true).int_at("exchange_count") == 0
+  })
+}
+
+test "an exchange that can't be recorded isn't answered as if it had been" {
+  with_server(() => {
+    expect set_recorder(true).status() == 200
+    set_peer("live", each(:down, :drop))
+    expect service().post("/via/shop/a", "[]").status() == 502
+
+    set_peer("live", :ok)
+    set_disk_fault(:full)
+    expect service().post("/via/shop/a", "[]").status() == 507
+    expect recorded().is_empty()
+  })
+}
+
+test "only an operator can record, and only a listed upstream" {
+  with_server(() => {
+    since = checkpoint()
+    expect set_recorder(true, peer: "other").status() == 400
+    expect set_recorder(true).status() == 200
+    expect anonymous().get("/via/shop/a").status() == 401
+    expect operator().get("/via/shop/a/%2e%2e/%2e%2e/b").status() == 400
+    expect since.outgoing_calls("").is_empty()
+  })
+}
