@@ -89,6 +89,9 @@ fn open_exchanges(state: State, replay: Replay, edit progress: Progress) {
 
 // Returns none if the replay has been deleted.
 fn check_exchange(job: jobs.Job<Check>) -> Finding? {
+  // An exchange is sent only if the saved progress has it as due, and so as having no verdict.
+  claim before Upstreams.send(_, _, _, _) { Progress.due_turn(_, job.value.index) returned some(_) }
+
   Check { replay: id, index } = job.value
   state = database.state()
   replay = try state.replays.get(id)

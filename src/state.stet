@@ -75,9 +75,9 @@ pub State is saved_state.Stored {
       recordings,
       sessions,
       exchanges,
-      replays: _,
-      progress: _,
-      verdicts: _,
+      replays,
+      progress,
+      verdicts,
     } = after
 
     is_fixed = recordings.all_changes(
@@ -104,9 +104,47 @@ pub State is saved_state.Stored {
       is_unused,
       message: "Delete its replays first.",
     )
+
+    plan_is_fixed = replays.all_changes(before.replays, (_, was, now) => was is none or now is none)
+    tx.guard_rule("a replay's plan never changes", plan_is_fixed)
+
+    is_final =
+      verdicts.all_changes(before.verdicts, ((id, _), was, _) => was is none or not replays.has(id))
+    kept_final = tx.keeps_rule("a verdict stays as it is until its replay is deleted", is_final)
+    proved require kept_final
+
+    was_due = verdicts.all_changes(before.verdicts, ((id, index), _, now) => {
+      verdict = now else return true
+      before.progress.get(id)?.due_turn(index)?.key == verdict.key
+    })
+
+    kept_due = tx.keeps_rule("a verdict is for the earliest unchecked exchange of its key", was_due)
+    proved require kept_due
+
+    // Together, these two make the reported divergence the earliest.
+    none_is_earlier = verdicts.all_changes(before.verdicts, ((id, index), _, now) => {
+      if not has_diverged(now) { return true }
+      progress.get(id)?.first_divergence is some(first) and first <= index
+    })
+
+    kept_earliest = tx.keeps_rule("no divergence is earlier than the first", none_is_earlier)
+    proved require kept_earliest
+
+    only_moves_back = progress.all_changes(before.progress, (id, was, now) => {
+      if now is none or now?.first_divergence == was?.first_divergence { return true }
+      now?.first_divergence is some(first)
+        and has_diverged(verdicts.get((id, first)))
+        and (if was?.first_divergence is some(earlier) { first < earlier } else { true })
+    })
+
+    kept_first =
+      tx.keeps_rule("the first divergence gives way only to an earlier one", only_moves_back)
+    proved require kept_first
   }
 }
 
 fn comes_or_goes(before: State, after: State, recording: Str) -> Bool {
   before.recordings.has(recording) != after.recordings.has(recording)
 }
+
+fn has_diverged(verdict: Verdict?) -> Bool { verdict is some(it) and it.finding is not :matched }

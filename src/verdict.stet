@@ -12,19 +12,20 @@ pub type Finding = matched | differed(path: FieldPath, live: Reply) | no_reply(r
 pub data Verdict { key: Text, position: Int, finding: Finding }
 
 pub fn judge(recorded: Reply, outcome: Outcome, volatile: [Pattern]) -> Finding {
-  // Two replies match if they differ only in volatile fields, and not otherwise.
-  claim if outcome is :reply(live) {
-    (result is :matched) == every path: FieldPath {
+  // A reply that came either matches or differs.
+  claim (result is :no_reply(_)) == (outcome is :no_reply(_))
+
+  // It matches only if every difference is in a volatile field.
+  claim if outcome is :reply(live) and result is :matched {
+    every path: FieldPath {
       not is_difference(fields.of_reply(recorded), fields.of_reply(live), volatile, path)
     }
   }
 
-  // The path that's reported is one at which they really differ.
-  claim if result is :differed(path, live) {
+  // It differs only if it really does at the path that's reported, which isn't volatile.
+  claim if outcome is :reply(live) and result is :differed(path, _) {
     is_difference(fields.of_reply(recorded), fields.of_reply(live), volatile, path)
   }
-
-  claim (result is :no_reply(_)) == (outcome is :no_reply(_))
 
   match outcome {
     :no_reply(reason) => :no_reply(reason)

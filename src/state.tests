@@ -1,0 +1,88 @@
+// These tests break each rule in `State.rules` on purpose. The routes never do, so nothing else
+// would notice if a rule were weakened or removed.
+import ./exchange { Reply, Request }
+import ./verdict { Finding }
+
+const now = Moment.epoch()
+const diverged: Finding = :no_reply("lost")
+
+fn recording(contents: Str) -> Recording {
+  Recording { file: attachments.fake_file(contents), uploaded_by: "ann", uploaded_at: now }
+}
+
+fn exchange_at(path: Str) -> Exchange {
+  Exchange {
+    started_at: now,
+    ended_at: now,
+    request: Request { method: "GET", path },
+    reply: Reply { status: 200 },
+  }
+}
+
+fn replay_of(session: Str) -> Replay {
+  plan = Plan { recording: "monday", session, upstream: "http://live" }
+  Replay { plan, exchange_count: 4, started_by: "ann", started_at: now }
+}
+
+// A replay whose four exchanges have the keys a, a, b and c. Only b's has a verdict, and it
+// diverged.
+fn running() -> State {
+  var state = State {}, progress = Progress()
+  state.recordings.insert("monday", recording("one"))
+  state.sessions.insert(("monday", "s1"), Session { exchange_count: 4 })
+  state.exchanges.insert(("monday", "s1", 0), exchange_at("/a"))
+  state.replays.insert("r", replay_of("s1"))
+  for key in ["a", "a", "b", "c"] { progress.open_next(key, now) }
+  state.progress.insert("r", progress)
+  put_verdict(edit state, 2, "b", diverged)
+  close(edit state, 2, true)
+  state
+}
+
+fn put_verdict(edit state: State, index: Int, key: Str, finding: Finding) {
+  state.verdicts.put(("r", index), Verdict { key, position: 0, finding })
+}
+
+fn close(edit state: State, index: Size, has_diverged: Bool) {
+  expect state.progress.update("r", progress => progress.close(index, has_diverged))
+}
+
+fn is_allowed(make_edit: fn(edit State)) -> Bool {
+  before = running()
+  var after = copy before, tx = saved_state.fake_tx("ann", now)
+  make_edit(edit after)
+  saved_state.run_rules(before, after, edit tx)
+  tx.broken_rule is none
+}
+
+test "a recording never changes, and is kept while it has replays" {
+  expect is_allowed(state => state.recordings.insert("tuesday", recording("two")))
+  expect not is_allowed(state => state.recordings.put("monday", recording("two")))
+  expect not is_allowed(state => state.sessions.remove(("monday", "s1")))
+  expect not is_allowed(state => state.exchanges.put(("monday", "s1", 0), exchange_at("/b")))
+  expect not is_allowed(state => state.recordings.remove("monday"))
+}
+
+test "a replay's plan and its verdicts never change" {
+  expect not is_allowed(state => state.replays.put("r", replay_of("s2")))
+  expect not is_allowed(state => put_verdict(edit state, 2, "b", :matched))
+  expect not is_allowed(state => state.verdicts.remove(("r", 2)))
+}
+
+test "a verdict is for the earliest unchecked exchange of its key" {
+  expect is_allowed(state => put_verdict(edit state, 0, "a", :matched))
+  expect not is_allowed(state => put_verdict(edit state, 1, "a", :matched))
+  expect not is_allowed(state => put_verdict(edit state, 0, "c", :matched))
+}
+
+test "the first divergence is the earliest, and is a divergence" {
+  expect is_allowed(state => put_verdict(edit state, 3, "c", diverged))
+  (has_diverged, is_noted) = (each(true, false), each(true, false))
+  is_accepted = is_allowed(state => {
+    put_verdict(edit state, 0, "a", if has_diverged { diverged } else { :matched })
+    close(edit state, 0, is_noted)
+  })
+
+  expect is_accepted == (has_diverged == is_noted)
+  expect not is_allowed(state => state.progress.put("r", Progress()))
+}
