@@ -3,6 +3,7 @@ import error
 import format
 import json { Json }
 import settings
+import system
 import server/http { Request, Response, SignedIn }
 import server/verbs { Verbs }
 import ./paging { Page, Wanted }
@@ -17,7 +18,7 @@ pub fn add_routes(edit router: http.Router<Text>) {
   router.read("GET /replays/:id/verdicts", list_verdicts)
 
   // These may parse a body as large as a recording, or remove a row for each of its exchanges.
-  router.with(http.Options { cpu: 20s, memory: 1 << 30 }, slow => {
+  router.with(http.Options { cpu: 60s, memory: system.no_limit }, slow => {
     slow.write("POST /replays", start)
     slow.read("GET /replays/:id", show)
     slow.read("GET /replays/:id/verdicts/:index", show_verdict)

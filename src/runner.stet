@@ -1,6 +1,8 @@
 // Runs replays. Each exchange that's due has one job, which sends it. The change that saves its
 // verdict also removes that job, and adds the jobs that were waiting for it. So after a restart the
 // saved jobs are just the exchanges that are due and have no verdict.
+import cores
+import error
 import json { Json }
 import logging
 import settings
@@ -100,7 +102,10 @@ fn check_exchange(job: jobs.Job<Check>) -> Finding? {
 
   timeout = (recorded.ended_at - recorded.started_at) + extra_time
   outcome = settings.Given<Upstreams>.get().send(replay.plan.upstream, recorded.request, timeout)
-  finding = verdict.judge(recorded.reply, outcome, replay.plan.patterns())
+  volatile = replay.plan.patterns()
+  finding = cores.compute(() => verdict.judge(recorded.reply, outcome, volatile))
+    else fail error.other("the comparison was canceled")
+
   if finding.pointer() is some(path) {
     logging.warn("divergence", [
       ("replay", "{id}"),

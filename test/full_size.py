@@ -1,0 +1,169 @@
+#!/usr/bin/env python3
+"""Runs the built server with real sockets and files, on the largest recordings that it accepts."""
+import collections
+import http.client
+import http.server
+import json
+import os
+import subprocess
+import threading
+import time
+
+PORT = int(os.environ["PORT"])
+UPSTREAM = f"http://127.0.0.1:{PORT + 1}"
+TOKEN = "an-operator-token-for-the-test"
+UPSTREAM_TOKEN = "the-upstream-token-for-the-test"
+MAX_BYTES = 16 << 20
+
+# The long replay's length. The rest of its recording is another session.
+REPLAYED = int(os.environ.get("REPLAYED", 3_000))
+
+heard = collections.Counter()
+bodies = {}
+
+
+class Upstream(http.server.BaseHTTPRequestHandler):
+    protocol_version = "HTTP/1.1"
+
+    def do_GET(self):
+        heard[self.path] += 1
+        is_ours = self.headers["authorization"] == f"Bearer {UPSTREAM_TOKEN}"
+        body = bodies.get(self.path, "").encode()
+        self.send_response_only(200 if is_ours else 401)
+        self.send_header("content-length", len(body))
+        self.end_headers()
+        self.wfile.write(body)
+
+    def log_message(self, *_):
+        pass
+
+
+class UpstreamServer(http.server.ThreadingHTTPServer):
+    request_queue_size = 128
+
+
+def start():
+    settings = {"OPERATOR_TOKENS": f"ann:{TOKEN}", "UPSTREAMS": UPSTREAM, "UPSTREAM_TOKEN": UPSTREAM_TOKEN}
+    server = subprocess.Popen([os.environ["PROGRAM"]], env=os.environ | settings, stdout=subprocess.PIPE)
+    assert server.stdout.readline(), "the server didn't start"
+    return server
+
+
+def call(method, path, body=None, status=200):
+    connection = http.client.HTTPConnection("127.0.0.1", PORT, timeout=120)
+    headers = {"authorization": f"Bearer {TOKEN}", "content-type": "application/json"}
+    connection.request(method, path, body, headers)
+    response = connection.getresponse()
+    text = response.read().decode()
+    assert response.status == status, (method, path, response.status, text[:500])
+    return text
+
+
+def line(session, path, second, reply=""):
+    start, end = (time.strftime("%Y-%m-%dT%H:%M:%SZ", time.gmtime(it)) for it in (second, second + 1))
+    exchange = {
+        "session": session,
+        "started_at": start,
+        "ended_at": end,
+        "request": {"method": "GET", "path": path},
+        "reply": {"status": 200} | ({"body": {"text": reply}} if reply else {}),
+    }
+    return json.dumps(exchange, separators=(",", ":")) + "\n"
+
+
+def start_replay(recording, volatile=()):
+    plan = {"recording": recording, "session": "s", "upstream": UPSTREAM, "causal_key": ["/path/0"], "volatile": volatile}
+    return "/replays/" + json.loads(call("POST", "/replays", json.dumps(plan), 202))["id"]
+
+
+def wait_for(replay, is_ready):
+    deadline = time.monotonic() + 240
+    while not is_ready(report := json.loads(call("GET", replay))):
+        assert "retrying_because" not in report and time.monotonic() < deadline, report
+        time.sleep(0.05)
+    return report
+
+
+def report_when_done(replay):
+    return wait_for(replay, lambda report: report["status"] != "running")
+
+
+def verdict_indexes(replay):
+    indexes, cursor = [], ""
+    while cursor is not None:
+        page = json.loads(call("GET", f"{replay}/verdicts?limit=1000&from={cursor}"))
+        indexes += [verdict["index"] for verdict in page["items"]]
+        cursor = page["next"]
+    return indexes
+
+
+def long_replay_survives_a_kill():
+    global server
+
+    def path_of(index):
+        return f"/{index % 5}/{index}"
+
+    # Eight requests overlap in each second, and they share five keys.
+    lines, size = [], 0
+    while size < MAX_BYTES - 200:
+        index = len(lines)
+        lines.append(line("s" if index < REPLAYED else "t", path_of(index), index // 8))
+        size += len(lines[-1])
+    recording = "".join(lines).ljust(MAX_BYTES)
+    count = min(REPLAYED, len(lines))
+    bodies[path_of(count - 9)] = bodies[path_of(count - 1)] = "changed"
+
+    call("PUT", "/recordings/long", recording, 201)
+    replay = start_replay("long")
+    wait_for(replay, lambda report: report["checked_count"] > count // 3)
+    checked = verdict_indexes(replay)
+    server.kill()
+    server.wait()
+    server = start()
+
+    report = report_when_done(replay)
+    assert report["checked_count"] == count and report["divergence_count"] == 2, report
+    assert report["first_divergence"]["index"] == count - 9, report
+    assert all(heard[path_of(index)] == 1 for index in checked), "a checked exchange was sent again"
+    assert len(heard) == count and sum(heard.values()) <= count + 5, "only those in flight are repeated"
+    assert call("GET", "/recordings/long") == recording
+    call("DELETE", replay, status=204)
+    call("DELETE", "/recordings/long", status=204)
+
+
+def largest_reply_is_compared():
+    row_count = 380_000
+
+    def orders(at, last_total):
+        rows = [{"id": index, "at": at, "total": 5} for index in range(row_count)]
+        rows[-1]["total"] = last_total
+        return json.dumps(rows, separators=(",", ":"))
+
+    recording = line("s", "/large", 0, orders("old", 5))
+    assert MAX_BYTES * 0.95 < len(recording) <= MAX_BYTES, len(recording)
+    bodies["/large"] = orders("new", 6)
+    call("PUT", "/recordings/large", recording, 201)
+    replay = start_replay("large", ["/body/*/at"])
+    divergence = report_when_done(replay)["first_divergence"]
+    assert (divergence["path"], divergence["recorded"], divergence["live"]) == (f"/body/{row_count - 1}/total", 5, 6)
+    assert len(json.loads(call("GET", f"{replay}/verdicts/0"))["differences"]) == 1
+
+
+def largest_reply_is_recorded():
+    bodies["/recorded"] = "x" * MAX_BYTES
+    call("PUT", "/recorders/shop", json.dumps({"upstream": UPSTREAM, "is_on": True}))
+    assert call("GET", "/via/shop/recorded") == bodies["/recorded"]
+    assert json.loads(call("GET", "/recorders/shop/recording"))["reply"]["body"]["text"] == bodies["/recorded"]
+
+
+threading.Thread(target=UpstreamServer(("127.0.0.1", PORT + 1), Upstream).serve_forever, daemon=True).start()
+server = start()
+try:
+    for check in (long_replay_survives_a_kill, largest_reply_is_compared, largest_reply_is_recorded):
+        began = time.monotonic()
+        check()
+        print(f"{check.__name__}: {time.monotonic() - began:.1f} s", flush=True)
+    server.terminate()
+    assert server.wait(30) == 0, "the server didn't stop cleanly"
+finally:
+    server.kill()
