@@ -1,5 +1,5 @@
 import tasks
-import server/scenarios { Reply, anonymous, count_files_containing, power_loss, start, stored_rows }
+import server/scenarios { Reply, anonymous, power_loss, start, stored_rows }
 import ./samples { line }
 import ./scenes { operator, with_server }
 
