@@ -27,7 +27,11 @@ pub fn read_sessions(file: [u8]) -> Map<Text, List<Exchange>> {
   for text in file.split('\n') {
     number += 1
     if text.trim().is_empty() { continue }
-    line = json.decode_strict<Line>(text) catch e { fail BadLine { number, reason: "{e}" } }
+    line = json.decode_strict<Line>(text) catch e {
+      // The decoder saw just this line, so it calls it line 1.
+      fail BadLine { number, reason: "{e}".replace("line 1: ", "") }
+    }
+
     if line.ended_at < line.started_at {
       fail BadLine { number, reason: "ended_at is before started_at" }
     }

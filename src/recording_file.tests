@@ -28,7 +28,8 @@ test "a bad line is refused by its number" {
   ]
 
   for bad in bad_lines {
-    expect read_sessions(line("/a", 0, 1) + "\n" + bad) fails BadLine { number: 3, .. }
+    expect read_sessions(line("/a", 0, 1) + "\n" + bad) fails BadLine { number: 3, reason }
+      and not reason.contains("line 1")
   }
 }
 
