@@ -121,6 +121,23 @@ pub State is saved_state.Stored {
     kept_due = tx.keeps_rule("a verdict is for the earliest unchecked exchange of its key", was_due)
     proved require kept_due
 
+    is_closed = verdicts.all_changes(before.verdicts, ((id, index), _, now) => {
+      now is none or progress.get(id)?.has_verdict(index) == true
+    })
+
+    kept_closed = tx.keeps_rule("an exchange that gets a verdict is no longer open", is_closed)
+    proved require kept_closed
+
+    only_goes_on = progress.all_changes(before.progress, (id, was, now) => {
+      later = now else return not replays.has(id)
+      earlier = was else return true
+      later.opened_count >= earlier.opened_count
+        and later.open.all(turn => not earlier.has_verdict(turn.index))
+    })
+
+    kept_going_on = tx.keeps_rule("a replay never reopens an exchange", only_goes_on)
+    proved require kept_going_on
+
     // Together, these two make the reported divergence the earliest.
     none_is_earlier = verdicts.all_changes(before.verdicts, ((id, index), _, now) => {
       if not has_diverged(now) { return true }

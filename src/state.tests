@@ -34,8 +34,7 @@ fn running() -> State {
   state.replays.insert("r", replay_of("s1"))
   for key in ["a", "a", "b", "c"] { progress.open_next(key, now) }
   state.progress.insert("r", progress)
-  put_verdict(edit state, 2, "b", diverged)
-  close(edit state, 2, true)
+  settle(edit state, 2, "b", diverged)
   state
 }
 
@@ -45,6 +44,11 @@ fn put_verdict(edit state: State, index: Int, key: Str, finding: Finding) {
 
 fn close(edit state: State, index: Size, has_diverged: Bool) {
   expect state.progress.update("r", progress => progress.close(index, has_diverged))
+}
+
+fn settle(edit state: State, index: Size, key: Str, finding: Finding) {
+  put_verdict(edit state, index, key, finding)
+  close(edit state, index, finding is not :matched)
 }
 
 fn is_allowed(make_edit: fn(edit State)) -> Bool {
@@ -70,13 +74,33 @@ test "a replay's plan and its verdicts never change" {
 }
 
 test "a verdict is for the earliest unchecked exchange of its key" {
-  expect is_allowed(state => put_verdict(edit state, 0, "a", :matched))
-  expect not is_allowed(state => put_verdict(edit state, 1, "a", :matched))
-  expect not is_allowed(state => put_verdict(edit state, 0, "c", :matched))
+  expect is_allowed(state => settle(edit state, 0, "a", :matched))
+  expect not is_allowed(state => settle(edit state, 0, "c", :matched))
+  expect not is_allowed(state => {
+    close(edit state, 0, false)
+    settle(edit state, 1, "a", :matched)
+  })
+}
+
+test "an exchange that has a verdict is closed, and stays closed" {
+  expect not is_allowed(state => put_verdict(edit state, 0, "a", :matched))
+  expect not is_allowed(state => state.progress.remove("r"))
+
+  var reopened = Progress()
+  for key in ["a", "b", "c", "d"] { reopened.open_next(key, now) }
+  reopened.close(2, true)
+  expect is_allowed(state => state.progress.put("r", reopened))
+
+  var before = running(), tx = saved_state.fake_tx("ann", now)
+  settle(edit before, 0, "a", :matched)
+  var after = copy before
+  after.progress.put("r", reopened)
+  saved_state.run_rules(before, after, edit tx)
+  expect tx.broken_rule?.text() == "a replay never reopens an exchange"
 }
 
 test "the first divergence is the earliest, and is a divergence" {
-  expect is_allowed(state => put_verdict(edit state, 3, "c", diverged))
+  expect is_allowed(state => settle(edit state, 3, "c", diverged))
   (has_diverged, is_noted) = (each(true, false), each(true, false))
   is_accepted = is_allowed(state => {
     put_verdict(edit state, 0, "a", if has_diverged { diverged } else { :matched })
