@@ -1,12 +1,17 @@
 # Notes
 
 ## Open questions
-- **Is an exchange that was in flight at a crash sent again?** It has no verdict, so it is. The
-  upstream may then get a write twice, and its second answer may be reported as a divergence.
+- **Is an exchange that was in flight at a crash or a shutdown sent again?** It has no verdict, so
+  it is. The upstream may then get a write twice, and its second answer may be reported as a
+  divergence. No idempotency key is added, since that would change the recorded request.
 - **Does a replay stop at its first divergence?** No. SPEC.md says that it sends each recorded
-  request, so it goes on to the end. Deleting the replay stops it.
+  request, so it goes on to the end, writes included. Deleting the replay stops it.
 - **Are recorded credentials replayed?** No. They belong to staging, and may belong to a person. So
-  an upstream that needs each user's own token or cookie will diverge.
+  Authorization, Cookie, DPoP and Proxy-Authorization are neither passed on by a recorder nor
+  replayed, and an upstream that needs each user's own token or cookie will refuse the requests. A
+  secret in any other header is recorded and sent like the rest.
+- **Are ids that the live upstream makes up put into later requests?** No. Each request is sent as
+  it was recorded, so the upstream has to start from the same data as it did then.
 
 ## Rules that must always hold
 1. Two replies that differ only in fields that I declared volatile are never called a divergence.
@@ -16,3 +21,45 @@
 4. The divergence in the report is the earliest in recording order, whichever reply came back first.
 5. An exchange that has a verdict is never sent again, even after a restart, and none is skipped.
 6. Requests go only to the upstreams that this server was set up with, and only for an operator.
+
+## Other rules
+Comparing
+- A body has fields if it's a JSON object or list, whatever its content type. Spacing, escapes and
+  the order of members aren't differences. The order of a list is, and so is 1 against 1.0.
+- Any other body is compared byte for byte, as `/body`. So is JSON that repeats a name, has half a
+  surrogate pair or is over 100 levels deep, and nothing inside such a body can be volatile.
+- A volatile field may also be missing on one side. The object that holds it may not.
+- A reply's differences are listed by status, then body, then headers.
+- Header names ignore case, and repeated lines are joined with ", ". Content-Length and the headers
+  about a connection, such as Transfer-Encoding, aren't compared or replayed.
+- No compression is asked for, so a recording should hold uncompressed bodies.
+
+Replaying
+- Recording order is the order of `started_at`, and for a tie, of the lines. A request that started
+  just as another ended didn't overlap it.
+- The number 7 and the string "7" are one key. Requests with no key share the key "", so with no
+  `causal_key` they go one at a time. A key of over 1,000 bytes is shown as its hash.
+- A replay has at most 64 requests under way, and doesn't keep the recording's pauses.
+- Any status is a reply, even 429 or 503, and redirects aren't followed.
+- A request that can't reach the upstream gets no verdict. It's tried again for as long as it takes,
+  and the report has `retrying_because`.
+- A request that was sent and got no whole reply is a divergence at `/status`, with the reason in
+  `no_reply`. That includes a body of over 16 MiB, and taking 60 s longer than in the recording.
+- `led_up_to_it` has the 20 exchanges before the divergence and the last 20 with its key, as they
+  were recorded. A live reply is kept only if it differed.
+- A divergence is logged before it's saved, so after a crash it may be logged twice.
+- An `upstream` may have a path, which goes before each request's own.
+
+Recording and uploading
+- All operators share all recorders, recordings and replays, which are kept until they're deleted.
+- A request to a recorder with no X-Replay-Session is in the session "unnamed".
+- A recorder passes on a `;` in a path as `%3B`. It adds a few headers to the service's reply, such
+  as nosniff, which aren't recorded.
+- A recorder answers 502 and records nothing if no reply comes within five minutes. If it can't save
+  an exchange, the service gets that error in place of the reply, though the upstream has acted.
+- A recorder keeps recording past the 16 MiB that can be uploaded at once. Download it by session
+  then. A single session of over 16 MiB can't be replayed whole.
+- An upload with a bad line is refused whole. That includes a request that can't be sent as it's
+  written, such as one with a `..` segment.
+- Uploading the same file under its name again gets 200. Another file under that name gets 409, and
+  so does deleting a recording that has replays.

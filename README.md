@@ -1,4 +1,104 @@
 # Session Replay Divergence Checker
 
-An HTTP service that replays a service's recorded upstream exchanges against a live upstream, and
-reports the first divergence.
+An HTTP service that says whether a service would still get the same answers from a new version of
+its upstream. It records the service's exchanges, replays a session of them against the live
+upstream, and reports the first divergence.
+
+## Running it
+
+    stet build
+    export TOKEN=a-long-random-operator-token
+    OPERATOR_TOKENS=ann:$TOKEN UPSTREAMS=http://127.0.0.1:9001,http://127.0.0.1:9002 tmp/main
+
+| Setting | Meaning |
+|-|-|
+| `OPERATOR_TOKENS` | `name:token` pairs, with commas between. Each request needs one as its bearer token |
+| `UPSTREAMS` | The origins that requests may be sent to, with commas between |
+| `UPSTREAM_TOKEN` | Optional. It's sent as a bearer token to each of those, which must then be https or local |
+| `HOST`, `PORT`, `DATA` | Where it listens and keeps its data. The defaults are 127.0.0.1, 8080 and ./data |
+
+## An example
+With the old upstream on port 9001 and the new one on 9002:
+
+    api() { path=$1; shift; curl -sS -H "Authorization: Bearer $TOKEN" "127.0.0.1:8080$path" "$@"; }
+
+    # Turn recording on. The service then calls /via/shop in place of its upstream.
+    api /recorders/shop -X PUT --json '{"upstream": "http://127.0.0.1:9001", "is_on": true}'
+    api /via/shop/orders/7 -H 'X-Replay-Session: checkout-1'
+
+    # Upload the recording, to this checker or to another.
+    api /recorders/shop/recording -o monday.jsonl
+    api /recordings/monday -T monday.jsonl
+
+    # Replay a session, and read the report.
+    id=$(api /replays --json '{
+      "recording": "monday", "session": "checkout-1", "upstream": "http://127.0.0.1:9002",
+      "causal_key": ["/body/order_id", "/path/1"],
+      "volatile": ["/body/created_at", "/headers/date", "/headers/last-modified"]
+    }' | cut -d '"' -f 4)
+    api /replays/$id
+
+The report's `status` is `running`, `matched` or `diverged`. Once a reply has differed, it has:
+
+    "first_divergence": {
+      "index": 0, "key": "7", "position": 0, "is_final": true,
+      "request": {"method": "GET", "path": "/orders/7", …},
+      "path": "/body/total", "recorded": 1200, "live": 1250,
+      "led_up_to_it": []
+    }
+
+`index` is the exchange's place in the session, and `position` is its place within its key.
+`recorded` or `live` is left out if that reply has no such field. `is_final` is false while an
+earlier exchange is still unchecked.
+
+## Routes
+| Route | What it does |
+|-|-|
+| `PUT /recorders/NAME` | Sets a recorder's `upstream`, and whether it `is_on` |
+| `GET`, `POST` and so on, below `/via/NAME/` | Passes the request on to that upstream, and records the exchange if the recorder is on |
+| `GET /recorders/NAME/recording` | Downloads what it has recorded, or with `?session=` just one session |
+| `PUT`, `GET /recordings/NAME` | Uploads or downloads a recording, of up to 16 MiB |
+| `GET /recordings/NAME/sessions` | Lists its sessions |
+| `POST /replays` | Starts a replay |
+| `GET /replays/ID` | The report |
+| `GET /replays/ID/verdicts` | Lists the checked exchanges in recording order |
+| `GET /replays/ID/verdicts/INDEX` | One exchange, with its first 100 differences, or `?limit=` of them |
+| `GET /recorders`, `/recordings`, `/replays` | Lists them |
+| `DELETE /recorders/NAME`, `/recordings/NAME`, `/replays/ID` | Deletes it. A running replay stops |
+
+A list has `items`, and a `next` to pass as `?from=` for the following page.
+
+## Recordings and paths
+A recording has one exchange on each line, so another tool can write one too. `headers` and `body`
+are optional, and a body that isn't text is `{"base64": "…"}`.
+
+    {"session":"checkout-1","started_at":"2027-01-04T09:00:00.120Z","ended_at":"2027-01-04T09:00:00.180Z","request":{"method":"GET","path":"/orders/7"},"reply":{"status":200,"headers":{"content-type":"application/json"},"body":{"text":"{\"total\":1200}"}}}
+
+Fields are named by JSON Pointers.
+- **`volatile`** lists fields of a reply, under `/status`, `/body` or `/headers`. Each covers all
+  that's inside it. `*` stands for any one name or index, as in `/body/items/*/trace_id`, and `~2`
+  for a name that is just a star. Nothing is volatile unless it's listed, not even `/headers/date`.
+- **`causal_key`** lists places in a request, under `/body`, `/query`, `/headers` or `/path`, where
+  `/path/1` is the 7 in /orders/7. The first that has a value gives the request's key.
+
+Requests that overlapped in the recording are sent together, unless they have the same key. Any
+other waits for the replies that came before it. NOTES.md has the finer rules.
+
+## What's proved, and what's tested
+Proved:
+- A reply's fields match the recorded ones if they differ only in volatile fields, and not
+  otherwise. The path that's reported is one where they do differ. Reading a reply into fields,
+  parsing the volatile paths and showing the two values are only tested.
+- An exchange is never due to be sent once it has a verdict, or while an earlier one of its key has
+  none. Only a due exchange gets a verdict, which then never changes. That an exchange is due is
+  checked each time that it's sent. Finding a request's key, and numbering its position, are only
+  tested.
+- The divergence that's saved as the first is the earliest in recording order of those with a
+  verdict. Building the report from it is only tested.
+
+Checked on every change to the data: a recording and a replay's plan never change, and a recording
+is kept while it has replays.
+
+Only tested: that a replay resumes and checks every exchange after a kill, a power loss, a full disk
+or an outage; that overlapping requests are sent together; recording; the log; and that only
+operators get in and only listed upstreams are called.
