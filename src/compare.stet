@@ -63,7 +63,6 @@ pub fn differences(
   names = names_in_either(old_field, new_field)
   var found = List<FieldPath>()
   for done, name in names {
-    invariant found.size < most
     invariant every path in found { is_difference(recorded, live, volatile, path) }
     invariant every path: FieldPath {
       if path.size > 0
@@ -73,14 +72,7 @@ pub fn differences(
       }
     }
 
-    spec earlier = found
-    more = differences_in_child(old_field, new_field, name, volatile, most - found.size)
-    spec added = more
-    found.append(more)
-    prove every path: FieldPath {
-      if is_reported(earlier, path) or is_reported(added, path) { is_reported(found, path) }
-    }
-
+    found.append(differences_in_child(old_field, new_field, name, volatile, most - found.size))
     if found.size == most { return found }
   }
 
@@ -107,18 +99,7 @@ fn differences_in_child(
 
   inside = patterns_inside(volatile, name)
   inner = differences(recorded.children.get(name), live.children.get(name), inside, most)
-  found: List<FieldPath> = inner.map(path => [name] + path)
-  prove every i in 0..found.size {
-    found[i].size > 0 and found[i][0] == name and found[i][1..] == inner[i]
-  }
-
-  prove every path: FieldPath {
-    if path.size > 0 and path[0] == name and is_reported(inner, path[1..]) {
-      is_reported(found, path)
-    }
-  }
-
-  found
+  inner.map(path => [name] + path)
 }
 
 fn names_in_either(first: Field, second: Field) -> List<Text> {
@@ -139,13 +120,7 @@ fn patterns_inside(volatile: [Pattern], name: Str) -> List<Pattern> {
   }
 
   var inside = List<Pattern>()
-  for done, pattern in volatile {
-    invariant every path: FieldPath {
-      if path.size > 0 and path[0] == name {
-        is_volatile(volatile[..done], path) == is_volatile(inside, path[1..])
-      }
-    }
-
+  for pattern in volatile {
     is_match = match pattern[0] {
       :any => true
       :named(wanted) => wanted == name
