@@ -48,6 +48,8 @@ Replaying
 - `led_up_to_it` has the 20 exchanges before the divergence and the last 20 with its key, as they
   were recorded. A live reply is kept only if it differed.
 - A divergence is logged before it's saved, so after a crash it may be logged twice.
+- A backslash in a query is sent as `%5C`. If UPSTREAM_TOKEN is set, Forwarded and X-Forwarded-Host
+  are left out, since they could lead the token to another host.
 - An `upstream` may have a path, which goes before each request's own.
 
 Recording and uploading
@@ -60,6 +62,7 @@ Recording and uploading
 - A recorder keeps recording past the 16 MiB that can be uploaded at once. Download it by session
   then. A single session of over 16 MiB can't be replayed whole.
 - An upload with a bad line is refused whole. That includes a request that can't be sent as it's
-  written, such as one with a `..` segment.
+  written, such as a TRACE, one with a `..` segment or `%00` in its path, or one with a header like
+  `content_length`, which a server could take for Content-Length. A recorder refuses those too.
 - Uploading the same file under its name again gets 200. Another file under that name gets 409, and
   so does deleting a recording that has replays.
