@@ -31,7 +31,13 @@ Comparing
 - A volatile field may also be missing on one side. The object that holds it may not.
 - A reply's differences are listed by status, then body, then headers.
 - Header names ignore case, and repeated lines are joined with ", ". Content-Length and the headers
-  about a connection, such as Transfer-Encoding, aren't compared or replayed.
+  about a connection, such as Transfer-Encoding and any that Connection names, aren't compared or
+  replayed.
+- A trailer counts as a header, and a recorder passes it on as one.
+- In a header's value that isn't UTF-8, or that has U+FFFD, each byte that isn't ASCII is recorded,
+  shown and passed on as U+FFFD and two hex digits.
+- A reply's reason phrase and any 1xx before it aren't compared. Nor is a header line with no valid
+  name, and a control character in a value is read as a space.
 - No compression is asked for, so a recording should hold uncompressed bodies.
 
 Replaying

@@ -46,12 +46,12 @@ pub fn request_headers(lines: [(Text, Text)]) -> Headers {
   headers
 }
 
-// Returns the headers that are compared, with names in lower case and repeated lines joined.
+// Returns the headers that are compared, with names in lower case and repeated lines joined. A
+// recorded reply comes through here again when it's uploaded, so a second pass must change nothing.
 pub fn reply_headers(lines: [(Text, Text)]) -> Headers {
   var headers = Map<Text, Text>()
   for (spelling, value) in lines {
     name = spelling.lower_ascii()
-    if connection_headers.has(name) { continue }
     if edit headers.get(name) is some(earlier) {
       earlier.add(", {value.trim()}")
     } else {
@@ -59,5 +59,18 @@ pub fn reply_headers(lines: [(Text, Text)]) -> Headers {
     }
   }
 
+  // The last of the joined lines may have been empty.
+  for _, edit value in headers { value.truncate(value.trim_end().size) }
+
+  // Connection may name others that are only about this connection.
+  named = Set.of((headers.get("connection") else "").split(',').map(it => it.trim().lower_ascii()))
+  headers.retain((name, _) => not connection_headers.has(name) and not named.has(name))
   headers
+}
+
+// Returns a header's value as text, and never the same text for two values. If it isn't UTF-8, each
+// byte that isn't ASCII becomes U+FFFD and two hex digits. So does a value that has U+FFFD itself.
+pub fn header_text(value: [u8]) -> Text {
+  if value.utf8() is some(text) and not text.contains("\u{fffd}") { return text }
+  value.map(byte => if byte < 0x80 { "{Char(byte)}" } else { "\u{fffd}{byte.hex(2)}" }).join("")
 }

@@ -14,7 +14,10 @@ Shop is Peers {
     body =
       json.object().put("got", request.body).put("version", @version).put("at", request.at).finish()
     delay_ms = if request.route.last() == "slow" { 1_000 } else { 0 }
-    FakeResponse { status: 201, headers: [("location", "/orders/7")], body, delay_ms }
+
+    // The second header is one that a recording has to escape.
+    headers: List<(Text, Text)> = [("location", "/orders/7"), ("x-name", "caf\u{fffd}")]
+    FakeResponse { status: 201, headers, body, delay_ms }
   }
 }
 

@@ -72,7 +72,12 @@ pub fn Upstreams.send(self, base: Str, request: Request, timeout: Duration) -> O
 
 fn outcome_of(take response: web.Response) -> Outcome {
   status = Status.of(response.status) else return :no_reply("the status was {response.status}")
-  headers = exchange.reply_headers(response.headers.list())
+
+  // `Headers.list` would write `_` for any byte that isn't UTF-8, and so hide a difference.
+  lines: List<(Text, Text)> = (response.headers.raw() + response.trailers.raw()).map(
+    ((name, value)) => (name, exchange.header_text(value))
+  )
+  headers = exchange.reply_headers(lines)
   :reply(Reply { status, headers, body: Body.of(take response.body) })
 }
 
