@@ -69,21 +69,8 @@ fn with_header(name: Str, value: [u8]) -> List<u8> { on_wire(concat([name, ": ",
 
 test "a header's value is compared byte for byte, even if it isn't UTF-8" {
   // Most of these are an é in some encoding, or what a reader might put in its place.
-  values: List<List<u8>> = [
-    [0xE9],
-    [0xE8],
-    [0xE9, 0xE9],
-    concat(["é"]),
-    concat(["_"]),
-    concat(["%E9"]),
-    concat(["\u{fffd}"]),
-    concat(["\u{fffd}E9"]),
-    concat(["\u{fffd}e9"]),
-    concat(["e"]),
-    concat(["E"]),
-    [],
-  ]
-
+  texts: [Str] = ["é", "e", "E", "", "_", "%E9", "\u{fffd}", "\u{fffd}E9", "\u{fffd}e9"]
+  values = texts.map(text => concat([text])) + [[0xE9], [0xE8], [0xE9, 0xE9]]
   for was in values {
     for now in values {
       found = divergence(with_header("x-name", was), with_header("x-name", now))
@@ -144,4 +131,157 @@ test "a header that Connection names is left out of both replies, whoever wrote 
   headers: exchange.Headers = Map.of_pairs([("X-Hop", "1"), ("Connection", "close, X-Hop")])
   live = received("HTTP/1.1 200 OK\r\nX-Hop: 1\r\nConnection: close, X-Hop\r\n\r\n")
   expect uploaded(Reply { status: 200, headers }) == live and live.headers.is_empty()
+}
+
+// Bodies
+
+fn body_divergence(recorded: [u8], live: [u8], volatile: [Text] = []) -> Text? {
+  divergence(on_wire([], recorded), on_wire([], live), volatile)
+}
+
+test "a body that isn't a JSON object or list is compared byte for byte" (
+  before: List<u8>,
+  was: u8?,
+  now: u8?,
+  after: List<u8>,
+) {
+  // None of these can be completed to an object or a list that reads without loss.
+  start: Text = sim.one_of(["x", "1", "\"", "[]x", `{"a":1,"a":2}`, `["\ud83d"]`, "\u{feff}[]"])
+  recorded = concat([start, before, if was is some(byte) { [byte] } else { [] }, after])
+  live = concat([start, before, if now is some(byte) { [byte] } else { [] }, after])
+  expect body_divergence(recorded, live) == if was == now { none } else { some("/body") }
+}
+
+test "JSON values that a careless reader would take for one another all differ" {
+  spellings = `0 -0 0.0 1e999 2e999 1E999 1e-999 9007199254740992 9007199254740993 0.1 null false `
+    + `0.10000000000000001 "null" "0" "" "\t" "\u0000" [] {} "[]" [null] {"0":null} {"":null} `
+    + `"\u00e9" "e\u0301" "\\u00e9" "\ufffd" "\ud83d" "\ud83e" {"a":1} {"A":1} {"a":2,"a":1} `
+    + `{"a":3,"\u0061":1}`
+  values = spellings.words().map(text => concat([text])) + [['"', 0xE8, '"'], ['"', 0xE9, '"']]
+
+  replies = values.map(value => received(on_wire([], concat(["[", value, "]"]))))
+  for i, was in replies {
+    for j, now in replies {
+      expect (verdict.judge(uploaded(was), :reply(now), []) is :matched) == (i == j)
+    }
+  }
+}
+
+type Value =
+  | null
+  | bool(Bool)
+  | number(Int)
+  | text(Text)
+  | list(List<Value>)
+  | object(Map<Text, Value>)
+
+fn spaced(token: Str) -> Text { sim.one_of(["", "", " ", "\n", "\r\n\t "]) + token }
+
+fn unicode_escape(unit: Int) -> Text { `\u` + sim.one_of([unit.hex(4), unit.hex(4).upper_ascii()]) }
+
+// Writes each character in any of the ways that JSON allows.
+fn spelled_string(text: Str) -> Text {
+  var out = spaced("\"")
+  for character in text.chars {
+    code = Int(character)
+    var ways = List<Text>()
+    if code >= 0x20 and character is not '"' | '\\' { ways.push("{character}") }
+    if character is '"' | '\\' | '/' { ways.push("\\{character}") }
+    if character == '\n' { ways.push(`\n`) }
+    ways.push(
+      if code < 0x10000 {
+        unicode_escape(code)
+      } else {
+        unicode_escape(0xD7C0 + code / 0x400) + unicode_escape(0xDC00 + code % 0x400)
+      }
+    )
+
+    out.add(sim.one_of(ways))
+  }
+
+  out + "\"" + spaced("")
+}
+
+// Writes a value with drawn spacing, escapes and order of members.
+fn spelled(value: Value) -> Text {
+  match value {
+    :null => spaced("null")
+    :bool(it) => spaced("{it}")
+    :number(it) => spaced("{it}") + spaced("")
+    :text(it) => spelled_string(it)
+    :list(items) => spaced("[") + items.map(item => spelled(item)).join(",") + spaced("]")
+    :object(members) => {
+      var shuffled = List<Text>()
+      for name, member in members {
+        shuffled.insert(Sim.below(shuffled.size + 1), spelled_string(name) + ":" + spelled(member))
+      }
+
+      spaced("\{") + shuffled.join(",") + spaced("}") + spaced("")
+    }
+  }
+}
+
+// One level on the way down to a field, with the values that are beside it.
+type Level =
+  | member(name: Text, others: Map<Text, Value>)
+  | item(before: List<Value>, after: List<Value>)
+
+type Levels = List<Level> where 1 <= it.size <= 3
+
+// Returns a document that has `value` at the bottom of the levels.
+fn document(levels: [Level], value: Value) -> Text {
+  var inner = copy value
+  for level in reverse levels {
+    inner = match level {
+      :item(before, after) => :list(before + [inner] + after)
+      :member(name, others) => {
+        var members = copy others
+        members[name] = inner
+        :object(members)
+      }
+    }
+  }
+
+  spelled(inner)
+}
+
+fn Level.step(self) -> Text {
+  match self {
+    :item(before, _) => "/{before.size}"
+    :member("*", _) => "/~2"
+    :member(name, _) => "/" + name.replace("~", "~0").replace("/", "~1")
+  }
+}
+
+fn pointer_to(levels: [Level]) -> Text { "/body" + levels.map(level => level.step()).join("") }
+
+test "a changed value is reported at its path, however the JSON is written" (
+  levels: Levels,
+  was: Value,
+  now: Value,
+) {
+  expect body_divergence(document(levels, was), document(levels, was)) is none
+
+  found = body_divergence(document(levels, was), document(levels, now))
+  match (was, now) {
+    _ if was == now => expect found is none
+    (:list(_), :list(_)) | (:object(_), :object(_)) =>
+      expect found is some(path) and path.starts_with(pointer_to(levels) + "/")
+    else => expect found == pointer_to(levels)
+  }
+}
+
+test "a volatile field is found however the JSON is written, and hides no other" (
+  levels: Levels,
+  was: Value,
+  now: Value,
+) {
+  steps = levels.map(level => sim.one_of([level.step(), level.step(), "/*"]))
+  volatile: List<Text> = ["/body" + steps.join("") + "/at"]
+  recorded = document(levels, :object(Map.of_pairs([("at", was), ("atom", :null)])))
+  same = document(levels, :object(Map.of_pairs([("at", now), ("atom", :null)])))
+  changed = document(levels, :object(Map.of_pairs([("at", now), ("atom", :bool(true))])))
+
+  expect body_divergence(recorded, same, volatile) is none
+  expect body_divergence(recorded, changed, volatile) == pointer_to(levels) + "/atom"
 }
