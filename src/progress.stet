@@ -48,7 +48,7 @@ pub fn Progress.open_next(edit self, key: Str, ended_at: Moment) {
   claim every index: Int { @has_verdict(index) == (old self).has_verdict(index) }
   claim @open == old @open + [Turn { index: old @opened_count, key, ended_at }]
   claim @opened_count == old @opened_count + 1
-  claim @first_divergence == old @first_divergence
+  claim @first_divergence == old @first_divergence and @divergence_count == old @divergence_count
 
   @open.push(Turn { index: @opened_count, key, ended_at })
   @opened_count += 1
@@ -89,7 +89,8 @@ pub fn Progress.close(edit self, index: Size, has_diverged: Bool) {
     @has_verdict(other) == (other == index or (old self).has_verdict(other))
   }
 
-  claim @opened_count == old @opened_count
+  claim @opened_count == old @opened_count and @open.size == old @open.size - 1
+  claim @divergence_count == old @divergence_count + Int(has_diverged)
 
   // The first divergence is the earliest in recording order, and not the first to come back.
   claim @first_divergence

@@ -11,6 +11,7 @@ import ./plan { Plan }
 import ./report { VerdictDetail, VerdictSummary }
 import ./runner
 import ./state { Replay, State, database }
+import ./tally
 import ./upstream { Upstreams }
 
 pub fn add_routes(edit router: http.Router<Text>) {
@@ -39,10 +40,36 @@ data Summary is Json {
   divergence_count: Int,
 }
 
-fn summary_of(state: State, id: Str, replay: Replay) -> Summary {
-  Replay { plan, exchange_count, started_by, started_at } = replay
+fn summary_of(state: State, id: Str) -> Summary {
+  claim state.replays.row(id)?.exchange_count == result.exchange_count
+
+  // A replay has matched just when every one of its exchanges has been checked and has matched.
+  claim if tally.adds_up(state) {
+    (result.status is :matched) == every index in 0..result.exchange_count {
+      state.verdicts.row((id, index))?.finding is some(:matched)
+    }
+  }
+
+  // It's running just while one has no verdict. So otherwise they all have, and one diverged.
+  claim if tally.adds_up(state) {
+    (result.status is :running)
+      == any index in 0..result.exchange_count { state.verdicts.row((id, index)) is none }
+  }
+
+  claim if tally.adds_up(state) {
+    result.divergence_count == tally.divergences_before(state.verdicts, id, result.exchange_count)
+  }
+
+  Replay { plan, exchange_count, started_by, started_at } =
+    state.replays.get(id) else panic("only a saved replay is shown")
   checked_count = state.verdicts.count_under(id)
-  divergence_count = state.progress_of(id).divergence_count
+  progress = state.progress_of(id)
+  divergence_count = progress.divergence_count
+  proof tally.unchecked_add_nothing(state.verdicts, id, progress.opened_count, exchange_count)
+  prove if tally.adds_up(state) and progress.open.first() is some(turn) {
+    state.verdicts.row((id, turn.index)) is none
+  }
+
   status: Status = if checked_count < exchange_count {
     :running
   } else if divergence_count > 0 {
@@ -78,7 +105,7 @@ fn start(caller: SignedIn<Text>, request: Request, plan: Plan) -> Response {
     }
 
     runner.start(edit state, edit tx, id, replay)
-    http.json_of(202, summary_of(state, id, replay))
+    http.json_of(202, summary_of(state, id))
   })
 }
 
@@ -93,7 +120,7 @@ fn show(_: SignedIn<Text>, request: Request, id: Str) -> Report {
   database.read(request, state => {
     replay = error.found(state.replays.get(id))
     Report {
-      summary: format.Flat(summary_of(state, id, replay)),
+      summary: format.Flat(summary_of(state, id)),
       retrying_because: runner.last_failure(queues, id),
       first_divergence: report.first_divergence(state, id, replay),
     }
@@ -104,7 +131,7 @@ fn show(_: SignedIn<Text>, request: Request, id: Str) -> Report {
 fn list(_: SignedIn<Text>, request: Request, wanted: Wanted) -> Page<Summary> {
   database.read(request, state => {
     rows = state.replays.all().reversed()
-    Page.of(rows.page(wanted.from, wanted.limit, (id, replay) => summary_of(state, id, replay)))
+    Page.of(rows.page(wanted.from, wanted.limit, (id, _) => summary_of(state, id)))
   })
 }
 

@@ -14,6 +14,7 @@ import server/saved_state { Tx }
 import ./causal_key
 import ./progress { Progress }
 import ./state { Replay, State, database }
+import ./tally
 import ./upstream { Upstreams }
 import ./verdict { Finding, Verdict }
 
@@ -48,6 +49,7 @@ pub fn start(edit state: State, edit tx: Tx, id: Str, replay: Replay) {
   for index in progress.due_indexes() { Checks {}.add(edit tx, id, Check { replay: id, index }) }
   state.replays.insert(id, replay)
   state.progress.insert(id, progress)
+  proof tally.unchecked_add_nothing(state.verdicts, id, 0, state.progress_of(id).opened_count)
 }
 
 // A request that's already under way may still reach the upstream, but no other is sent.
@@ -81,6 +83,19 @@ pub fn last_failure(queues: jobs.Snapshot, id: Str) -> Text? {
 }
 
 fn open_exchanges(state: State, replay: Replay, edit progress: Progress) {
+  // It only adds to the open exchanges, and leaves one open unless the session is at its end.
+  claim every index: Int {
+    progress.has_verdict(index) == (old progress).has_verdict(index)
+  }
+
+  claim (old progress).open.is_prefix_of(progress.open)
+  claim progress.opened_count - progress.open.size
+    == old progress.opened_count - old progress.open.size
+  claim progress.first_divergence == old progress.first_divergence
+  claim progress.divergence_count == old progress.divergence_count
+  claim progress.opened_count <= max(replay.exchange_count, old progress.opened_count)
+  claim progress.open.size > 0 or progress.opened_count >= replay.exchange_count
+
   places = replay.plan.key_places()
   while progress.opened_count < replay.exchange_count {
     next = state.exchange(replay, progress.opened_count)
@@ -138,5 +153,14 @@ fn save_verdict(edit state: State, edit tx: Tx, job: Check, answer: Finding?) {
     if not were_due.has(due) { Checks {}.add(edit tx, id, Check { replay: id, index: due }) }
   }
 
+  // The count of divergences goes up by this verdict alone.
+  spec earlier = (old state).verdicts
+  proof tally.unchecked_add_nothing(
+    earlier,
+    id,
+    (old state).progress_of(id).opened_count,
+    progress.opened_count,
+  )
+  proof tally.one_more_verdict(earlier, state.verdicts, id, index, progress.opened_count)
   state.progress.put(id, progress)
 }

@@ -6,6 +6,7 @@ import server/store
 import ./exchange { Exchange }
 import ./plan { Plan }
 import ./progress { Progress }
+import ./tally
 import ./verdict { Verdict }
 
 pub data Recorder { upstream: Text, is_on: Bool }
@@ -108,6 +109,22 @@ pub State is saved_state.Stored {
     plan_is_fixed = replays.all_changes(before.replays, (_, was, now) => was is none or now is none)
     tx.guard_rule("a replay's plan never changes", plan_is_fixed)
 
+    // A replay's status is about `exchange_count` exchanges, so these two see that it's all of
+    // them.
+    sessions_are_whole = sessions.all_changes(before.sessions, (key, _, now) => {
+      exchanges.count_under(key) == (now?.exchange_count else 0)
+    })
+
+    tx.guard_rule("a session counts all of its exchanges", sessions_are_whole)
+
+    covers_session = replays.all_changes(before.replays, (_, _, now) => {
+      Replay { plan, exchange_count, .. } = now else return true
+      sessions.get((plan.recording, plan.session))?.exchange_count == exchange_count
+    })
+
+    kept_whole = tx.keeps_rule("a replay is of its whole session", covers_session)
+    proved require kept_whole
+
     is_final =
       verdicts.all_changes(before.verdicts, ((id, _), was, _) => was is none or not replays.has(id))
     kept_final = tx.keeps_rule("a verdict stays as it is until its replay is deleted", is_final)
@@ -157,6 +174,11 @@ pub State is saved_state.Stored {
     kept_first =
       tx.keeps_rule("the first divergence gives way only to an earlier one", only_moves_back)
     proved require kept_first
+
+    // This is about all the rows, so it's proved and never run.
+    if not tx.skips_proof {
+      proved require if tally.adds_up(before) { tally.adds_up(after) }
+    }
   }
 }
 
@@ -164,4 +186,6 @@ fn comes_or_goes(before: State, after: State, recording: Str) -> Bool {
   before.recordings.has(recording) != after.recordings.has(recording)
 }
 
-fn has_diverged(verdict: Verdict?) -> Bool { verdict is some(it) and it.finding is not :matched }
+pub fn has_diverged(verdict: Verdict?) -> Bool {
+  verdict is some(it) and it.finding is not :matched
+}

@@ -67,6 +67,20 @@ test "a recording never changes, and is kept while it has replays" {
   expect not is_allowed(state => state.recordings.remove("monday"))
 }
 
+test "a session counts all of its exchanges, and a replay is of all of them" {
+  exchange_count: Size = each(0, 1, 2)
+  is_uploaded = is_allowed(state => {
+    state.recordings.insert("tuesday", recording("two"))
+    state.sessions.insert(("tuesday", "s1"), Session { exchange_count })
+    state.exchanges.insert(("tuesday", "s1", 0), exchange_at("/a"))
+  })
+
+  expect is_uploaded == (exchange_count == 1)
+
+  replay = Replay { ..replay_of("s1"), exchange_count: 3 + exchange_count }
+  expect is_allowed(state => state.replays.insert("r2", replay)) == (replay.exchange_count == 4)
+}
+
 test "a replay's plan and its verdicts never change" {
   expect not is_allowed(state => state.replays.put("r", replay_of("s2")))
   expect not is_allowed(state => put_verdict(edit state, 2, "b", :matched))
