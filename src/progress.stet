@@ -31,6 +31,12 @@ pub fn Progress.has_verdict(self, index: Int) -> Bool {
   0 <= index < @opened_count and not @open.any(turn => turn.index == index)
 }
 
+// Whether there's a divergence, and no exchange before it is left to diverge too.
+pub fn Progress.has_final_divergence(self) -> Bool {
+  first = @first_divergence else return false
+  first < @opened_count and @open.all(turn => turn.index > first)
+}
+
 // Whether the next exchange may be opened, given when it started in the recording.
 pub fn Progress.can_open(self, started_at: Moment) -> Bool {
   // A request waits for every reply that had come before it was sent in the recording.

@@ -53,8 +53,12 @@ test "in any order of replies, each exchange is checked once, after all that it 
     progress.close(answered, session[answered].diverges)
     checked.push(answered)
     expect progress.first_divergence == checked.filter(index => session[index].diverges).min()
+    if progress.has_final_divergence() {
+      expect progress.first_divergence == session.find_where(it => it.diverges)
+    }
   }
 
   expect checked.size == session.size
+  expect progress.has_final_divergence() == session.any(it => it.diverges)
   expect progress.divergence_count == session.count(it => it.diverges)
 }

@@ -5,7 +5,8 @@ import ./compare
 import ./exchange { Reply, Request }
 import ./fields { Field }
 import ./pointers
-import ./state { Replay, State }
+import ./state { Replay, State, has_diverged }
+import ./tally
 import ./verdict { Finding, Verdict }
 
 // A value is left out if that reply has no such field.
@@ -55,6 +56,32 @@ pub data Divergence {
 pub Divergence is Json
 
 pub fn first_divergence(state: State, id: Str, replay: Replay) -> Divergence? {
+  // It's the earliest exchange that has diverged, if any has.
+  claim if tally.adds_up(state) {
+    every index: Int {
+      if has_diverged(state.verdicts.row((id, index))) {
+        result is some(first) and first.index <= index
+      }
+    }
+  }
+
+  claim if tally.adds_up(state) and result is some(first) {
+    has_diverged(state.verdicts.row((id, first.index)))
+  }
+
+  // It's final just when every earlier exchange has a verdict, so that none can take its place.
+  claim if tally.adds_up(state) and result is some(first) {
+    first.is_final
+      == every earlier in 0..first.index { state.verdicts.row((id, earlier)) is not none }
+  }
+
+  // That's the finality that `State.rules` keeps.
+  claim if result is some(first) {
+    state.progress.row(id) is some(saved)
+      and saved.first_divergence == first.index
+      and saved.has_final_divergence() == first.is_final
+  }
+
   progress = state.progress_of(id)
   index = try progress.first_divergence
   verdict = state.verdicts.get((id, index)) else panic("a divergence has a verdict")
@@ -62,11 +89,16 @@ pub fn first_divergence(state: State, id: Str, replay: Replay) -> Divergence? {
   [difference] = differences(replay, recorded.reply, verdict.finding, 1)
     else panic("a divergence has a difference")
 
+  prove if tally.adds_up(state)
+      and progress.open.first_where(turn => turn.index <= index) is some(turn) {
+    state.verdicts.row((id, turn.index)) is none
+  }
+
   Divergence {
     index,
     key: verdict.key,
     position: verdict.position,
-    is_final: progress.open.all(turn => turn.index > index),
+    is_final: progress.has_final_divergence(),
     request: recorded.request,
     path: difference.path,
     recorded: difference.recorded,

@@ -175,6 +175,15 @@ pub State is saved_state.Stored {
       tx.keeps_rule("the first divergence gives way only to an earlier one", only_moves_back)
     proved require kept_first
 
+    stays_final = progress.all_changes(before.progress, (_, was, now) => {
+      (some(earlier), some(later)) = (was, now) else return true
+      if not earlier.has_final_divergence() { return true }
+      later.has_final_divergence() and later.first_divergence == earlier.first_divergence
+    })
+
+    kept_divergence = tx.keeps_rule("a final divergence never gives way", stays_final)
+    proved require kept_divergence
+
     // This is about all the rows, so it's proved and never run.
     if not tx.skips_proof {
       proved require if tally.adds_up(before) { tally.adds_up(after) }

@@ -124,3 +124,22 @@ test "the first divergence is the earliest, and is a divergence" {
   expect is_accepted == (has_diverged == is_noted)
   expect not is_allowed(state => state.progress.put("r", Progress()))
 }
+
+test "a divergence is final once each earlier exchange has a verdict, and then it stays" {
+  var before = running(), tx = saved_state.fake_tx("ann", now)
+  for index in 0..2 {
+    expect not before.progress_of("r").has_final_divergence()
+    settle(edit before, Size(index), "a", :matched)
+  }
+
+  expect before.progress_of("r").has_final_divergence()
+
+  // To get past the other rules, this takes a divergence that the progress had overlooked.
+  put_verdict(edit before, 1, "a", diverged)
+  var moved = Progress(), after = copy before
+  for key in ["a", "a", "b", "c"] { moved.open_next(key, now) }
+  for index in 0..3 { moved.close(Size(index), index > 0) }
+  after.progress.put("r", moved)
+  saved_state.run_rules(before, after, edit tx)
+  expect tx.broken_rule?.text() == "a final divergence never gives way"
+}
