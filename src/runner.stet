@@ -96,6 +96,10 @@ fn open_exchanges(state: State, replay: Replay, edit progress: Progress) {
   claim progress.opened_count <= max(replay.exchange_count, old progress.opened_count)
   claim progress.open.size > 0 or progress.opened_count >= replay.exchange_count
 
+  claim every turn in progress.open {
+    (old progress).open.has(turn) or state.is_turn_of(replay, turn)
+  }
+
   places = replay.plan.key_places()
   while progress.opened_count < replay.exchange_count {
     next = state.exchange(replay, progress.opened_count)
@@ -108,6 +112,35 @@ fn open_exchanges(state: State, replay: Replay, edit progress: Progress) {
 fn check_exchange(job: jobs.Job<Check>) -> Finding? {
   // An exchange is sent only if the saved progress has it as due, and so as having no verdict.
   claim before Upstreams.send(_, _, _, _) { Progress.due_turn(_, job.value.index) returned some(_) }
+
+  // What's sent is that exchange's request, once, to its replay's upstream.
+  claim Upstreams.send.calls.size <= 1
+  claim before Upstreams.send(_, base, request, _) {
+    last saved_state.Database<State>.state returned saved
+      and saved.replays.row(job.value.replay) is some(it)
+      and base == it.plan.upstream
+      and identical(request, saved.exchange(it, job.value.index).request)
+  }
+
+  // What comes of it is judged against the same exchange's reply, by that replay's volatile fields.
+  claim before verdict.judge(expected, live, patterns) {
+    last saved_state.Database<State>.state returned saved
+      and saved.replays.row(job.value.replay) is some(it)
+      and identical(expected, saved.exchange(it, job.value.index).reply)
+      and patterns == it.plan.patterns()
+      and last Upstreams.send returned sent
+      and identical(live, sent)
+  }
+
+  // That finding is the job's answer. Only a deleted replay's job ends without one.
+  claim if succeeds and result is some(answer) {
+    any verdict.judge(_, _, _) returned found { identical(answer, found) }
+  }
+
+  claim if succeeds and result is none {
+    last saved_state.Database<State>.state returned saved
+      and saved.replays.row(job.value.replay) is none
+  }
 
   Check { replay: id, index } = job.value
   state = database.state()
@@ -135,6 +168,11 @@ fn check_exchange(job: jobs.Job<Check>) -> Finding? {
 }
 
 fn save_verdict(edit state: State, edit tx: Tx, job: Check, answer: Finding?) {
+  // The finding is saved for the exchange whose job it was.
+  claim if answer is some(found) and (old state).replays.row(job.replay) is not none {
+    state.verdicts.row((job.replay, job.index)) is some(saved) and identical(saved.finding, found)
+  }
+
   Check { replay: id, index } = job
   finding = answer else return
   replay = state.replays.get(id) else return

@@ -3,9 +3,10 @@
 import server/attachments
 import server/saved_state { Tx }
 import server/store
-import ./exchange { Exchange }
+import ./causal_key
+import ./exchange { Exchange, Request }
 import ./plan { Plan }
-import ./progress { Progress }
+import ./progress { Progress, Turn }
 import ./tally
 import ./verdict { Verdict }
 
@@ -56,6 +57,9 @@ pub State is store.Tables
 pub const database = saved_state.Database<State>.new()
 
 pub fn State.exchange(self, replay: Replay, index: Int) -> Exchange {
+  // The runner and its claims both call this, so only this claim would notice a mistake in it.
+  claim identical(@exchanges.row((replay.plan.recording, replay.plan.session, index)), some(result))
+
   @exchanges.get((replay.plan.recording, replay.plan.session, index))
     else panic("a recording is kept while it has replays")
 }
@@ -63,6 +67,16 @@ pub fn State.exchange(self, replay: Replay, index: Int) -> Exchange {
 pub fn State.progress_of(self, replay_id: Str) -> Progress {
   @progress.get(replay_id) else panic("every replay has its progress")
 }
+
+// Whether a turn has the key and the time of the replay's exchange at its index.
+pub spec fn State.is_turn_of(self, replay: Replay, turn: Turn) -> Bool {
+  @exchanges.row((replay.plan.recording, replay.plan.session, turn.index)) is some(recorded)
+    and key_of(recorded.request, replay.plan) == turn.key
+    and recorded.ended_at == turn.ended_at
+}
+
+// The result is optional only so that a proof needn't show that the JSON parser returns.
+fn key_of(request: Request, plan: Plan) -> Text? { causal_key.of(request, plan.key_places()) }
 
 pub State is saved_state.Stored {
   keeps_files = true
@@ -184,9 +198,22 @@ pub State is saved_state.Stored {
     kept_divergence = tx.keeps_rule("a final divergence never gives way", stays_final)
     proved require kept_divergence
 
-    // This is about all the rows, so it's proved and never run.
+    // These would be slow to check, so they're proved and never run.
     if not tx.skips_proof {
       proved require if tally.adds_up(before) { tally.adds_up(after) }
+      proved require opens_with_right_keys(before, after)
+    }
+  }
+}
+
+// An exchange is opened with its own request's key, and keeps that until it's closed.
+spec fn opens_with_right_keys(before: State, after: State) -> Bool {
+  every id: Text {
+    if after.progress.row(id) is some(now) {
+      every turn in now.open {
+        (before.progress.row(id) is some(was) and was.open.has(turn))
+          or (after.replays.row(id) is some(replay) and after.is_turn_of(replay, turn))
+      }
     }
   }
 }
