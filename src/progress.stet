@@ -84,6 +84,11 @@ pub fn Progress.due_turn(self, index: Int) -> Turn? {
 }
 
 pub fn Progress.due_indexes(self) -> List<Size> {
+  claim every index: Size { result.has(index) == (@due_turn(index) is not none) }
+
+  // The earliest open exchange never waits, so a replay that has any open has one due.
+  claim if @open.first() is some(turn) { result.has(turn.index) }
+
   @open.map(turn => turn.index).filter(index => @due_turn(index) is not none)
 }
 
@@ -97,6 +102,11 @@ pub fn Progress.close(edit self, index: Size, has_diverged: Bool) {
 
   claim @opened_count == old @opened_count and @open.size == old @open.size - 1
   claim @divergence_count == old @divergence_count + Int(has_diverged)
+
+  // Any other that was due may be under way, and stays due.
+  claim every other: Size {
+    if other != index and (old self).due_turn(other) is not none { @due_turn(other) is not none }
+  }
 
   // The first divergence is the earliest in recording order, and not the first to come back.
   claim @first_divergence

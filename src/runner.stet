@@ -44,9 +44,14 @@ pub fn add_jobs(edit router: http.Router<Text>) {
 }
 
 pub fn start(edit state: State, edit tx: Tx, id: Str, replay: Replay) {
+  // Each exchange that's due at the start gets a job.
+  claim every index: Size {
+    if is_due(state, id, index) { is_job_added(id, index) }
+  }
+
   var progress = Progress()
   open_exchanges(state, replay, edit progress)
-  for index in progress.due_indexes() { Checks {}.add(edit tx, id, Check { replay: id, index }) }
+  add_jobs_for(edit tx, id, progress, were_due: [])
   state.replays.insert(id, replay)
   state.progress.insert(id, progress)
   proof tally.unchecked_add_nothing(state.verdicts, id, 0, state.progress_of(id).opened_count)
@@ -82,6 +87,34 @@ pub fn last_failure(queues: jobs.Snapshot, id: Str) -> Text? {
     .first_where(job => job.value.replay == id)?.last_error
 }
 
+pub fn job_count(tx: Tx, id: Str) -> Int { Checks {}.count_for(tx, id) }
+
+spec fn is_due(state: State, id: Str, index: Size) -> Bool {
+  state.progress.row(id) is some(progress) and progress.due_turn(index) is not none
+}
+
+spec fn is_job_added(id: Str, index: Size) -> Bool { add_job(_, id, index) returned _ }
+
+// Adds a job for each exchange that has become due.
+pub fn add_jobs_for(edit tx: Tx, id: Str, progress: Progress, were_due: [Size]) {
+  claim every index: Size {
+    is_job_added(id, index) == (progress.due_turn(index) is not none and not were_due.has(index))
+  }
+
+  due = progress.due_indexes()
+  for done, index in due {
+    invariant every other: Size {
+      is_job_added(id, other) == (due[..done].has(other) and not were_due.has(other))
+    }
+
+    if not were_due.has(index) { add_job(edit tx, id, index) }
+  }
+}
+
+fn add_job(edit tx: Tx, id: Str, index: Size) {
+  Checks {}.add(edit tx, id, Check { replay: id, index })
+}
+
 fn open_exchanges(state: State, replay: Replay, edit progress: Progress) {
   // It only adds to the open exchanges, and leaves one open unless the session is at its end.
   claim every index: Int {
@@ -89,6 +122,10 @@ fn open_exchanges(state: State, replay: Replay, edit progress: Progress) {
   }
 
   claim (old progress).open.is_prefix_of(progress.open)
+  claim every index: Size {
+    if (old progress).due_turn(index) is not none { progress.due_turn(index) is not none }
+  }
+
   claim progress.opened_count - progress.open.size
     == old progress.opened_count - old progress.open.size
   claim progress.first_divergence == old progress.first_divergence
@@ -173,6 +210,18 @@ fn save_verdict(edit state: State, edit tx: Tx, job: Check, answer: Finding?) {
     state.verdicts.row((job.replay, job.index)) is some(saved) and identical(saved.finding, found)
   }
 
+  // The exchanges that are due afterward are just those that keep their job and those that get one.
+  claim if answer is not none and (old state).replays.row(job.replay) is not none {
+    every index: Size {
+      if is_due(old state, job.replay, index) {
+        is_due(state, job.replay, index) == (index != job.index)
+          and not is_job_added(job.replay, index)
+      } else {
+        is_due(state, job.replay, index) == is_job_added(job.replay, index)
+      }
+    }
+  }
+
   Check { replay: id, index } = job
   finding = answer else return
   replay = state.replays.get(id) else return
@@ -187,18 +236,16 @@ fn save_verdict(edit state: State, edit tx: Tx, job: Check, answer: Finding?) {
   were_due = progress.due_indexes()
   progress.close(index, has_diverged: finding is not :matched)
   open_exchanges(state, replay, edit progress)
-  for due in progress.due_indexes() {
-    if not were_due.has(due) { Checks {}.add(edit tx, id, Check { replay: id, index: due }) }
-  }
+  add_jobs_for(edit tx, id, progress, were_due)
 
   // The count of divergences goes up by this verdict alone.
-  spec earlier = (old state).verdicts
-  proof tally.unchecked_add_nothing(
-    earlier,
-    id,
-    (old state).progress_of(id).opened_count,
-    progress.opened_count,
-  )
-  proof tally.one_more_verdict(earlier, state.verdicts, id, index, progress.opened_count)
+  prove if tally.adds_up(old state) {
+    progress.divergence_count == tally.divergences_before(state.verdicts, id, progress.opened_count)
+  } by {
+    (earlier, opened_count) = ((old state).verdicts, (old state).progress_of(id).opened_count)
+    tally.unchecked_add_nothing(earlier, id, opened_count, progress.opened_count)
+    tally.one_more_verdict(earlier, state.verdicts, id, index, progress.opened_count)
+  }
+
   state.progress.put(id, progress)
 }

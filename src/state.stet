@@ -7,6 +7,7 @@ import ./causal_key
 import ./exchange { Exchange, Request }
 import ./plan { Plan }
 import ./progress { Progress, Turn }
+import ./runner
 import ./tally
 import ./verdict { Verdict }
 
@@ -168,6 +169,13 @@ pub State is saved_state.Stored {
 
     kept_going_on = tx.keeps_rule("a replay never reopens an exchange", only_goes_on)
     proved require kept_going_on
+
+    // A proof can't see into the queue, so the claims in runner.stet end at its `add`.
+    has_its_jobs = progress.all_changes(before.progress, (id, _, now) => {
+      runner.job_count(tx, id) == (now?.due_indexes().size else 0)
+    })
+
+    tx.guard_rule("a replay has as many jobs as it has exchanges that are due", has_its_jobs)
 
     // Together, these two make the reported divergence the earliest.
     none_is_earlier = verdicts.all_changes(before.verdicts, ((id, index), _, now) => {

@@ -51,13 +51,19 @@ fn settle(edit state: State, index: Size, key: Str, finding: Finding) {
   close(edit state, index, finding is not :matched)
 }
 
-fn is_allowed(make_edit: fn(edit State)) -> Bool {
-  before = running()
+// Returns the rule that a change breaks, if it leaves a job for each due exchange but those listed.
+fn broken_rule(before: State, make_edit: fn(edit State), jobless: [Size] = []) -> Text? {
   var after = copy before, tx = saved_state.fake_tx("ann", now)
   make_edit(edit after)
+  if after.progress.get("r") is some(progress) {
+    runner.add_jobs_for(edit tx, "r", progress, jobless)
+  }
+
   saved_state.run_rules(before, after, edit tx)
-  tx.broken_rule is none
+  (tx.broken_rule?.text()).map(line => copy Str(line))
 }
+
+fn is_allowed(make_edit: fn(edit State)) -> Bool { broken_rule(running(), make_edit) is none }
 
 test "a recording never changes, and is kept while it has replays" {
   expect is_allowed(state => state.recordings.insert("tuesday", recording("two")))
@@ -105,12 +111,15 @@ test "an exchange that has a verdict is closed, and stays closed" {
   reopened.close(2, true)
   expect is_allowed(state => state.progress.put("r", reopened))
 
-  var before = running(), tx = saved_state.fake_tx("ann", now)
+  var before = running()
   settle(edit before, 0, "a", :matched)
-  var after = copy before
-  after.progress.put("r", reopened)
-  saved_state.run_rules(before, after, edit tx)
-  expect tx.broken_rule?.text() == "a replay never reopens an exchange"
+  expect broken_rule(before, state => state.progress.put("r", reopened))
+    == "a replay never reopens an exchange"
+}
+
+test "an exchange that's due can't be left without a job" {
+  expect broken_rule(running(), state => settle(edit state, 0, "a", :matched), jobless: [1])
+    == "a replay has as many jobs as it has exchanges that are due"
 }
 
 test "the first divergence is the earliest, and is a divergence" {
@@ -126,7 +135,7 @@ test "the first divergence is the earliest, and is a divergence" {
 }
 
 test "a divergence is final once each earlier exchange has a verdict, and then it stays" {
-  var before = running(), tx = saved_state.fake_tx("ann", now)
+  var before = running()
   for index in 0..2 {
     expect not before.progress_of("r").has_final_divergence()
     settle(edit before, Size(index), "a", :matched)
@@ -136,10 +145,9 @@ test "a divergence is final once each earlier exchange has a verdict, and then i
 
   // To get past the other rules, this takes a divergence that the progress had overlooked.
   put_verdict(edit before, 1, "a", diverged)
-  var moved = Progress(), after = copy before
+  var moved = Progress()
   for key in ["a", "a", "b", "c"] { moved.open_next(key, now) }
   for index in 0..3 { moved.close(Size(index), index > 0) }
-  after.progress.put("r", moved)
-  saved_state.run_rules(before, after, edit tx)
-  expect tx.broken_rule?.text() == "a final divergence never gives way"
+  expect broken_rule(before, state => state.progress.put("r", moved))
+    == "a final divergence never gives way"
 }
