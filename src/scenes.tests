@@ -3,7 +3,7 @@ import json
 import server/scenarios { Reply, TestClient, as_user, becomes_true, peer_address }
 import ./main
 
-const token = "a-token-for-the-tests"
+pub const token = "a-token-for-the-tests"
 
 pub fn with_server(scene: fn()) {
   settings: [Str] = ["OPERATOR_TOKENS=ann:{token}", "UPSTREAMS={peer_address("live")}"]
