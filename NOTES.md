@@ -48,7 +48,8 @@ Replaying
 - A replay has at most 64 requests under way, and doesn't keep the recording's pauses.
 - Any status is a reply, even 429 or 503, and redirects aren't followed.
 - A request that can't reach the upstream gets no verdict. It's tried again for as long as it takes,
-  and the report has `retrying_because`.
+  and the report has `retrying_because`. So is one that the HTTP client refuses to send, if an
+  upload let it through. That replay never ends, so delete it and upload a mended recording.
 - A request that was sent and got no whole reply is a divergence at `/status`, with the reason in
   `no_reply`. That includes a body of over 16 MiB, and taking 60 s longer than in the recording.
 - `led_up_to_it` has the 20 exchanges before the divergence and the last 20 with its key, as they

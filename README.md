@@ -85,20 +85,36 @@ Requests that overlapped in the recording are sent together, unless they have th
 other waits for the replies that came before it. NOTES.md has the finer rules.
 
 ## What's proved, and what's tested
+The proofs take the library's word for how its store, its queue of jobs and its HTTP client work.
+
 Proved:
 - A reply's fields match the recorded ones if they differ only in volatile fields, and not
-  otherwise. The path that's reported is one where they do differ. Reading a reply into fields,
-  parsing the volatile paths and showing the two values are only tested.
+  otherwise. The path that's reported is one where they do differ. Reading a reply's bytes into
+  fields, parsing the volatile paths and showing the two values are only tested.
+- A job sends its own exchange's request to its replay's upstream. What comes back is judged against
+  that exchange's recorded reply, and the finding is saved under that exchange's index.
 - An exchange is never due to be sent once it has a verdict, or while an earlier one of its key has
-  none. Only a due exchange gets a verdict, which then never changes. That an exchange is due is
-  checked each time that it's sent. Finding a request's key, and numbering its position, are only
-  tested.
-- The divergence that's saved as the first is the earliest in recording order of those with a
-  verdict. Building the report from it is only tested.
+  none. Its key is the one that its own request gives. Only a due exchange gets a verdict, which
+  then never changes. That an exchange is due is checked each time that it's sent. Reading a key out
+  of a request, numbering its position and sorting an upload into recording order are only tested.
+- Starting a replay and saving a verdict add a job for just the exchanges that have become due, and
+  a replay that's running always has one that's due. That the queue then runs each job, and that
+  every request which an upload accepts can be sent, are only tested.
+- `status` is `matched` just when every exchange of the session has a verdict and none diverged, and
+  `running` just while one has no verdict. `divergence_count` is the number that diverged.
+- `first_divergence` is the earliest in recording order of those with a verdict. `is_final` is true
+  just when every earlier exchange has a verdict, and from then on no other takes its place. Its
+  other fields, and sending the report as JSON, are only tested.
 
-Checked on every change to the data: a recording and a replay's plan never change, and a recording
-is kept while it has replays.
+The last two hold for data that this server has written, starting from an empty folder. Nothing
+checks them of data that was changed by other means.
+
+Checked on every change to the data: a recording and a replay's plan never change, a recording is
+kept while it has replays, and a session's count is that of its exchanges. Whenever a replay's
+progress changes, it has to have as many jobs as it has exchanges that are due. The runtime refuses
+a connection to anything but `UPSTREAMS`.
 
 Only tested: that a replay resumes and checks every exchange after a kill, a power loss, a full disk
-or an outage; that overlapping requests are sent together; recording; the log; and that only
-operators get in and only listed upstreams are called.
+or an outage, with one key under way or several; that overlapping requests are sent together;
+recording; the log; that only operators get in, and strangers can't tell what's stored; and that no
+token or recorded body is logged.
