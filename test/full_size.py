@@ -27,12 +27,15 @@ class Upstream(http.server.BaseHTTPRequestHandler):
 
     def do_GET(self):
         heard[self.path] += 1
+        self.rfile.read(int(self.headers.get("content-length", 0)))
         is_ours = self.headers["authorization"] == f"Bearer {UPSTREAM_TOKEN}"
         body = bodies.get(self.path, "").encode()
         self.send_response_only(200 if is_ours else 401)
         self.send_header("content-length", len(body))
         self.end_headers()
         self.wfile.write(body)
+
+    do_POST = do_GET
 
     def log_message(self, *_):
         pass
@@ -44,6 +47,7 @@ class UpstreamServer(http.server.ThreadingHTTPServer):
 
 def start():
     settings = {"OPERATOR_TOKENS": f"ann:{TOKEN}", "UPSTREAMS": UPSTREAM, "UPSTREAM_TOKEN": UPSTREAM_TOKEN}
+    settings["STET_MEMORY"] = "1G"  # what README.md asks for
     server = subprocess.Popen([os.environ["PROGRAM"]], env=os.environ | settings, stdout=subprocess.PIPE)
     assert server.stdout.readline(), "the server didn't start"
     return server
@@ -59,20 +63,20 @@ def call(method, path, body=None, status=200):
     return text
 
 
-def line(session, path, second, reply=""):
+def line(session, path, second, reply="", posted=""):
     start, end = (time.strftime("%Y-%m-%dT%H:%M:%SZ", time.gmtime(it)) for it in (second, second + 1))
     exchange = {
         "session": session,
         "started_at": start,
         "ended_at": end,
-        "request": {"method": "GET", "path": path},
+        "request": {"method": "GET", "path": path} | ({"method": "POST", "body": {"text": posted}} if posted else {}),
         "reply": {"status": 200} | ({"body": {"text": reply}} if reply else {}),
     }
     return json.dumps(exchange, separators=(",", ":")) + "\n"
 
 
-def start_replay(recording, volatile=()):
-    plan = {"recording": recording, "session": "s", "upstream": UPSTREAM, "causal_key": ["/path/0"], "volatile": volatile}
+def start_replay(recording, volatile=(), key="/path/0"):
+    plan = {"recording": recording, "session": "s", "upstream": UPSTREAM, "causal_key": [key], "volatile": volatile}
     return "/replays/" + json.loads(call("POST", "/replays", json.dumps(plan), 202))["id"]
 
 
@@ -149,6 +153,27 @@ def largest_reply_is_compared():
     assert len(json.loads(call("GET", f"{replay}/verdicts/0"))["differences"]) == 1
 
 
+def write_with_densest_reply_is_sent_once():
+    count = (MAX_BYTES - 1_000) // 2
+    bodies["/dense"] = "[" + "0," * count + "1]"
+    call("PUT", "/recordings/dense", line("s", "/dense", 0, "[" + "0," * count + "0]", posted="{}"), 201)
+    replay = start_replay("dense")
+    assert report_when_done(replay)["first_divergence"]["path"] == f"/body/{count}"
+    assert heard["/dense"] == 1
+    call("DELETE", replay, status=204)
+    call("DELETE", "/recordings/dense", status=204)
+
+
+def write_before_densest_request_is_sent_once():
+    posted = '{"readings":[' + "0," * ((MAX_BYTES - 1_000) // 2) + '0],"order":7}'
+    recording = line("s", "/small", 0, posted="{}") + line("s", "/readings", 1, posted=posted)
+    call("PUT", "/recordings/readings", recording, 201)
+    replay = start_replay("readings", key="/body/order")
+    assert report_when_done(replay)["status"] == "matched"
+    assert json.loads(call("GET", f"{replay}/verdicts"))["items"][1]["key"] == "7"
+    assert heard["/small"] == heard["/readings"] == 1
+
+
 def largest_reply_is_recorded():
     bodies["/recorded"] = "x" * MAX_BYTES
     call("PUT", "/recorders/shop", json.dumps({"upstream": UPSTREAM, "is_on": True}))
@@ -159,7 +184,13 @@ def largest_reply_is_recorded():
 threading.Thread(target=UpstreamServer(("127.0.0.1", PORT + 1), Upstream).serve_forever, daemon=True).start()
 server = start()
 try:
-    for check in (long_replay_survives_a_kill, largest_reply_is_compared, largest_reply_is_recorded):
+    for check in (
+        long_replay_survives_a_kill,
+        largest_reply_is_compared,
+        write_with_densest_reply_is_sent_once,
+        write_before_densest_request_is_sent_once,
+        largest_reply_is_recorded,
+    ):
         began = time.monotonic()
         check()
         print(f"{check.__name__}: {time.monotonic() - began:.1f} s", flush=True)
