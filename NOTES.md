@@ -3,7 +3,8 @@
 ## Open questions
 - **Is an exchange that was in flight at a crash or a shutdown sent again?** It has no verdict, so
   it is. The upstream may then get a write twice, and its second answer may be reported as a
-  divergence. No idempotency key is added, since that would change the recorded request.
+  divergence. No idempotency key is added, since that would change the recorded request. The same
+  goes for one whose check runs out of memory, which is sent again until there's room.
 - **Does a replay stop at its first divergence?** No. SPEC.md says that it sends each recorded
   request, so it goes on to the end, writes included. Deleting the replay stops it.
 - **Are recorded credentials replayed?** No. They belong to staging, and may belong to a person. So

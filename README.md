@@ -17,6 +17,9 @@ upstream, and reports the first divergence.
 | `UPSTREAM_TOKEN` | Optional. It's sent as a bearer token to each of those, which must then be https or local |
 | `HOST`, `PORT`, `DATA` | Where it listens and keeps its data. The defaults are 127.0.0.1, 8080 and ./data |
 
+Give it at least 1 GiB of memory, which is enough to compare the largest replies. It also holds what
+it stores in memory, so add twice the size of that.
+
 ## An example
 With the old upstream on port 9001 and the new one on 9002:
 

@@ -14,11 +14,10 @@ const max_key_bytes = 1_000
 // same key, since a path or a header can only have the string.
 pub fn of(request: Request, places: [FieldPath]) -> Text {
   if places.is_empty() { return no_key }
-  tree = fields.of_request(request)
+  message = fields.of_request(request)
   for place in places {
-    field = tree.at(place) else continue
-    :scalar(value) = field.content else continue
-    if value == "null" or value == `""` { continue }
+    value = message.value_at(place) else continue
+    if value is "null" | `""` or value.bytes.first() is some('{' | '[') { continue }
     key = json.unquote(value) else value
 
     // The store limits the size of an index's keys.

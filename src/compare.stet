@@ -1,5 +1,5 @@
 // Finds where a live reply differs from the recorded one, outside the volatile fields.
-import ./fields { Content, Field, FieldPath }
+import ./fields { Children, Content, Field, FieldPath }
 import ./pointers { Pattern, Step }
 
 // Whether one of the patterns names the field at `path`, or a field that it's inside.
@@ -16,8 +16,10 @@ spec fn covers(pattern: [Step], path: [Text]) -> Bool {
 
 // This is none if there's no field at `path`.
 spec fn content_at(field: Field?, path: [Text]) -> Content? {
+  decreases path.size
+
   some(here) = field else return none
-  if path.size == 0 { here.content } else { content_at(here.children.get(path[0]), path[1..]) }
+  if path.size == 0 { here.content() } else { content_at(here.children().get(path[0]), path[1..]) }
 }
 
 pub spec fn is_difference(
@@ -38,8 +40,8 @@ spec fn is_reported(found: [FieldPath], path: [Text]) -> Bool {
 // is one difference, whatever is inside it.
 // allow(may-not-terminate): each call goes a level down a tree, whose depth the parser limits.
 pub fn differences(
-  recorded: read Field?,
-  live: read Field?,
+  recorded: Field?,
+  live: Field?,
   volatile: [Pattern],
   most: Size,
 ) -> List<FieldPath> {
@@ -56,23 +58,28 @@ pub fn differences(
   }
 
   if most == 0 or volatile.any(pattern => pattern.is_empty()) { return [] }
-  if recorded?.content != live?.content { return [[]] }
+  if recorded?.content() != live?.content() { return [[]] }
   some(old_field) = recorded else return []
   some(new_field) = live else return []
 
-  names = names_in_either(old_field, new_field)
+  (old_children, new_children) = (old_field.children(), new_field.children())
   var found = List<FieldPath>()
-  for done, name in names {
+  for position in 0..old_children.size() + new_children.size() {
     invariant every path in found { is_difference(recorded, live, volatile, path) }
     invariant every path: FieldPath {
       if path.size > 0
-          and names[..done].has(path[0])
+          and (any done in 0..position {
+            name_in_either(old_children, new_children, done) == path[0]
+          })
           and is_difference(recorded, live, volatile, path) {
         is_reported(found, path)
       }
     }
 
-    found.append(differences_in_child(old_field, new_field, name, volatile, most - found.size))
+    name = name_in_either(old_children, new_children, position) else continue
+    found.append(
+      differences_in_child(old_children, new_children, name, volatile, most - found.size)
+    )
     if found.size == most { return found }
   }
 
@@ -80,34 +87,44 @@ pub fn differences(
 }
 
 fn differences_in_child(
-  recorded: Field,
-  live: Field,
+  recorded: Children,
+  live: Children,
   name: Str,
   volatile: [Pattern],
   most: Size,
 ) -> List<FieldPath> {
   proved require every pattern in volatile { pattern.size > 0 }
   claim result.size <= most
-  claim every path in result { is_difference(recorded, live, volatile, path) }
+  claim every path in result { is_difference_below(recorded, live, volatile, path) }
   claim if result.size < most {
     every path: FieldPath {
-      if path.size > 0 and path[0] == name and is_difference(recorded, live, volatile, path) {
+      if is_difference_below(recorded, live, volatile, path) and path[0] == name {
         is_reported(result, path)
       }
     }
   }
 
-  inside = patterns_inside(volatile, name)
-  inner = differences(recorded.children.get(name), live.children.get(name), inside, most)
+  inner = differences(recorded.get(name), live.get(name), patterns_inside(volatile, name), most)
   inner.map(path => [name] + path)
 }
 
-fn names_in_either(first: Field, second: Field) -> List<Text> {
-  claim every name: Text {
-    result.has(name) == (first.children.has(name) or second.children.has(name))
-  }
+spec fn is_difference_below(
+  recorded: Children,
+  live: Children,
+  volatile: [Pattern],
+  path: [Text],
+) -> Bool {
+  path.size > 0
+    and not is_volatile(volatile, path)
+    and content_at(recorded.get(path[0]), path[1..]) != content_at(live.get(path[0]), path[1..])
+}
 
-  first.children.keys() + second.children.keys().filter(name => not first.children.has(name))
+// Counts through the first's names and then the second's, with none for one that has come up
+// before.
+fn name_in_either(first: Children, second: Children, position: Size) -> Text? {
+  if position < first.size() { return first.name_at(position) }
+  name = second.name_at(position - first.size())
+  if first.get(name) is none { name } else { none }
 }
 
 // Returns the patterns that reach into the child called `name`, as they're seen from that child.

@@ -6,8 +6,8 @@ fn reply(body: Str) -> Reply { Reply { status: 200, body: :text(body) } }
 fn paths(recorded: Reply, live: Reply, volatile: [Str] = [], most: Size = 100) -> List<Text> {
   patterns =
     volatile.map(it => pointers.parse_pattern(it, fields.reply_parts) else panic("bad pointer"))
-  differences(fields.of_reply(recorded), fields.of_reply(live), patterns, most)
-    .map(path => pointers.format(path))
+  (was, now) = (fields.of_reply(recorded), fields.of_reply(live))
+  differences(was.root(), now.root(), patterns, most).map(path => pointers.format(path))
 }
 
 fn body_paths(recorded: Str, live: Str, volatile: [Str] = []) -> List<Text> {

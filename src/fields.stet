@@ -1,13 +1,22 @@
 // A request or a reply as a tree of fields, so that one kind of path can name any part of it.
-import json
-import ./exchange { Body, Headers, Reply, Request }
+import json { Json }
+import ./exchange { Body, Reply, Request }
+
+// A request or a reply, whose fields are found from its `root`.
+pub type Message { parts: Map<Text, Part> }
+
+type Part = json(json.Doc) | opaque(Body)
+
+// A field only points into its message, and its children are listed when they're asked for. A tree
+// that held them all would take some 100 times the memory of a body like [0,0,0].
+pub type Field = whole(read Message) | node(json.Node) | opaque(read Body)
 
 // What a field holds, apart from its children. A `scalar` is JSON text, in which a string has only
 // one spelling and a number is as it was written. An `opaque` body is one that has no fields.
 pub type Content = object | list | scalar(Text) | opaque(Body)
 
 // A list's items are named by their indexes.
-pub data Field { content: Content, children: Map<Text, Field> = Map() }
+pub type Children = members(Map<Str, Field>) | items(list: json.Node, count: Size)
 
 // The names that lead from the top of a tree to one field.
 pub type FieldPath = List<Text>
@@ -16,57 +25,137 @@ pub const reply_parts: List<Text> = ["status", "body", "headers"]
 pub const request_parts: List<Text> = ["path", "query", "body", "headers"]
 
 // The parts are in the order that their differences are reported.
-pub fn of_reply(reply: Reply) -> Field {
-  object([
-    ("status", Field { content: :scalar("{reply.status}") }),
-    ("body", of_body(reply.body)),
-    ("headers", of_headers(reply.headers)),
-  ])
+pub fn of_reply(reply: Reply) -> Message {
+  var parts = Map<Text, Part>()
+  parts["status"] = of_value(reply.status)
+  parts["body"] = of_body(reply.body)
+  parts["headers"] = of_value(reply.headers)
+  Message { parts }
 }
 
-pub fn of_request(request: Request) -> Field {
+pub fn of_request(request: Request) -> Message {
   (path, query) = request.path.cut('?')
-  object([
-    ("path", list(path.trim_prefix("/").split('/').map(segment => string(decoded(segment))))),
-    ("query", of_query(query else "")),
-    ("body", of_body(request.body)),
-    ("headers", of_headers(request.headers)),
-  ])
+  var parts = Map<Text, Part>()
+  parts["path"] = of_value(path.trim_prefix("/").split('/').map(segment => decoded(segment)))
+  parts["query"] = of_value(parameters_in(query else ""))
+  parts["body"] = of_body(request.body)
+  parts["headers"] = of_value(request.headers)
+  Message { parts }
 }
 
-pub fn Field.at(self, path: [Text]) -> read Field? {
-  name = path.first() else return self
-  (try @children.get(name)).at(path[1..])
+pub fn Message.root(self) -> Field { :whole(self) }
+
+pub fn Field.content(self) -> Content {
+  match self {
+    :whole(_) => :object
+    :opaque(body) => :opaque(body)
+    :node(node) => match node.value() {
+      :object(_) => :object
+      :list(_) => :list
+      :null | :bool(_) | :number(_) | :text(_) => :scalar(node.json())
+      :missing | :raw => panic("the whole document was parsed")
+    }
+  }
+}
+
+pub fn Field.children(self) -> Children {
+  var members = Map<Str, Field>()
+  match self {
+    :whole(message) => for name, part in message.parts { members[name] = part.field() }
+    :opaque(_) => {}
+    :node(node) => match node.value() {
+      :list(items) => return :items(node, items.count())
+      :object(all) => for member in all { members[member.name] = :node(member.value) }
+      else => {}
+    }
+  }
+
+  :members(members)
+}
+
+pub fn Children.size(self) -> Size {
+  match self {
+    :members(members) => members.size
+    :items(_, count) => count
+  }
+}
+
+pub fn Children.name_at(self, position: Size) -> Text {
+  match self {
+    :members(members) => members.key_at(position)
+    :items(_, _) => "{position}"
+  }
+}
+
+pub fn Children.get(self, name: Str) -> Field? {
+  // Going through the names misses no child.
+  claim if result is not none {
+    any position in 0..@size() { @name_at(position) == name }
+  }
+
+  match self {
+    :members(members) => members.get(name)
+    :items(list, count) => {
+      index = try Size.of(try name.to_int())
+      if index < count and @name_at(index) == name { :node(list.item(index)) } else { none }
+    }
+  }
+}
+
+// Returns the JSON of the field at `path`, or none if there isn't one.
+pub fn Message.value_at(self, path: [Text]) -> Text? { @root().values_at([path])[0] }
+
+// Like `value_at`, for many paths. Those that are in the fields' order take just one pass.
+pub fn Message.values_at(self, paths: [FieldPath]) -> List<Text?> {
+  @root().values_at(paths.map(path => path[..]))
+}
+
+// allow(may-not-terminate): each call has shorter paths.
+fn Field.values_at(self, paths: [[Text]]) -> List<Text?> {
+  children = @children()
+  var values = List<Text?>()
+  for group in paths.chunks_by(path => path.first()) {
+    if group[0].is_empty() {
+      values.grow_by(group.size, @json())
+    } else if children.get(group[0][0]) is some(child) {
+      values.append(child.values_at(group.map(path => path[1..])))
+    } else {
+      values.grow_by(group.size, none)
+    }
+  }
+
+  values
 }
 
 // An opaque body is written as it is in a recording.
-pub fn Field.json(self) -> Text {
-  match @content {
-    :scalar(text) => text
+fn Field.json(self) -> Text {
+  match self {
+    :whole(_) => panic("a path leads to one of a message's parts")
+    :node(node) => node.json()
     :opaque(body) => json.encode(body)
-    :list => "[" + @children.map((_, item) => item.json()).join(",") + "]"
-    :object => {
-      members = @children.map((name, member) => "{json.quote(name)}:{member.json()}")
-      "\{" + members.join(",") + "}"
-    }
   }
 }
 
-fn of_headers(headers: Headers) -> Field {
-  object(headers.map((name, value) => (name, string(value))))
+fn Part.field(self) -> Field {
+  match self {
+    :json(document) => :node(document.root())
+    :opaque(body) => :opaque(body)
+  }
+}
+
+fn of_value<T: Json>(value: T) -> Part {
+  :json(json.parse(json.encode(value)) catch _ { panic("what's encoded can be parsed") })
 }
 
 // If a parameter is repeated, this has its first value.
-fn of_query(query: Str) -> Field {
-  var parameters = Map<Text, Field>()
+fn parameters_in(query: Str) -> Map<Text, Text> {
+  var parameters = Map<Text, Text>()
   for parameter in query.replace("+", " ").split('&') {
     (name, value) = parameter.cut('=')
-    if value is some(text) {
-      _ = parameters.get_or_insert(decoded(name), string(decoded(text)))
-    }
+    if value is some(text) { _ = parameters.get_or_insert(decoded(name), decoded(text)) }
   }
 
-  Field { content: :object, children: parameters }
+  parameters
 }
 
 // Text that doesn't decode to UTF-8 stands for itself.
@@ -74,39 +163,13 @@ fn decoded(text: Str) -> Text { text.bytes.percent_decode()?.into_text() else te
 
 // Only a JSON object or list has fields. JSON whose reading would lose something, such as a
 // repeated name or half a surrogate pair, stays opaque too, so that no difference can hide in it.
-fn of_body(body: Body) -> Field {
+fn of_body(body: Body) -> Part {
   bytes = body.bytes()
-  if json_in(bytes) is some(document) { return of_json(document.root()) }
-  Field { content: :opaque(Body.of(bytes)) }
+  if json_in(bytes) is some(document) { :json(document) } else { :opaque(Body.of(bytes)) }
 }
 
 fn json_in(bytes: [u8]) -> json.Doc? {
   if bytes.trim_start().first() is not some('{' | '[') { return none }
   if json.has_lone_surrogate(bytes) { return none }
   json.parse_with(bytes, json.Options { max_depth: 100 }) catch json.Error(_) { none }
-}
-
-// allow(may-not-terminate): each call goes a level down a document, whose depth the parser limits.
-fn of_json(node: json.Node) -> Field {
-  match node.value() {
-    :null | :bool(_) | :number(_) => Field { content: :scalar(node.json()) }
-    :text(text) => string(text)
-    :list(items) => list(items.map(item => of_json(item)))
-    :object(members) => object(members.map(member => (member.name, of_json(member.value))))
-    :missing | :raw => panic("the whole document was parsed")
-  }
-}
-
-fn string(text: Str) -> Field { Field { content: :scalar(json.quote(text)) } }
-
-fn object(take members: List<(Text, Field)>) -> Field {
-  var children = Map<Text, Field>()
-  for (name, member) in take members { children[name] = member }
-  Field { content: :object, children }
-}
-
-fn list(take items: List<Field>) -> Field {
-  var children = Map<Text, Field>()
-  for index, item in take items { children["{index}"] = item }
-  Field { content: :list, children }
 }

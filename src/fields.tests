@@ -1,26 +1,29 @@
-fn body_field(text: Str) -> Field { of_body(:text(text)) }
+fn body_value(body: Body) -> Text? { of_reply(Reply { status: 200, body }).value_at(["body"]) }
+
+fn body_content(body: Body) -> Content { of_body(body).field().content() }
 
 data Sample is json.Json { count: Int?, is_open: Bool, lists: Map<Text, List<Text>> }
 
 test "a JSON body keeps all of its values" (samples: List<Sample?>) {
   text = json.encode(samples)
-  expect body_field(text).json() == text
+  expect body_value(:text(text)) == text
 }
 
 test "a number is never rounded, and a string has one spelling" {
-  expect body_field(` [9007199254740993, 1.0, "\u0041"] `).json() == `[9007199254740993,1.0,"A"]`
+  expect body_value(:text(` [9007199254740993, 1.0, "\u0041"] `)) == `[9007199254740993,1.0,"A"]`
 }
 
 test "a body that can't be read without loss has no fields" {
   too_deep = "[".repeat(101) + "]".repeat(101)
   text: Text =
     each("", "plain", "42", `{"a":1,"a":2}`, `["\ud83d"]`, `{"a":`, "\u{feff}[]", too_deep)
-  expect body_field(text) == Field { content: :opaque(:text(text)) }
+  expect body_content(:text(text)) == :opaque(:text(text))
 }
 
 test "a body is the same whether it was recorded as text or as base64" {
   text = each("plain", `{"a":1}`)
-  expect of_body(:base64(copy text.bytes)) == body_field(text)
+  expect body_content(:base64(copy text.bytes)) == body_content(:text(text))
+  expect body_value(:base64(copy text.bytes)) == body_value(:text(text))
 }
 
 test "a request's path, query, body and headers are fields" {
@@ -31,9 +34,28 @@ test "a request's path, query, body and headers are fields" {
     body: :text(`{"lines":[{"sku":3}]}`),
   })
 
-  expect request.at(["path"])?.json() == `["orders","a/b"]`
-  expect request.at(["query"])?.json() == `{"tag":"x y+","bad":"%ff"}`
-  expect request.at(["body", "lines", "0", "sku"])?.json() == "3"
-  expect request.at(["headers", "x-order"])?.json() == `"7"`
-  expect request.at(["body", "lines", "1"]) is none
+  expect request.value_at(["path"]) == `["orders","a/b"]`
+  expect request.value_at(["query"]) == `{"tag":"x y+","bad":"%ff"}`
+  expect request.value_at(["body", "lines", "0", "sku"]) == "3"
+  expect request.value_at(["headers", "x-order"]) == `"7"`
+  expect request.value_at(["body", "lines", "1"]) is none
+}
+
+test "an item is found only by its index as that's usually written" {
+  reply = of_reply(Reply { status: 200, body: :text("[5,6]") })
+  expect reply.value_at(["body", "1"]) == "6"
+  expect reply.value_at(["body", each("01", "+1", "-0", "-1", "2", "")]) is none
+}
+
+test "values are found for paths in any order" {
+  reply = of_reply(Reply { status: 200, body: :text(`{"a":[5,6]}`) })
+  paths: List<FieldPath> = [
+    ["body", "a", "1"],
+    ["body", "b", "0"],
+    ["body", "a"],
+    ["status"],
+    ["body", "a", "0"],
+  ]
+  expect reply.values_at(paths).map(value => value else "none")
+    == ["6", "none", "[5,6]", "200", "5"]
 }

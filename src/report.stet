@@ -3,7 +3,7 @@ import format
 import json { Json }
 import ./compare
 import ./exchange { Reply, Request }
-import ./fields { Field }
+import ./fields
 import ./pointers
 import ./state { Replay, State, has_diverged }
 import ./tally
@@ -15,25 +15,24 @@ pub Difference is Json
 
 // Returns the first `most` of a finding's differences.
 fn differences(replay: Replay, recorded: Reply, finding: Finding, most: Size) -> List<Difference> {
-  was = fields.of_reply(recorded)
   match finding {
     :matched => []
-    :no_reply(_) => [
-      Difference { path: "/status", recorded: value_at(was, ["status"]), live: none },
-    ]
+    :no_reply(_) => [Difference { path: "/status", recorded: raw("{recorded.status}"), live: none }]
     :differed(_, live) => {
-      now = fields.of_reply(live)
-      compare.differences(was, now, replay.plan.patterns(), most).map(path => Difference {
-        path: pointers.format(path),
-        recorded: value_at(was, path),
-        live: value_at(now, path),
+      (was, now) = (fields.of_reply(recorded), fields.of_reply(live))
+      paths = compare.differences(was.root(), now.root(), replay.plan.patterns(), most)
+      (old_values, new_values) = (was.values_at(paths), now.values_at(paths))
+      List.filled_by(paths.size, at => Difference {
+        path: pointers.format(paths[at]),
+        recorded: raw(old_values[at]),
+        live: raw(new_values[at]),
       })
     }
   }
 }
 
-fn value_at(reply: Field, path: [Text]) -> json.RawJson? {
-  json.RawJson.read_json((try reply.at(path)).json()) else panic("a field is written as JSON")
+fn raw(value: Text?) -> json.RawJson? {
+  json.RawJson.read_json(try value) else panic("a field is written as JSON")
 }
 
 // An exchange as it was recorded.

@@ -18,19 +18,25 @@ pub fn judge(recorded: Reply, outcome: Outcome, volatile: [Pattern]) -> Finding 
   // It matches only if every difference is in a volatile field.
   claim if outcome is :reply(live) and result is :matched {
     every path: FieldPath {
-      not is_difference(fields.of_reply(recorded), fields.of_reply(live), volatile, path)
+      not is_difference(
+        fields.of_reply(recorded).root(),
+        fields.of_reply(live).root(),
+        volatile,
+        path,
+      )
     }
   }
 
   // It differs only if it really does at the path that's reported, which isn't volatile.
   claim if outcome is :reply(live) and result is :differed(path, _) {
-    is_difference(fields.of_reply(recorded), fields.of_reply(live), volatile, path)
+    is_difference(fields.of_reply(recorded).root(), fields.of_reply(live).root(), volatile, path)
   }
 
   match outcome {
     :no_reply(reason) => :no_reply(reason)
     :reply(live) => {
-      found = compare.differences(fields.of_reply(recorded), fields.of_reply(live), volatile, 1)
+      (was, now) = (fields.of_reply(recorded), fields.of_reply(live))
+      found = compare.differences(was.root(), now.root(), volatile, 1)
       if found.first() is some(path) { :differed(path, live) } else { :matched }
     }
   }
