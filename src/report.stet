@@ -13,22 +13,33 @@ import ./verdict { Finding, Verdict }
 pub data Difference { path: Text, recorded: json.RawJson?, live: json.RawJson? }
 pub Difference is Json
 
-// Returns the first `most` of a finding's differences.
-fn differences(replay: Replay, recorded: Reply, finding: Finding, most: Size) -> List<Difference> {
+// Returns the difference that a finding was saved with, without comparing the replies again.
+fn first_difference(recorded: Reply, finding: Finding) -> Difference? {
   match finding {
-    :matched => []
-    :no_reply(_) => [Difference { path: "/status", recorded: raw("{recorded.status}"), live: none }]
-    :differed(_, live) => {
-      (was, now) = (fields.of_reply(recorded), fields.of_reply(live))
-      paths = compare.differences(was.root(), now.root(), replay.plan.patterns(), most)
-      (old_values, new_values) = (was.values_at(paths), now.values_at(paths))
-      List.filled_by(paths.size, at => Difference {
-        path: pointers.format(paths[at]),
-        recorded: raw(old_values[at]),
-        live: raw(new_values[at]),
-      })
+    :matched => none
+    :no_reply(_) => Difference { path: "/status", recorded: raw("{recorded.status}"), live: none }
+    :differed(path, live) => Difference {
+      path: pointers.format(path),
+      recorded: raw(fields.of_reply(recorded).value_at(path)),
+      live: raw(fields.of_reply(live).value_at(path)),
     }
   }
+}
+
+// Returns the first `most` of a finding's differences.
+fn differences(replay: Replay, recorded: Reply, finding: Finding, most: Size) -> List<Difference> {
+  :differed(_, live) = finding else {
+    return if first_difference(recorded, finding) is some(only) { [only] } else { [] }
+  }
+
+  (was, now) = (fields.of_reply(recorded), fields.of_reply(live))
+  paths = compare.differences(was.root(), now.root(), replay.plan.patterns(), most)
+  (old_values, new_values) = (was.values_at(paths), now.values_at(paths))
+  List.filled_by(paths.size, at => Difference {
+    path: pointers.format(paths[at]),
+    recorded: raw(old_values[at]),
+    live: raw(new_values[at]),
+  })
 }
 
 fn raw(value: Text?) -> json.RawJson? {
@@ -85,8 +96,8 @@ pub fn first_divergence(state: State, id: Str, replay: Replay) -> Divergence? {
   index = try progress.first_divergence
   verdict = state.verdicts.get((id, index)) else panic("a divergence has a verdict")
   recorded = state.exchange(replay, index)
-  [difference] = differences(replay, recorded.reply, verdict.finding, 1)
-    else panic("a divergence has a difference")
+  difference =
+    first_difference(recorded.reply, verdict.finding) else panic("a divergence has a difference")
 
   prove if tally.adds_up(state)
       and progress.open.first_where(turn => turn.index <= index) is some(turn) {
