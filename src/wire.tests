@@ -285,3 +285,13 @@ test "a volatile field is found however the JSON is written, and hides no other"
   expect body_divergence(recorded, same, volatile) is none
   expect body_divergence(recorded, changed, volatile) == pointer_to(levels) + "/atom"
 }
+
+test "a volatile field is ignored in JSON that has a byte-order mark or half an emoji" {
+  (recorded, live): (Text, Text) = each(
+    ("\u{feff}" + `{"at":1}`, "\u{feff}" + `{"at":2}`),
+    (`{"at":1,"title":"Tea \ud83c"}`, `{"at":2,"title":"Tea \ud83c"}`),
+    (`{"at":"now"}`, `{"at":"\ud83c"}`),
+  )
+
+  expect body_divergence(recorded, live, ["/body/at"]) is none
+}
