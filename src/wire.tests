@@ -167,11 +167,14 @@ test "JSON values that a careless reader would take for one another all differ" 
   }
 }
 
+type HalfPair = Int where 0xD800 <= it <= 0xDFFF
+
 type Value =
   | null
   | bool(Bool)
   | number(Int)
   | text(Text)
+  | cut_text(Text, HalfPair)
   | list(List<Value>)
   | object(Map<Text, Value>)
 
@@ -180,7 +183,7 @@ fn spaced(token: Str) -> Text { sim.one_of(["", "", " ", "\n", "\r\n\t "]) + tok
 fn unicode_escape(unit: Int) -> Text { `\u` + sim.one_of([unit.hex(4), unit.hex(4).upper_ascii()]) }
 
 // Writes each character in any of the ways that JSON allows.
-fn spelled_string(text: Str) -> Text {
+fn spelled_string(text: Str, end: Str = "") -> Text {
   var out = spaced("\"")
   for character in text.chars {
     code = Int(character)
@@ -199,7 +202,7 @@ fn spelled_string(text: Str) -> Text {
     out.add(sim.one_of(ways))
   }
 
-  out + "\"" + spaced("")
+  out + end + "\"" + spaced("")
 }
 
 // Writes a value with drawn spacing, escapes and order of members.
@@ -209,6 +212,7 @@ fn spelled(value: Value) -> Text {
     :bool(it) => spaced("{it}")
     :number(it) => spaced("{it}") + spaced("")
     :text(it) => spelled_string(it)
+    :cut_text(it, half) => spelled_string(it, end: unicode_escape(half))
     :list(items) => spaced("[") + items.map(item => spelled(item)).join(",") + spaced("]")
     :object(members) => {
       var shuffled = List<Text>()
@@ -228,8 +232,8 @@ type Level =
 
 type Levels = List<Level> where 1 <= it.size <= 3
 
-// Returns a document that has `value` at the bottom of the levels.
-fn document(levels: [Level], value: Value) -> Text {
+// Returns a document that has `value` at the bottom of the levels, and may have a byte-order mark.
+fn document(has_mark: Bool, levels: [Level], value: Value) -> Text {
   var inner = copy value
   for level in reverse levels {
     inner = match level {
@@ -242,7 +246,7 @@ fn document(levels: [Level], value: Value) -> Text {
     }
   }
 
-  spelled(inner)
+  (if has_mark { "\u{feff}" } else { "" }) + spelled(inner)
 }
 
 fn Level.step(self) -> Text {
@@ -256,13 +260,14 @@ fn Level.step(self) -> Text {
 fn pointer_to(levels: [Level]) -> Text { "/body" + levels.map(level => level.step()).join("") }
 
 test "a changed value is reported at its path, however the JSON is written" (
+  has_mark: Bool,
   levels: Levels,
   was: Value,
   now: Value,
 ) {
-  expect body_divergence(document(levels, was), document(levels, was)) is none
+  expect body_divergence(document(has_mark, levels, was), document(has_mark, levels, was)) is none
 
-  found = body_divergence(document(levels, was), document(levels, now))
+  found = body_divergence(document(has_mark, levels, was), document(has_mark, levels, now))
   match (was, now) {
     _ if was == now => expect found is none
     (:list(_), :list(_)) | (:object(_), :object(_)) =>
@@ -272,15 +277,16 @@ test "a changed value is reported at its path, however the JSON is written" (
 }
 
 test "a volatile field is found however the JSON is written, and hides no other" (
+  has_mark: Bool,
   levels: Levels,
   was: Value,
   now: Value,
 ) {
   steps = levels.map(level => sim.one_of([level.step(), level.step(), "/*"]))
   volatile: List<Text> = ["/body" + steps.join("") + "/at"]
-  recorded = document(levels, :object(Map.of_pairs([("at", was), ("atom", :null)])))
-  same = document(levels, :object(Map.of_pairs([("at", now), ("atom", :null)])))
-  changed = document(levels, :object(Map.of_pairs([("at", now), ("atom", :bool(true))])))
+  recorded = document(has_mark, levels, :object(Map.of_pairs([("at", was), ("atom", :null)])))
+  same = document(has_mark, levels, :object(Map.of_pairs([("at", now), ("atom", :null)])))
+  changed = document(has_mark, levels, :object(Map.of_pairs([("at", now), ("atom", :bool(true))])))
 
   expect body_divergence(recorded, same, volatile) is none
   expect body_divergence(recorded, changed, volatile) == pointer_to(levels) + "/atom"
@@ -294,4 +300,9 @@ test "a volatile field is ignored in JSON that has a byte-order mark or half an 
   )
 
   expect body_divergence(recorded, live, ["/body/at"]) is none
+}
+
+test "a byte-order mark that comes or goes is a difference" (levels: Levels, has_mark: Bool) {
+  (recorded, live) = (document(has_mark, levels, :null), document(not has_mark, levels, :null))
+  expect body_divergence(recorded, live, ["/body/*"]) == "/body"
 }
