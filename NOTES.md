@@ -27,8 +27,9 @@
 Comparing
 - A body has fields if it's a JSON object or list, whatever its content type. Spacing, escapes and
   the order of members aren't differences. The order of a list is, and so is 1 against 1.0.
+- JSON may begin with a byte-order mark, but one that comes or goes is a difference at `/body`.
 - Any other body is compared byte for byte, as `/body`. So is JSON that repeats a name, has half a
-  surrogate pair or is over 100 levels deep, and nothing inside such a body can be volatile.
+  surrogate pair in a name or is over 100 levels deep, and nothing inside such a body can be volatile.
 - A volatile field may also be missing on one side. The object that holds it may not.
 - A reply's differences are listed by status, then body, then headers.
 - Header names ignore case, and repeated lines are joined with ", ". Content-Length and the headers

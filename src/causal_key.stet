@@ -18,7 +18,9 @@ pub fn of(request: Request, places: [FieldPath]) -> Text {
   for place in places {
     value = message.value_at(place) else continue
     if value is "null" | `""` or value.bytes.first() is some('{' | '[') { continue }
-    key = json.unquote(value) else value
+
+    // Unquoting would make every half of a surrogate pair the same.
+    key: Text = if json.has_lone_surrogate(value) { value } else { json.unquote(value) else value }
 
     // The store limits the size of an index's keys.
     return if key.size <= max_key_bytes { key } else { "sha256:{codec.hex(sha256.sha256(key))}" }

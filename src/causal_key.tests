@@ -20,3 +20,8 @@ test "long keys stay apart" {
   long = "/orders/" + "a".repeat(50_000)
   expect key(long + "1") != key(long + "2") and key(long).size <= 1_000
 }
+
+test "a key is found after a byte-order mark, and halves of a pair stay apart" {
+  expect key("/orders", "\u{feff}" + `{"order":7}`) == "7"
+  expect key("/orders", `{"order":"\ud83d"}`) != key("/orders", `{"order":"\ud83e"}`)
+}

@@ -5,15 +5,19 @@ import ./exchange { Body, Reply, Request }
 // A request or a reply, whose fields are found from its `root`.
 pub type Message { parts: Map<Text, Part> }
 
-type Part = json(json.Doc) | opaque(Body)
+// A `marked` body is JSON after a byte-order mark. Many readers refuse that, so the mark is
+// content.
+type Part = json(json.Doc) | marked(json.Doc) | opaque(Body)
+
+const byte_order_mark = "\u{feff}"
 
 // A field only points into its message, and its children are listed when they're asked for. A tree
 // that held them all would take some 100 times the memory of a body like [0,0,0].
-pub type Field = whole(read Message) | node(json.Node) | opaque(read Body)
+pub type Field = whole(read Message) | node(json.Node) | marked(json.Node) | opaque(read Body)
 
 // What a field holds, apart from its children. A `scalar` is JSON text, in which a string has only
 // one spelling and a number is as it was written. An `opaque` body is one that has no fields.
-pub type Content = object | list | scalar(Text) | opaque(Body)
+pub type Content = object | list | marked(is_list: Bool) | scalar(Text) | opaque(Body)
 
 // A list's items are named by their indexes.
 pub type Children = members(Map<Str, Field>) | items(list: json.Node, count: Size)
@@ -49,6 +53,7 @@ pub fn Field.content(self) -> Content {
   match self {
     :whole(_) => :object
     :opaque(body) => :opaque(body)
+    :marked(node) => :marked(is_list: node.value() is :list(_))
     :node(node) => match node.value() {
       :object(_) => :object
       :list(_) => :list
@@ -63,7 +68,7 @@ pub fn Field.children(self) -> Children {
   match self {
     :whole(message) => for name, part in message.parts { members[name] = part.field() }
     :opaque(_) => {}
-    :node(node) => match node.value() {
+    :node(node) | :marked(node) => match node.value() {
       :list(items) => return :items(node, items.count())
       :object(all) => for member in all { members[member.name] = :node(member.value) }
       else => {}
@@ -127,11 +132,12 @@ fn Field.values_at(self, paths: [[Text]]) -> List<Text?> {
   values
 }
 
-// An opaque body is written as it is in a recording.
+// A body that's opaque or marked is written as it would be in a recording.
 fn Field.json(self) -> Text {
   match self {
     :whole(_) => panic("a path leads to one of a message's parts")
     :node(node) => node.json()
+    :marked(node) => json.encode(Body.text("{byte_order_mark}{node.json()}"))
     :opaque(body) => json.encode(body)
   }
 }
@@ -139,6 +145,7 @@ fn Field.json(self) -> Text {
 fn Part.field(self) -> Field {
   match self {
     :json(document) => :node(document.root())
+    :marked(document) => :marked(document.root())
     :opaque(body) => :opaque(body)
   }
 }
@@ -162,14 +169,35 @@ fn parameters_in(query: Str) -> Map<Text, Text> {
 fn decoded(text: Str) -> Text { text.bytes.percent_decode()?.into_text() else text }
 
 // Only a JSON object or list has fields. JSON whose reading would lose something, such as a
-// repeated name or half a surrogate pair, stays opaque too, so that no difference can hide in it.
+// repeated name, stays opaque too, so that no difference can hide in it.
 fn of_body(body: Body) -> Part {
   bytes = body.bytes()
-  if json_in(bytes) is some(document) { :json(document) } else { :opaque(Body.of(bytes)) }
+  unmarked = bytes.strip_prefix(byte_order_mark)
+  document = json_in(unmarked else bytes) else return :opaque(Body.of(bytes))
+  if unmarked is none { :json(document) } else { :marked(document) }
 }
 
 fn json_in(bytes: [u8]) -> json.Doc? {
   if bytes.trim_start().first() is not some('{' | '[') { return none }
-  if json.has_lone_surrogate(bytes) { return none }
+  if json.has_lone_surrogate(bytes) and has_half_pair_in_name(bytes) { return none }
   json.parse_with(bytes, json.Options { max_depth: 100 }) catch json.Error(_) { none }
+}
+
+// Half a surrogate pair keeps its escape in a value, but in a name it would be read as U+FFFD.
+fn has_half_pair_in_name(source: [u8]) -> Bool {
+  var string_start: Int? = none, is_escaped = false
+  for at, byte in source {
+    if byte == '"' and not is_escaped {
+      if string_start.take() is some(start) {
+        is_name = source[at + 1..].trim_start().starts_with(":")
+        if is_name and json.has_lone_surrogate(source[start..=at]) { return true }
+      } else {
+        string_start = at
+      }
+    }
+
+    is_escaped = byte == '\\' and not is_escaped
+  }
+
+  false
 }

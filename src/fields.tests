@@ -15,8 +15,16 @@ test "a number is never rounded, and a string has one spelling" {
 
 test "a body that can't be read without loss has no fields" {
   too_deep = "[".repeat(101) + "]".repeat(101)
-  text: Text =
-    each("", "plain", "42", `{"a":1,"a":2}`, `["\ud83d"]`, `{"a":`, "\u{feff}[]", too_deep)
+  text: Text = each(
+    "",
+    "plain",
+    "42",
+    `{"a":1,"a":2}`,
+    `[{"\ud83d":1}]`,
+    `{"a":`,
+    "\u{feff}\u{feff}[]",
+    too_deep,
+  )
   expect body_content(:text(text)) == :opaque(:text(text))
 }
 
@@ -58,4 +66,20 @@ test "values are found for paths in any order" {
   ]
   expect reply.values_at(paths).map(value => value else "none")
     == ["6", "none", "[5,6]", "200", "5"]
+}
+
+test "a body is shown with its byte-order mark, and a string with its half of a pair" {
+  expect body_value(:text("\u{feff}[1]")) == json.encode(Body.text("\u{feff}[1]"))
+  expect body_value(:text(`["a\uD83D"]`)) == `["a\ud83d"]`
+}
+
+test "half a surrogate pair leaves a body opaque just when it's in a name" (
+  name: Text,
+  before: Map<Text, Text>,
+  is_in_name: Bool,
+) {
+  whole = json.quote(name)
+  cut = whole.trim_suffix("\"") + `\ud83d"`
+  member = if is_in_name { "{cut} :{whole}" } else { "{whole} :{cut}" }
+  expect (body_content(:text("[{json.encode(before)},\{{member}}]")) is :opaque(_)) == is_in_name
 }

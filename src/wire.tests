@@ -146,7 +146,7 @@ test "a body that isn't a JSON object or list is compared byte for byte" (
   after: List<u8>,
 ) {
   // None of these can be completed to an object or a list that reads without loss.
-  start: Text = sim.one_of(["x", "1", "\"", "[]x", `{"a":1,"a":2}`, `["\ud83d"]`, "\u{feff}[]"])
+  start: Text = sim.one_of(["x", "1", "\"", "[]x", `{"a":1,"a":2}`, `{"\ud83d":1}`, "\u{feff}[]x"])
   recorded = concat([start, before, if was is some(byte) { [byte] } else { [] }, after])
   live = concat([start, before, if now is some(byte) { [byte] } else { [] }, after])
   expect body_divergence(recorded, live) == if was == now { none } else { some("/body") }
@@ -156,7 +156,7 @@ test "JSON values that a careless reader would take for one another all differ" 
   spellings = `0 -0 0.0 1e999 2e999 1E999 1e-999 9007199254740992 9007199254740993 0.1 null false `
     + `0.10000000000000001 "null" "0" "" "\t" "\u0000" [] {} "[]" [null] {"0":null} {"":null} `
     + `"\u00e9" "e\u0301" "\\u00e9" "\ufffd" "\ud83d" "\ud83e" {"a":1} {"A":1} {"a":2,"a":1} `
-    + `{"a":3,"\u0061":1}`
+    + `{"a":3,"\u0061":1} {"\ud83d":1} {"\ud83e":1} {"\ufffd":1}`
   values = spellings.words().map(text => concat([text])) + [['"', 0xE8, '"'], ['"', 0xE9, '"']]
 
   replies = values.map(value => received(on_wire([], concat(["[", value, "]"]))))
@@ -294,6 +294,7 @@ test "a volatile field is found however the JSON is written, and hides no other"
 
 test "a volatile field is ignored in JSON that has a byte-order mark or half an emoji" {
   (recorded, live): (Text, Text) = each(
+    (`{"at":1,"\ufffd":"\ud83c"}`, `{"at":2,"\ufffd":"\ud83c"}`),
     ("\u{feff}" + `{"at":1}`, "\u{feff}" + `{"at":2}`),
     (`{"at":1,"title":"Tea \ud83c"}`, `{"at":2,"title":"Tea \ud83c"}`),
     (`{"at":"now"}`, `{"at":"\ud83c"}`),
