@@ -7,7 +7,7 @@ import server/scenarios {
 import ./scenes { operator, report_when_done, start_replay, upload, with_server }
 
 // Echoes each request's body, and answers a path that ends in "slow" after a second.
-shared type Shop { version: Int = 1 }
+shared type Shop { version: Int = 1, more_headers: List<(Text, Text)> = [] }
 
 Shop is Peers {
   fn respond(edit self, request: PeerRequest) -> FakeResponse {
@@ -17,7 +17,7 @@ Shop is Peers {
 
     // The second header is one that a recording has to escape.
     headers: List<(Text, Text)> = [("location", "/orders/7"), ("x-name", "caf\u{fffd}")]
-    FakeResponse { status: 201, headers, body, delay_ms }
+    FakeResponse { status: 201, headers: headers + @more_headers, body, delay_ms }
   }
 }
 
@@ -124,5 +124,19 @@ test "only an operator can record, and only a listed upstream" {
     expect anonymous().get("/via/shop/a").status() == 401
     expect operator().get("/via/shop/a/%2e%2e/%2e%2e/b").status() == 400
     expect since.outgoing_calls("").is_empty()
+  })
+}
+
+// The values of the lines that have this name.
+fn lines_named(reply: Reply, name: Str) -> List<Text> {
+  reply.header_text.lines().filter_map(line => line.strip_prefix("{name}: ").map(it => copy it))
+}
+
+test "a service gets each cookie that the upstream sets" {
+  with_server(() => {
+    cookies: List<Text> = ["id=1; Path=/; SameSite=Lax", "cart=2; Path=/cart; SameSite=Strict"]
+    Peers.more_headers = cookies.map(cookie => ("set-cookie", cookie))
+    expect set_recorder(true).status() == 200
+    expect lines_named(service().post("/via/shop/login", "[]"), "set-cookie") == cookies
   })
 }

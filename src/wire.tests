@@ -114,6 +114,11 @@ test "replies match just when each header that isn't volatile has the same value
   expect if found is some(path) { differing.has(path) } else { differing.is_empty() }
 }
 
+test "two cookies that are folded into one line are a difference" {
+  apart = on_wire("Set-Cookie: id=1\r\nSet-Cookie: cart=2\r\n")
+  expect divergence(apart, with_header("set-cookie", "id=1, cart=2")) == "/headers/set-cookie"
+}
+
 fn with_trailer(line: Str) -> List<u8> {
   concat([
     "HTTP/1.1 200 OK\r\nconnection: close\r\ntransfer-encoding: chunked\r\n\r\n0\r\n{line}\r\n",
