@@ -140,3 +140,35 @@ test "a service gets each cookie that the upstream sets" {
     expect lines_named(service().post("/via/shop/login", "[]"), "set-cookie") == cookies
   })
 }
+
+type HeaderName = link | set_cookie | www_authenticate | x_region
+type HeaderLines = List<(HeaderName, u8)> where it.size <= 5
+
+fn HeaderName.spelling(self) -> Text { @name.replace("_", "-") }
+
+// What a client makes of a header's lines. Commas may join them, except for cookies (RFC 9110,
+// 5.3).
+fn as_read(name: HeaderName, values: [Text]) -> List<Text> {
+  if name is :set_cookie { copy values } else { [values.join(", ")] }
+}
+
+test "a service reads the upstream's headers as they were sent, and they match in a replay" (
+  lines: HeaderLines,
+) {
+  set_time_limit(120s)
+  with_server(() => {
+    Peers.more_headers = lines.map(((name, n)) => {
+      (name.spelling(), "n={n}; Expires=Wed, 21 Oct 2037 07:28:00 GMT; SameSite=Lax")
+    })
+
+    expect set_recorder(true).status() == 200
+    reply = service().get("/via/shop/a")
+    for name in HeaderName.all {
+      sent = Peers.more_headers.filter(it => it.0 == name.spelling()).map(it => it.1)
+      expect as_read(name, lines_named(reply, name.spelling())) == as_read(name, sent)
+    }
+
+    upload(recorded())
+    expect report_when_done(start_replay()).text_at("status") == "matched"
+  })
+}
