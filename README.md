@@ -73,7 +73,8 @@ A list has `items`, and a `next` to pass as `?from=` for the following page.
 
 ## Recordings and paths
 A recording has one exchange on each line, so another tool can write one too. `headers` and `body`
-are optional, and a body that isn't text is `{"base64": "…"}`.
+are optional, and a body that isn't text is `{"base64": "…"}`. Put `\n` between the cookies of a
+`set-cookie` header.
 
     {"session":"checkout-1","started_at":"2027-01-04T09:00:00.120Z","ended_at":"2027-01-04T09:00:00.180Z","request":{"method":"GET","path":"/orders/7"},"reply":{"status":200,"headers":{"content-type":"application/json"},"body":{"text":"{\"total\":1200}"}}}
 

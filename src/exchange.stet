@@ -53,19 +53,34 @@ pub fn reply_headers(lines: [(Text, Text)]) -> Headers {
   for (spelling, value) in lines {
     name = spelling.lower_ascii()
     if edit headers.get(name) is some(earlier) {
-      earlier.add(", {value.trim()}")
+      earlier.add(if name == "set-cookie" { "\n" } else { ", " })  // A cookie's commas are its own.
+      earlier.add(value.trim())
     } else {
       headers[name] = value.trim()
     }
   }
 
-  // The last of the joined lines may have been empty.
-  for _, edit value in headers { value.truncate(value.trim_end().size) }
+  // The first or last of the joined lines may have been empty.
+  for _, edit value in headers { value = copy value.trim() }
 
   // Connection may name others that are only about this connection.
   named = Set.of((headers.get("connection") else "").split(',').map(it => it.trim().lower_ascii()))
   headers.retain((name, _) => not connection_headers.has(name) and not named.has(name))
   headers
+}
+
+// Returns the lines to send these headers as, with each cookie on its own again.
+pub fn header_lines(headers: Headers) -> List<(Str, Str)> {
+  var lines = List<(Str, Str)>()
+  for name, value in headers {
+    if name == "set-cookie" {
+      for cookie in value.split('\n') { lines.push((name, cookie)) }
+    } else {
+      lines.push((name, value))
+    }
+  }
+
+  lines
 }
 
 // Returns a header's value as text, and never the same text for two values. If it isn't UTF-8, each

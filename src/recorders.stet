@@ -134,8 +134,7 @@ fn pass_on(
   }
 
   // The upstream is one that this server was set up with, and the service needs its whole reply.
-  var headers = List<(Str, Str)>()
-  for header_name, value in reply.headers { headers.push((header_name, value)) }
+  headers = exchange.header_lines(reply.headers)
   http.any_relay_trusted(u16(reply.status), headers, reply.body.bytes())
 }
 

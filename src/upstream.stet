@@ -46,8 +46,8 @@ pub type Outcome = reply(Reply) | no_reply(Text)
 pub fn Upstreams.send(self, base: Str, request: Request, timeout: Duration) -> Outcome {
   address: Text = "{base.trim_suffix("/")}{request.path}"
   credential = @credentials.first_where(it => it.is_for(address))
-  headers =
-    header_lines(request).filter(((name, _)) => credential is none or not names_a_host(name))
+  headers = exchange.header_lines(request.headers)
+    .filter(((name, _)) => credential is none or not names_a_host(name))
   call = web.Request { ..call_for(request, headers), timeout, max_body: max_body_bytes }
   sent = web.send_listed(
     @origins,
@@ -95,7 +95,7 @@ pub fn why_unsendable(request: Request) -> Text? {
     return "the path can't have %00, %C0, %C1, or a . or .. segment that's escaped twice"
   }
 
-  headers = header_lines(request)
+  headers = exchange.header_lines(request.headers)
   call_for(request, headers).check() catch reason { return "{reason}" }
 
   if headers.first_where(((name, _)) => is_lookalike(name)) is some((name, _)) {
@@ -136,12 +136,6 @@ fn is_method(word: Str) -> Bool {
   not word.is_empty()
     and word is not "CONNECT" | "TRACE"
     and word.bytes.all(c => c is 'A'..='Z' | '-')
-}
-
-fn header_lines(request: Request) -> List<(Str, Str)> {
-  var lines = List<(Str, Str)>()
-  for name, value in request.headers { lines.push((name, value)) }
-  lines
 }
 
 fn call_for(request: Request, headers: [(Str, Str)]) -> web.Request {

@@ -119,6 +119,12 @@ test "two cookies that are folded into one line are a difference" {
   expect divergence(apart, with_header("set-cookie", "id=1, cart=2")) == "/headers/set-cookie"
 }
 
+test "cookies match themselves, even beside an empty one" {
+  (first, second) = (each("", "id=1"), each("", "cart=2"))
+  reply = on_wire("Set-Cookie: {first}\r\nSet-Cookie: {second}\r\n")
+  expect divergence(reply, reply) is none
+}
+
 fn with_trailer(line: Str) -> List<u8> {
   concat([
     "HTTP/1.1 200 OK\r\nconnection: close\r\ntransfer-encoding: chunked\r\n\r\n0\r\n{line}\r\n",
