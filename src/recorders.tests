@@ -172,3 +172,19 @@ test "a service reads the upstream's headers as they were sent, and they match i
     expect report_when_done(start_replay()).text_at("status") == "matched"
   })
 }
+
+test "the size that a HEAD asks for is passed on, and compared in a replay" {
+  with_server(() => {
+    expect set_recorder(false).status() == 200
+    size = service().get("/via/shop/report").body.size
+    expect set_recorder(true).status() == 200
+    expect lines_named(service().call("HEAD", "/via/shop/report", ""), "content-length")
+      == ["{size}"]
+
+    upload(recorded())
+    expect report_when_done(start_replay()).text_at("status") == "matched"
+    Peers.version = 10
+    expect report_when_done(start_replay()).text_at("first_divergence.path")
+      == "/headers/content-length"
+  })
+}
