@@ -35,12 +35,12 @@ fn on_wire(header_lines: [u8], body: [u8] = []) -> List<u8> {
   }
 }
 
-fn received(bytes: [u8]) -> Reply {
+fn received(bytes: [u8], request: Request = get) -> Reply {
   (_, outcome) = tasks.all(
     () => fakes.serve_once(80, bytes),
     () => {
       _ = tasks.sleep(10ms)  // until the fake is listening
-      upstream.from_settings().send(origin, get, 5s)
+      upstream.from_settings().send(origin, request, 5s)
     },
   )
 
@@ -49,10 +49,9 @@ fn received(bytes: [u8]) -> Reply {
 }
 
 // The reply as a replay finds it, after it has been written to a recording and uploaded.
-fn uploaded(reply: Reply) -> Reply {
+fn uploaded(reply: Reply, request: Request = get) -> Reply {
   at = Moment.epoch()
-  line =
-    recording_file.line_for("s", Exchange { started_at: at, ended_at: at, request: get, reply })
+  line = recording_file.line_for("s", Exchange { started_at: at, ended_at: at, request, reply })
   recording_file.read_sessions(line)["s"][0].reply
 }
 
@@ -145,6 +144,29 @@ test "a header that Connection names is left out of both replies, whoever wrote 
 }
 
 // Bodies
+
+test "a change of size is found for any method, unless it's in a volatile field" (
+  was: u8,
+  now: u8,
+) {
+  method: Text = sim.one_of(["GET", "HEAD", "POST", "PUT", "DELETE", "OPTIONS"])
+  request = Request { ..get, method }
+  replies = [was, now].map(size => {
+    head = "HTTP/1.1 200 OK\r\nconnection: close\r\ncontent-length: {size}\r\n\r\n"
+    received(if method == "HEAD" { head } else { head + "x".repeat(size) }, request)
+  })
+
+  (recorded, live) = (uploaded(replies[0], request), upstream.Outcome.reply(replies[1]))
+  expect (verdict.judge(recorded, live, []) is :matched) == (was == now)
+
+  holder: pointers.Pattern = if method == "HEAD" {
+    [:named("headers"), :named("content-length")]
+  } else {
+    [:named("body")]
+  }
+
+  expect verdict.judge(recorded, live, [holder]) is :matched
+}
 
 fn body_divergence(recorded: [u8], live: [u8], volatile: [Text] = []) -> Text? {
   divergence(on_wire([], recorded), on_wire([], live), volatile)
