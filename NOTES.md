@@ -34,7 +34,7 @@ Comparing
 - A reply's differences are listed by status, then body, then headers.
 - Header names ignore case, and repeated lines are joined with ", ", or for Set-Cookie, a line break.
   Content-Length and the headers about a connection, such as Transfer-Encoding and any that
-  Connection names, aren't compared or replayed.
+  Connection names, aren't compared or replayed. But the Content-Length of a HEAD's reply is compared.
 - A trailer counts as a header, and a recorder passes it on as one.
 - In a header's value that isn't UTF-8, or that has U+FFFD, each byte that isn't ASCII is recorded,
   shown and passed on as U+FFFD and two hex digits.

@@ -27,28 +27,36 @@ pub Reply is Json
 
 pub data Exchange { started_at: Moment, ended_at: Moment, request: Request, reply: Reply }
 
-// These describe one connection and not the message. Comparing content-length would also turn a
-// volatile field of another length into a divergence.
+// These describe one connection and not the message.
 const connection_headers: List<Text> = [
-  "connection", "content-length", "keep-alive", "proxy-connection", "te", "trailer",
-  "transfer-encoding", "upgrade",
+  "connection", "keep-alive", "proxy-connection", "te", "trailer", "transfer-encoding", "upgrade",
 ]
 
 // The client writes its own. It asks for no compression, so that it can look inside a body.
-const client_headers: List<Text> = ["accept-encoding", "expect", "host"]
+const client_headers: List<Text> = ["accept-encoding", "content-length", "expect", "host"]
 
 const credential_headers: List<Text> = ["authorization", "cookie", "dpop", "proxy-authorization"]
 
 // Returns the headers that are sent again in a replay.
 pub fn request_headers(lines: [(Text, Text)]) -> Headers {
-  var headers = reply_headers(lines)
+  var headers = message_headers(lines)
   headers.retain((name, _) => not client_headers.has(name) and not credential_headers.has(name))
   headers
 }
 
-// Returns the headers that are compared, with names in lower case and repeated lines joined. A
-// recorded reply comes through here again when it's uploaded, so a second pass must change nothing.
-pub fn reply_headers(lines: [(Text, Text)]) -> Headers {
+// Returns the headers that are compared in the reply to a request with this method. A recorded
+// reply comes through here again when it's uploaded, so a second pass must change nothing.
+pub fn reply_headers(method: Str, lines: [(Text, Text)]) -> Headers {
+  var headers = message_headers(lines)
+
+  // Comparing a body's length would turn a volatile field of another length into a divergence. But
+  // a HEAD gets the length in place of the body.
+  headers.retain((name, _) => name != "content-length" or method == "HEAD")
+  headers
+}
+
+// Puts names in lower case, joins repeated lines, and leaves out those about the connection.
+fn message_headers(lines: [(Text, Text)]) -> Headers {
   var headers = Map<Text, Text>()
   for (spelling, value) in lines {
     name = spelling.lower_ascii()

@@ -51,7 +51,10 @@ fn exchange_in(line: Line) -> Exchange {
     started_at,
     ended_at,
     request: Request { ..request, headers: exchange.request_headers(lines_of(request.headers)) },
-    reply: Reply { ..reply, headers: exchange.reply_headers(lines_of(reply.headers)) },
+    reply: Reply {
+      ..reply,
+      headers: exchange.reply_headers(request.method, lines_of(reply.headers)),
+    },
   }
 }
 

@@ -59,7 +59,7 @@ pub fn Upstreams.send(self, base: Str, request: Request, timeout: Duration) -> O
   }
 
   match take sent {
-    :response(response) => outcome_of(response)
+    :response(response) => outcome_of(request.method, response)
     :too_large(_, _) => :no_reply("the reply was too large")
     :truncated(_, _) => :no_reply("the reply broke off")
     :lost(_) => :no_reply("the connection ended without a valid reply")
@@ -70,14 +70,14 @@ pub fn Upstreams.send(self, base: Str, request: Request, timeout: Duration) -> O
   }
 }
 
-fn outcome_of(take response: web.Response) -> Outcome {
+fn outcome_of(method: Str, take response: web.Response) -> Outcome {
   status = Status.of(response.status) else return :no_reply("the status was {response.status}")
 
   // `Headers.list` would write `_` for any byte that isn't UTF-8, and so hide a difference.
   lines: List<(Text, Text)> = (response.headers.raw() + response.trailers.raw()).map(
     ((name, value)) => (name, exchange.header_text(value))
   )
-  headers = exchange.reply_headers(lines)
+  headers = exchange.reply_headers(method, lines)
   :reply(Reply { status, headers, body: Body.of(take response.body) })
 }
 
