@@ -188,3 +188,28 @@ test "the size that a HEAD asks for is passed on, and compared in a replay" {
       == "/headers/content-length"
   })
 }
+
+// Makes the changes while a request is waiting for the upstream.
+fn during_a_request(changes: concurrent fn()) {
+  (reply, _) = tasks.all(
+    () => service().get("/via/shop/slow"),
+    () => {
+      scenarios.wait(100ms)
+      changes()
+    },
+  )
+
+  expect reply.status() == 201
+}
+
+test "a recorder that's deleted and made again starts empty, even if a request was under way" {
+  with_server(() => {
+    expect set_recorder(true).status() == 200
+    during_a_request(() => {
+      expect operator().delete("/recorders/shop").status() == 204
+      expect set_recorder(false).status() == 200
+    })
+
+    expect recorded().is_empty()
+  })
+}
