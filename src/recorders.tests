@@ -213,3 +213,27 @@ test "a recorder that's deleted and made again starts empty, even if a request w
     expect recorded().is_empty()
   })
 }
+
+type Change = turn_on | turn_off | delete
+type Changes = List<Change> where it.size <= 3
+
+test "an exchange is kept just if its recorder was on as it began, and hasn't been deleted" (
+  was_on: Bool,
+  changes: Changes,
+) {
+  set_time_limit(120s)
+  with_server(() => {
+    expect set_recorder(was_on).status() == 200
+    during_a_request(
+      () => for change in changes {
+        _ = if change is :delete {
+          operator().delete("/recorders/shop")
+        } else {
+          set_recorder(change is :turn_on)
+        }
+      }
+    )
+
+    expect set_recorder(true).int_at("exchange_count") == Int(was_on and not changes.has(:delete))
+  })
+}
