@@ -43,14 +43,15 @@ data Settings is Json { upstream: Text, is_on: Bool }
 data RecorderView is Json { name: Text, upstream: Text, is_on: Bool, exchange_count: Int }
 
 fn view_of(state: State, name: Str, recorder: Recorder) -> RecorderView {
-  Recorder { upstream, is_on } = recorder
+  Recorder { upstream, is_on, .. } = recorder
   RecorderView { name, upstream, is_on, exchange_count: state.recorded_lines.count_under(name) }
 }
 
 fn set(caller: SignedIn<Text>, request: Request, name: RecorderName, wanted: Settings) -> Response {
   settings.Given<Upstreams>.get().require_allowed(wanted.upstream)
-  database.write(request, caller, (state, _) => {
-    recorder = Recorder { upstream: wanted.upstream, is_on: wanted.is_on }
+  database.write(request, caller, (state, tx) => {
+    id = state.recorders.get(name)?.id else tx.new_id()
+    recorder = Recorder { upstream: wanted.upstream, is_on: wanted.is_on, id }
     state.recorders.put(name, recorder)
     http.json_of(200, view_of(state, name, recorder))
   })
@@ -127,7 +128,7 @@ fn pass_on(
     // The upstream has acted, so this is saved even if the service has hung up. It isn't a `write`,
     // because an idempotency key here is meant for the upstream.
     tasks.uncanceled(30s, () => database.change(caller, (state, tx) => {
-      if state.recorders.has(name) {
+      if state.recorders.get(name)?.id == recorder.id {
         state.recorded_lines.insert((name, session, tx.new_id()), line)
       }
     }))

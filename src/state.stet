@@ -11,7 +11,8 @@ import ./runner
 import ./tally
 import ./verdict { Verdict }
 
-pub data Recorder { upstream: Text, is_on: Bool }
+// `id` tells it apart from a deleted one that had the same name.
+pub data Recorder { upstream: Text, is_on: Bool, id: Text = "" }
 
 // `file` is the upload exactly as it came. Its exchanges are also kept as rows, so that a replay
 // can go on from any of them without reading the file again.
