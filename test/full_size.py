@@ -181,6 +181,11 @@ def largest_reply_is_recorded():
     assert json.loads(call("GET", "/recorders/shop/recording"))["reply"]["body"]["text"] == bodies["/recorded"]
 
 
+def file_of_zeros_is_recorded():
+    bodies["/zeros"] = "\0" * MAX_BYTES
+    assert call("GET", "/via/shop/zeros") == bodies["/zeros"]
+
+
 threading.Thread(target=UpstreamServer(("127.0.0.1", PORT + 1), Upstream).serve_forever, daemon=True).start()
 server = start()
 try:
@@ -190,6 +195,7 @@ try:
         write_with_densest_reply_is_sent_once,
         write_before_densest_request_is_sent_once,
         largest_reply_is_recorded,
+        file_of_zeros_is_recorded,
     ):
         began = time.monotonic()
         check()
