@@ -59,3 +59,21 @@ test "a body may be base64" {
   file = with_request(`{"method":"PUT","path":"/","body":{"base64":"/wA="}}`)
   expect read_sessions(file)["s1"][0].request.body.bytes() == [255, 0]
 }
+
+fn expect_compact(bytes: [u8]) {
+  at = Moment.epoch()
+  request = Request { method: "GET", path: "/" }
+  reply = Reply { status: 200, body: exchange.Body.of(bytes) }
+  written = line_for("s", Exchange { started_at: at, ended_at: at, request, reply })
+  expect written.size <= 2 * bytes.size + 250
+  expect read_sessions(written)["s"][0].reply.body.bytes() == bytes
+}
+
+test "any body reads back, and takes at most twice its size" (text: Text, bytes: List<u8>) {
+  expect_compact(text.repeat(300))
+  expect_compact(bytes)
+}
+
+test "so does a body that repeats any one of the first characters" {
+  for code in 0..256 { expect_compact("{Char(u8(code))}".repeat(300)) }
+}
