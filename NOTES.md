@@ -64,6 +64,7 @@ Replaying
 Recording and uploading
 - All operators share all recorders, recordings and replays, which are kept until they're deleted.
 - A request to a recorder with no X-Replay-Session is in the session "unnamed".
+- A recorder writes a body as base64 if it has a control character other than a tab or a line break.
 - An exchange is recorded if its recorder was on when it began, and hasn't been deleted since.
 - A recorder passes on a `;` in a path as `%3B`. It adds a few headers to the service's reply, such
   as nosniff, which aren't recorded.

@@ -5,7 +5,9 @@ pub type Body = text(Text) | base64(List<u8>)
 pub Body is Json
 
 pub fn Body.of(take bytes: List<u8>) -> Body {
-  if bytes.utf8() is some(text) { :text(text) } else { :base64(bytes) }
+  // JSON would spend six bytes on each of these.
+  has_controls = bytes.any(byte => byte < ' ' and byte is not '\t' | '\n' | '\r')
+  if not has_controls and bytes.utf8() is some(text) { :text(text) } else { :base64(bytes) }
 }
 
 pub fn Body.bytes(self) -> [u8] {
