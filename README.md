@@ -96,7 +96,8 @@ Proved:
   otherwise. The path that's reported is one where they do differ. Reading a reply's bytes into
   fields, parsing the volatile paths and showing the two values are only tested.
 - A job sends its own exchange's request to its replay's upstream. What comes back is judged against
-  that exchange's recorded reply, and the finding is saved under that exchange's index.
+  that exchange's recorded reply, and the finding is saved under that exchange's index. Writing the
+  request as an address and bytes is only tested.
 - An exchange is never due to be sent once it has a verdict, or while an earlier one of its key has
   none. Its key is the one that its own request gives. Only a due exchange gets a verdict, which
   then never changes. That an exchange is due is checked each time that it's sent. Reading a key out
@@ -119,6 +120,6 @@ progress changes, it has to have as many jobs as it has exchanges that are due. 
 a connection to anything but `UPSTREAMS`.
 
 Only tested: that a replay resumes and checks every exchange after a kill, a power loss, a full disk
-or an outage, with one key under way or several; that overlapping requests are sent together;
-recording; the log; that only operators get in, and strangers can't tell what's stored; and that no
-token or recorded body is logged.
+or an outage, with one key under way or several; that overlapping requests are sent together; that
+the largest bodies fit in memory; recording; the log; that only operators get in, and strangers
+can't tell what's stored; and that no token or recorded body is logged.
