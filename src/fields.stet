@@ -20,7 +20,16 @@ pub type Field = whole(read Message) | node(json.Node) | marked(json.Node) | opa
 pub type Content = object | list | marked(is_list: Bool) | scalar(Text) | opaque(Body)
 
 // A list's items are named by their indexes.
-pub type Children = members(Map<Str, Field>) | items(list: json.Node, count: Size)
+pub type Children =
+  | parts(read Map<Text, Part>)
+  | members(Members)
+  | items(list: json.Node, count: Size)
+
+// An object's members. A json.Node is many times the size of a small member, so this keeps a
+// bookmark for each run of them, and reads on from there.
+type Members { names: Map<Str, ()> = Map(), bookmarks: List<json.Members> = [] }
+
+const run_size = 8
 
 // The names that lead from the top of a tree to one field.
 pub type FieldPath = List<Text>
@@ -64,30 +73,45 @@ pub fn Field.content(self) -> Content {
 }
 
 pub fn Field.children(self) -> Children {
-  var members = Map<Str, Field>()
   match self {
-    :whole(message) => for name, part in message.parts { members[name] = part.field() }
-    :opaque(_) => {}
+    :whole(message) => :parts(message.parts)
+    :opaque(_) => :members(Members {})
     :node(node) | :marked(node) => match node.value() {
-      :list(items) => return :items(node, items.count())
-      :object(all) => for member in all { members[member.name] = :node(member.value) }
-      else => {}
+      :list(items) => :items(node, items.count())
+      :object(members) => :members(Members.of(members))
+      else => :members(Members {})
     }
   }
+}
 
-  :members(members)
+fn Members.of(all: json.Members) -> Members {
+  var members = Members {}, rest = all
+  members.names.reserve(all.count())
+  loop {
+    if members.names.size % run_size == 0 { members.bookmarks.push(rest) }
+    member = rest.next() else return members
+    members.names[member.name] = ()
+  }
+}
+
+fn Members.value_at(self, position: Int) -> json.Node {
+  var rest = @bookmarks[position / run_size]
+  for _ in 0..position % run_size { _ = rest.next() }
+  (rest.next() else panic("each name has a value")).value
 }
 
 pub fn Children.size(self) -> Size {
   match self {
-    :members(members) => members.size
+    :parts(parts) => parts.size
+    :members(members) => members.names.size
     :items(_, count) => count
   }
 }
 
 pub fn Children.name_at(self, position: Size) -> Text {
   match self {
-    :members(members) => members.key_at(position)
+    :parts(parts) => parts.key_at(position)
+    :members(members) => members.names.key_at(position)
     :items(_, _) => "{position}"
   }
 }
@@ -99,7 +123,8 @@ pub fn Children.get(self, name: Str) -> Field? {
   }
 
   match self {
-    :members(members) => members.get(name)
+    :parts(parts) => (try parts.get(name)).field()
+    :members(members) => :node(members.value_at(try members.names.position(name)))
     :items(list, count) => {
       index = try Size.of(try name.to_int())
       if index < count and @name_at(index) == name { :node(list.item(index)) } else { none }

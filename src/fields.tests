@@ -83,3 +83,11 @@ test "half a surrogate pair leaves a body opaque just when it's in a name" (
   member = if is_in_name { "{cut} :{whole}" } else { "{whole} :{cut}" }
   expect (body_content(:text("[{json.encode(before)},\{{member}}]")) is :opaque(_)) == is_in_name
 }
+
+test "each member of an object is found by its name, however many there are" {
+  count = each(0, 1, 7, 8, 9, 16, 17, 100)
+  members = List.filled_by(count, n => "\"m{n}\":[{n}]").join(",")
+  reply = of_reply(Reply { status: 200, body: :text("\{{members}}") })
+  for n in 0..count { expect reply.value_at(["body", "m{n}"]) == "[{n}]" }
+  expect reply.value_at(["body", "m{count}"]) is none
+}

@@ -41,12 +41,20 @@ fn Shape.body(self, end: Int) -> Text {
   "\{\"many\":{many},\"end\":{end}}"
 }
 
-test "replies of any shape are compared in memory that their size bounds" (shape: Shape) {
-  set_time_limit(120s)
+fn expect_compared(shape: Shape) {
   recorded = Reply { status: 200, body: :text(shape.body(end: 1)) }
   live = Reply { status: 200, body: :text(shape.body(end: 2)) }
   found = tasks.isolated(limits, () => verdict.judge(recorded, :reply(live), []).pointer())
   expect found == "/body/end"
+}
+
+test "replies of any shape are compared in memory that their size bounds" (shape: Shape) {
+  set_time_limit(120s)
+  expect_compared(shape)
+}
+
+test "so are those with the most members or items" {
+  expect_compared(Shape { outer: each(Level.all), inner: [], leaf: each(Leaf.all) })
 }
 
 test "a key is found in a request of any shape, in memory that its size bounds" (shape: Shape) {
