@@ -1,40 +1,23 @@
 # Notes
 
 ## Open questions
-- **Is an exchange that was in flight at a crash or a shutdown sent again?** It has no verdict, so
-  it is. The upstream may then get a write twice, and its second answer may be reported as a
-  divergence. No idempotency key is added, since that would change the recorded request. The same
-  goes for one whose check runs out of memory, which is sent again until there's room.
-- **Does a replay stop at its first divergence?** No. SPEC.md says that it sends each recorded
-  request, so it goes on to the end, writes included. Deleting the replay stops it.
-- **Are recorded credentials replayed?** No. They belong to staging, and may belong to a person. So
-  Authorization, Cookie, DPoP and Proxy-Authorization are neither passed on by a recorder nor
-  replayed, and an upstream that needs each user's own token or cookie will refuse the requests. A
-  secret in any other header is recorded and sent like the rest. Every operator can read that, the
-  cookies that a reply sets, and any credential in an uploaded file, which is kept as it came.
-- **Are ids that the live upstream makes up put into later requests?** No. Each request is sent as
-  it was recorded, so the upstream has to start from the same data as it did then.
-- **Can a field be volatile in a body that isn't plain JSON?** No, though SPEC.md makes no exception.
-  XML, JSON Lines, and JSON with NaN or a repeated name diverge at `/body` if only a timestamp has
-  changed. The way around it is to list all of `/body`, which hides real differences too. Each would
-  need a rule for naming its fields.
-- **Is 16 MiB enough for one session?** It's the most that can be uploaded, or about 1,500 exchanges
-  of 10 KB. A longer session has to be cut up, and each part replayed by itself.
-- **May a request wait for a long poll with its key?** It does, since a key's requests go one at a
-  time, and so does whatever came after it. If the poll was waiting for one of those, it's answered
-  late, and is reported as a divergence. Give such polls a key of their own.
-- **Does a service have to get the upstream's exact headers through a recorder?** It doesn't. The
-  server library sets Cache-Control to `no-store`, drops Retry-After from a 500 or 503, and adds
-  some, such as nosniff and a cookie's SameSite. The recording has the upstream's own.
+- **Can a reply diverge though it's just as it was recorded?** With `ids`, it can. The ticket that
+  added them says so, but also that the old rules hold, and rule 1 once ruled this out. If 7 is
+  paired with 8, a live 7 is the wrong order. And if the recorded 8 is then made as 8 too, the
+  upstream has given two orders one id. Both are reported, unless the field is volatile.
 
 ## Rules that must always hold
 1. Two replies that differ only in fields that I declared volatile are never called a divergence.
-2. Any other difference is reported, with its path.
+   With `ids`, the recorded one counts as having its live ids, and a new id has to get a pair.
+2. Any other difference is reported, with its path. An id that's rightly followed isn't one.
 3. Within one causal key, requests are sent and paired in recorded order, and a reply is never
    compared with another key's.
 4. The divergence in the report is the earliest in recording order, whichever reply came back first.
-5. An exchange that has a verdict is never sent again, even after a restart, and none is skipped.
+5. An exchange that has a verdict is never sent again, even after a restart, and each gets one.
 6. Requests go only to the upstreams that this server was set up with, and only for an operator.
+7. Within a replay, a recorded id has at most one live id, no two share one, and a pair never
+   changes, even after a restart.
+8. An id that has a maker goes out at a listed place only as its pair.
 
 ## Other rules
 Comparing
@@ -43,6 +26,8 @@ Comparing
 - JSON may begin with a byte-order mark, but one that comes or goes is a difference at `/body`.
 - Any other body is compared byte for byte, as `/body`. So is JSON that repeats a name, has half a
   surrogate pair in a name or is over 100 levels deep.
+- So XML, JSON Lines and JSON with NaN diverge at `/body` if only a timestamp has changed. Listing
+  all of `/body` as volatile hides that, and real differences too.
 - A volatile field may also be missing on one side. The object that holds it may not.
 - A reply's differences are listed by status, then body, then headers.
 - Header names ignore case, and repeated lines are joined with ", ", or for Set-Cookie, a line break.
@@ -57,10 +42,19 @@ Comparing
 - No compression is asked for, so a recording should hold uncompressed bodies.
 
 Replaying
+- A replay goes on past a divergence to the end, writes included. Deleting the replay stops it.
+- An exchange that was in flight at a crash or a shutdown has no verdict, so it's sent again. The
+  upstream may then get a write twice, and its second answer may be reported as a divergence. No
+  idempotency key is added. One whose check runs out of memory is sent again until there's room.
+- Authorization, Cookie, DPoP and Proxy-Authorization are neither passed on by a recorder nor
+  replayed, so an upstream that needs each user's own token or cookie will refuse the requests. A
+  secret in any other header is recorded and sent like the rest.
 - Recording order is the order of `started_at`, and for a tie, of the lines. A request that started
   just as another ended didn't overlap it.
 - The number 7 and the string "7" are one key. Requests with no key share the key "", so with no
   `causal_key` they go one at a time. A key of over 1,000 bytes is shown as its hash.
+- A request waits for a long poll with its key, and so does whatever came after it. If the poll was
+  waiting for one of those, it's answered late, and diverges. Give such polls a key of their own.
 - A replay has at most 64 requests under way, and doesn't keep the recording's pauses.
 - Any status is a reply, even 429 or 503, and redirects aren't followed.
 - A request that can't reach the upstream gets no verdict. It's tried again for as long as it takes,
@@ -77,15 +71,39 @@ Replaying
   are left out, since they could lead the token to another host.
 - An `upstream` may have a path, which goes before each request's own.
 
+Following ids
+- An id is a whole value at a listed path, and is a number or a string that isn't empty. The number
+  7 and the string "7" are one id, and 7.0 is another.
+- Its maker is the session's earliest exchange whose recorded reply has it. It has none if that
+  exchange's request or an earlier one has it at a listed place, and is then left as it is.
+- It's paired with the live value of the first field that had it in the maker's reply, even if the
+  replies differ elsewhere or that field is volatile. The body's fields come before the headers.
+- That value has to be an id of the same JSON type, and not yet another's pair. Otherwise there's no
+  pair, and the reply differs there. If two makers overlap, the first to get a verdict has the id.
+- An exchange waits for the verdict of any other that makes an id in its request or recorded reply.
+  Keys and positions come from the recorded requests.
+- A live id is escaped as its place needs, and each value of a repeated query parameter is followed.
+  A string stays a string, and a number stays a number if the live id can be written as one. Nothing
+  is replaced twice, and an id that's paired with itself keeps its spelling.
+- A request isn't sent if it has an id that got no pair, or a live id that its place can't carry.
+  That includes a `..` segment, a header's value with a line break or a space at either end, and
+  half a surrogate pair outside a body. `id_from` is the lowest of the makers at fault, and the ids
+  that it would have made get no pair.
+- In a recorded reply, an id that got no pair holds nothing back, and is compared as it's recorded.
+
 Recording and uploading
 - All operators share all recorders, recordings and replays, which are kept until they're deleted.
+  Each can read the cookies that a reply sets, and any credential in an uploaded file, which is kept
+  as it came.
 - A request to a recorder with no X-Replay-Session is in the session "unnamed".
 - A recorder writes a body as base64 if it has a control character other than a tab or a line break.
 - An exchange is recorded if its recorder was on when it began, and hasn't been deleted since.
+- A recorder sets a reply's Cache-Control to `no-store`, drops Retry-After from a 500 or 503, and
+  adds some headers, such as nosniff and a cookie's SameSite. The recording has the upstream's own.
 - A recorder answers 502 and records nothing if no reply comes within five minutes. If it can't save
   an exchange, the service gets that error in place of the reply, though the upstream has acted.
 - A recorder keeps recording past the 16 MiB that can be uploaded at once. Download it by session
-  then.
+  then. A longer session has to be cut up, and each part replayed by itself.
 - An upload with a bad line is refused whole. That includes a request that can't be sent as it's
   written, such as a TRACE, one with a `..` segment or `%00` in its path, or one with a header like
   `content_length`, which a server could take for Content-Length. A recorder refuses those too.
