@@ -182,16 +182,22 @@ fn of_value<T: Json>(value: T) -> Part {
 // If a parameter is repeated, this has its first value.
 fn parameters_in(query: Str) -> Map<Text, Text> {
   var parameters = Map<Text, Text>()
-  for parameter in query.replace("+", " ").split('&') {
+  for parameter in query.split('&') {
     (name, value) = parameter.cut('=')
-    if value is some(text) { _ = parameters.get_or_insert(decoded(name), decoded(text)) }
+    if value is some(text) {
+      _ = parameters.get_or_insert(decoded_in_query(name), decoded_in_query(text))
+    }
   }
 
   parameters
 }
 
 // Text that doesn't decode to UTF-8 stands for itself.
-fn decoded(text: Str) -> Text { text.bytes.percent_decode()?.into_text() else text }
+pub fn decoded(text: Str) -> Text { text.bytes.percent_decode()?.into_text() else text }
+
+pub fn decoded_in_query(text: Str) -> Text { decoded(text.replace("+", " ")) }
+
+pub fn has_fields(body: Body) -> Bool { of_body(body) is not :opaque(_) }
 
 // Only a JSON object or list has fields. JSON whose reading would lose something, such as a
 // repeated name, stays opaque too, so that no difference can hide in it.

@@ -5,6 +5,13 @@ import ./fields { FieldPath }
 pub type Step = any | named(Text)
 pub type Pattern = List<Step>
 
+pub fn Step.matches(self, name: Str) -> Bool {
+  match self {
+    :any => true
+    :named(wanted) => wanted == name
+  }
+}
+
 pub fn format(path: [Text]) -> Text {
   var pointer = ""
   for name in path {
