@@ -3,12 +3,17 @@
 // Exchanges are opened in recording order, and stay open until they have a verdict. One is opened
 // only while it overlapped all the open ones in the recording, so requests run together in a replay
 // only if they did then. Of the open exchanges with one key, only the earliest is due to be sent.
+// Nor is one due while another that makes one of its ids is open.
 import server/store
 
 pub const max_open = 64
 
-// An open exchange. `ended_at` is when its reply came in the recording.
-pub data Turn { index: Size, key: Text, ended_at: Moment }
+// An open exchange. `ended_at` is when its reply came in the recording. `makers` has those of its
+// ids' makers that were open when it was opened. The others have had their verdicts.
+pub data Turn { index: Size, key: Text, ended_at: Moment, makers: List<Size> = [] }
+
+// Whether this has to wait for the verdict of an earlier exchange.
+fn Turn.follows(self, earlier: Turn) -> Bool { earlier.key == @key or @makers.has(earlier.index) }
 
 pub type Progress {
   pub readonly opened_count: Size = 0,
@@ -50,13 +55,17 @@ pub fn Progress.can_open(self, started_at: Moment) -> Bool {
   @open.size < max_open and @open.all(turn => started_at < turn.ended_at)
 }
 
-pub fn Progress.open_next(edit self, key: Str, ended_at: Moment) {
+pub fn Progress.open_next(edit self, key: Str, ended_at: Moment, makers: [Size] = []) {
   claim every index: Int { @has_verdict(index) == (old self).has_verdict(index) }
-  claim @open == old @open + [Turn { index: old @opened_count, key, ended_at }]
+  claim @open.last() is some(turn)
+    and @open == old @open + [turn]
+    and turn == Turn { index: old @opened_count, key, ended_at, makers: turn.makers }
+    and every earlier in old @open { turn.makers.has(earlier.index) == makers.has(earlier.index) }
   claim @opened_count == old @opened_count + 1
   claim @first_divergence == old @first_divergence and @divergence_count == old @divergence_count
 
-  @open.push(Turn { index: @opened_count, key, ended_at })
+  open_makers = @open.map(turn => turn.index).filter(index => makers.has(index))
+  @open.push(Turn { index: @opened_count, key, ended_at, makers: open_makers })
   @opened_count += 1
 }
 
@@ -65,22 +74,24 @@ pub fn Progress.due_turn(self, index: Int) -> Turn? {
   // An exchange that has a verdict isn't sent again.
   claim if @has_verdict(index) { result is none }
 
-  // Nor is one sent while an earlier one with its key lacks a verdict.
+  // Nor is one sent while an earlier one with its key, or a maker of its ids, lacks a verdict.
   claim if result is some(due) {
     due.index == index and @open.has(due) and every turn in @open {
-      if turn.key == due.key { turn.index >= index }
+      if turn.key == due.key or due.makers.has(turn.index) { turn.index >= index }
     }
   }
 
   // Nothing else holds an open exchange back.
   claim every turn in @open {
-    if turn.index == index and @open.all(other => other.key != turn.key or other.index >= index) {
+    if turn.index == index and @open.all(other => {
+      (other.key != turn.key and not turn.makers.has(other.index)) or other.index >= index
+    }) {
       result is not none
     }
   }
 
   at = try @open.find_where(turn => turn.index == index)
-  if @open[..at].any(earlier => earlier.key == @open[at].key) { none } else { @open[at] }
+  if @open[..at].any(earlier => @open[at].follows(earlier)) { none } else { @open[at] }
 }
 
 pub fn Progress.due_indexes(self) -> List<Size> {

@@ -62,3 +62,17 @@ test "in any order of replies, each exchange is checked once, after all that it 
   expect progress.has_final_divergence() == session.any(it => it.diverges)
   expect progress.divergence_count == session.count(it => it.diverges)
 }
+
+test "an exchange waits for its ids' makers, and holds back only those with its key" {
+  var progress = Progress()
+  session: [(Str, List<Size>)] = [("a", []), ("b", []), ("c", [0, 1]), ("c", []), ("d", [])]
+  for (key, makers) in session { progress.open_next(key, Moment.epoch(), makers) }
+  expect progress.due_indexes() == [0, 1, 4]
+
+  progress.close(1, false)
+  expect progress.due_indexes() == [0, 4]
+
+  progress.close(0, true)
+  progress.open_next("e", Moment.epoch(), makers: [0])
+  expect progress.due_indexes() == [2, 4, 5]
+}

@@ -12,6 +12,7 @@ import server/http
 import server/jobs
 import server/saved_state { Tx }
 import ./causal_key
+import ./makers
 import ./progress { Progress }
 import ./state { Replay, State, database }
 import ./tally
@@ -49,8 +50,18 @@ pub fn start(edit state: State, edit tx: Tx, id: Str, replay: Replay) {
     if is_due(state, id, index) { is_job_added(id, index) }
   }
 
+  if replay.plan.ids is some(paths) {
+    found = makers.of(
+      replay.exchange_count,
+      paths.request_patterns(),
+      paths.reply_patterns(),
+      index => state.exchange(replay, index),
+    )
+    state.makers.insert(id, Frozen.of(found))
+  }
+
   var progress = Progress()
-  open_exchanges(state, replay, edit progress)
+  open_exchanges(state, id, replay, edit progress)
   add_jobs_for(edit tx, id, progress, were_due: [])
   state.replays.insert(id, replay)
   state.progress.insert(id, progress)
@@ -62,6 +73,7 @@ pub fn remove(edit state: State, edit tx: Tx, id: Str) {
   Checks {}.remove_for(edit tx, id)
   state.replays.remove(id)
   state.progress.remove(id)
+  state.makers.remove(id)
   _ = state.verdicts.remove_range(:under(id))
 }
 
@@ -115,7 +127,7 @@ fn add_job(edit tx: Tx, id: Str, index: Size) {
   Checks {}.add(edit tx, id, Check { replay: id, index })
 }
 
-fn open_exchanges(state: State, replay: Replay, edit progress: Progress) {
+fn open_exchanges(state: State, id: Str, replay: Replay, edit progress: Progress) {
   // It only adds to the open exchanges, and leaves one open unless the session is at its end.
   claim every index: Int {
     progress.has_verdict(index) == (old progress).has_verdict(index)
@@ -141,7 +153,8 @@ fn open_exchanges(state: State, replay: Replay, edit progress: Progress) {
   while progress.opened_count < replay.exchange_count {
     next = state.exchange(replay, progress.opened_count)
     if not progress.can_open(next.started_at) { return }
-    progress.open_next(causal_key.of(next.request, places), next.ended_at)
+    needed = state.makers_needed(id, progress.opened_count)
+    progress.open_next(causal_key.of(next.request, places), next.ended_at, needed)
   }
 }
 
@@ -235,7 +248,7 @@ fn save_verdict(edit state: State, edit tx: Tx, job: Check, answer: Finding?) {
 
   were_due = progress.due_indexes()
   progress.close(index, has_diverged: finding is not :matched)
-  open_exchanges(state, replay, edit progress)
+  open_exchanges(state, id, replay, edit progress)
   add_jobs_for(edit tx, id, progress, were_due)
 
   // The count of divergences goes up by this verdict alone.

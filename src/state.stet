@@ -5,6 +5,7 @@ import server/saved_state { Tx }
 import server/store
 import ./causal_key
 import ./exchange { Exchange, Request }
+import ./makers { Makers }
 import ./plan { Plan }
 import ./progress { Progress, Turn }
 import ./runner
@@ -52,6 +53,8 @@ pub type State {
   pub progress: store.Table<Text, Progress> = store.Table(),
   // By replay and index.
   pub verdicts: store.Table<(Text, Int), Verdict, store.InMemory, VerdictIndexes> = store.Table(),
+  // By replay, for those that follow ids.
+  pub makers: store.Table<Text, Frozen<Makers>> = store.Table(),
 }
 
 pub State is store.Tables
@@ -68,6 +71,12 @@ pub fn State.exchange(self, replay: Replay, index: Int) -> Exchange {
 
 pub fn State.progress_of(self, replay_id: Str) -> Progress {
   @progress.get(replay_id) else panic("every replay has its progress")
+}
+
+// Returns the exchanges whose verdicts the one at `index` waits for, because they make its ids.
+pub fn State.makers_needed(self, replay_id: Str, index: Size) -> List<Size> {
+  makers = @makers.get(replay_id) else return []
+  makers.needed_by.get(index) else []
 }
 
 // Whether a turn has the key and the time of the replay's exchange at its index.
@@ -95,6 +104,7 @@ pub State is saved_state.Stored {
       replays,
       progress,
       verdicts,
+      makers,
     } = after
 
     is_fixed = recordings.all_changes(
@@ -124,6 +134,14 @@ pub State is saved_state.Stored {
 
     plan_is_fixed = replays.all_changes(before.replays, (_, was, now) => was is none or now is none)
     tx.guard_rule("a replay's plan never changes", plan_is_fixed)
+
+    makers_are_fixed = makers.all_changes(before.makers, (id, was, now) => {
+      before.replays.has(id) == (was is not none)
+        and replays.has(id) == (now is not none)
+        and (was is none or now is none)
+    })
+
+    tx.guard_rule("an id's maker never changes", makers_are_fixed)
 
     // A replay's status is about `exchange_count` exchanges, so these two see that it's all of
     // them.

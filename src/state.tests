@@ -151,3 +151,14 @@ test "a divergence is final once each earlier exchange has a verdict, and then i
   expect broken_rule(before, state => state.progress.put("r", moved))
     == "a final divergence never gives way"
 }
+
+test "a replay's makers come and go with it, and never change" {
+  none_made = Frozen.of(Makers {})
+  var before = running()
+  expect not is_allowed(state => state.makers.insert("r", none_made))
+
+  before.makers.insert("r", Frozen.of(Makers { by_id: Map.of_pairs([("A", 0)]) }))
+  expect broken_rule(before, state => state.makers.put("r", none_made))
+    == "an id's maker never changes"
+  expect broken_rule(before, state => state.makers.remove("r")) == "an id's maker never changes"
+}
