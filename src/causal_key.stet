@@ -21,10 +21,13 @@ pub fn of(request: Request, places: [FieldPath]) -> Text {
 
     // Unquoting would make every half of a surrogate pair the same.
     key: Text = if json.has_lone_surrogate(value) { value } else { json.unquote(value) else value }
-
-    // The store limits the size of an index's keys.
-    return if key.size <= max_key_bytes { key } else { "sha256:{codec.hex(sha256.sha256(key))}" }
+    return shortened(key)
   }
 
   no_key
+}
+
+// The store limits the size of an index's keys.
+pub fn shortened(key: Str) -> Text {
+  if key.size <= max_key_bytes { key } else { "sha256:{codec.hex(sha256.sha256(key))}" }
 }

@@ -2,7 +2,7 @@
 // what's found is just what can be replaced.
 import json
 import ./exchange { Body, Headers, Reply, Request }
-import ./fields
+import ./fields { Field }
 import ./pointers { Pattern }
 
 // `name` is a number as it's written, or a string as JSON spells it, without the quotes. So 7 and
@@ -62,6 +62,33 @@ pub fn each_in_reply(reply: Reply, paths: [Pattern], visit: fn(Id)) {
     visit(id)
     none
   })
+}
+
+// Like `each_in_reply`, and gives each id with the one that the live reply has in that field.
+pub fn each_beside_live(recorded: Reply, live: Reply, paths: [Pattern], visit: fn(Id, Id?)) {
+  (was, now) = (fields.of_reply(recorded), fields.of_reply(live))
+  each_beside(was.root(), now.root(), paths, visit)
+}
+
+// allow(may-not-terminate): each call has shorter patterns.
+fn each_beside(recorded: Field, live: Field?, patterns: [Pattern], visit: fn(Id, Id?)) {
+  if id_in(recorded) is some(id) {
+    if patterns.any(pattern => pattern.is_empty()) { visit(id, id_in(live)) }
+    return
+  }
+
+  (old_children, new_children) = (recorded.children(), live?.children())
+  for position in 0..old_children.size() {
+    name = old_children.name_at(position)
+    inner = inside(patterns, name)
+    if inner.is_empty() { continue }
+    child = old_children.get(name) else panic("each name has a value")
+    each_beside(child, new_children?.get(name), inner, visit)
+  }
+}
+
+fn id_in(field: Field?) -> Id? {
+  if field?.content() is some(:scalar(value)) { Id.of_json(value) } else { none }
 }
 
 // `live_for` returns the id to write in place of one, or none to leave it. No other byte changes.

@@ -1,5 +1,7 @@
 // Replays that follow the ids that the live upstream makes up.
-import server/scenarios { FakeResponse, PeerRequest, Peers, peer_address, wait }
+import server/scenarios {
+  FakeResponse, PeerRequest, Peers, checkpoint, peer_address, stored_rows, wait,
+}
 import ./exchange { Exchange, Reply, Request }
 import ./recording_file
 import ./scenes { operator, plan, report_when_done, start_replay, upload, with_server }
@@ -85,5 +87,115 @@ test "an exchange waits for the maker of an id in its request or reply, though t
 
     _ = report_when_done(replay)
     expect heard()[2..] == [user.request.path]
+  })
+}
+
+// Each exchange's verdict, as the path where it diverged, or "" if it matched.
+fn outcomes(replay: Str) -> List<Text> {
+  _ = report_when_done(replay)
+  listed = operator().get("{replay}/verdicts")
+  List.filled_by(Size(listed.int_at("items.size")), at => {
+    if listed.text_at("items.{at}.verdict") == "matched" {
+      ""
+    } else {
+      listed.text_at("items.{at}.path")
+    }
+  })
+}
+
+fn pairs(replay: Str) -> Text { operator().get("{replay}/ids").json_at("items") }
+
+const made_x = `{"id":"X"}`
+const a_is_x = `[{"recorded":"A","live":"X","index":0}]`
+
+test "an id is paired at its first field, even if the reply differs elsewhere or that's volatile" {
+  with_server(() => {
+    upload_session([recorded("POST /orders", `{"n":1,"at":"A","id":"A"}`)])
+    (live, outcome): (Str, Str) = each(
+      (`{"id":"X","at":"X","n":1}`, ""),
+      (`{"id":"X","at":"X","n":2}`, "/body/n"),
+      (`{"id":"A","at":"X","n":1}`, "/body/id"),
+    )
+    answer_with([live])
+    replay = start(`{"in_replies":["/body/id","/body/at"]}`)
+    expect outcomes(replay) == [outcome] and pairs(replay) == a_is_x
+  })
+}
+
+test "a live value that isn't an id of the same type makes no pair, and is a difference" {
+  with_server(() => {
+    upload_session([recorded("POST /orders", `{"id":"7"}`)])
+    answer_with([each(`{"id":7}`, `{"id":""}`, `{"id":null}`, `{"id":["X"]}`, `{}`)])
+    replay = start()
+    expect outcomes(replay) == ["/body/id"] and pairs(replay) == "[]"
+  })
+}
+
+test "a live id that's taken is a difference, even if it's the one that was recorded" {
+  with_server(() => {
+    upload_session([recorded("POST /orders", "[7]"), recorded("POST /orders", `["8",9,10,"8"]`)])
+    answer_with(["[8]", `["8",10,10,"8"]`])
+    replay = start(`{"in_replies":["/body/*"]}`)
+    expect outcomes(replay) == ["", "/body/0"]
+    expect pairs(replay) == `[{"recorded":7,"live":8,"index":0},{"recorded":9,"live":10,"index":1}]`
+    expect operator().get("{replay}/verdicts/1").json_at("differences")
+      == `[{"path":"/body/0","recorded":"8","live":"8"},{"path":"/body/2","recorded":10,"live":10}]`
+  })
+}
+
+test "of two makers that are given one id together, the later diverges, and neither is sent again" {
+  with_server(() => {
+    upload_session([
+      recorded("POST /orders/a", made_a, to: 9),
+      recorded("POST /orders/b", `{"id":"B"}`, to: 9),
+    ])
+    Peers.answers =
+      [1_000, each(1_000, 2_000)].map(delay_ms => FakeResponse { body: made_x, delay_ms })
+    since = checkpoint()
+    replay = start()
+    found = outcomes(replay)
+    expect found.sorted() == ["", "/body/id"] and heard().size == 2
+
+    listed = operator().get("{replay}/ids")
+    expect listed.int_at("items.size") == 1 and found[listed.int_at("items.0.index")] == ""
+    expect since.log_lines().count(it => it.contains(`path="/body/id"`)) == 1
+  })
+}
+
+test "an id that has no maker is compared as it was recorded" {
+  with_server(() => {
+    upload_session([recorded("GET /orders/5", `{"id":5}`)])
+    answer_with([`{"id":6}`])
+    replay = start()
+    expect outcomes(replay) == ["/body/id"] and pairs(replay) == "[]"
+    report = operator().get(replay)
+    expect not report.contains("expected") and not report.contains("sent_request")
+  })
+}
+
+test "pairs are listed in pages, by index and then field order, until the replay is deleted" {
+  with_server(() => {
+    upload_session(["[3,1,2]", "[1]", "[5,4]", "[6]"].map(reply => recorded("POST /orders", reply)))
+    answer_with(["[13,11,12]", "[11]", "[15,14]", "[11]"])
+    replay = start(`{"in_replies":["/body/*"]}`)
+    expect outcomes(replay) == ["", "", "", "/body/0"]
+
+    limit = each(1, 2, 3, 5)
+    var listed = List<(Int, Int)>(), cursor: Text = each("", "nonsense", "-1.-1")
+    loop {
+      page = operator().get("{replay}/ids?limit={limit}&from={cursor}")
+      expect page.int_at("items.size") == min(limit, 5 - listed.size) and listed.size < 5
+      for at in 0..page.int_at("items.size") {
+        listed.push((page.int_at("items.{at}.index"), page.int_at("items.{at}.live")))
+      }
+
+      if page.json_at("next") == "null" { break }
+      cursor = page.text_at("next")
+    }
+
+    expect listed == [(0, 13), (0, 11), (0, 12), (2, 15), (2, 14)]
+    expect operator().delete(replay).status() == 204
+    expect operator().get("{replay}/ids").status() == 404
+    expect stored_rows("made").is_empty() and stored_rows("makers").is_empty()
   })
 }

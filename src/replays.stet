@@ -23,6 +23,7 @@ pub fn add_routes(edit router: http.Router<Text>) {
     slow.write("POST /replays", start)
     slow.read("GET /replays/:id", show)
     slow.read("GET /replays/:id/verdicts/:index", show_verdict)
+    slow.read("GET /replays/:id/ids", list_pairs)
     slow.write("DELETE /replays/:id", delete)
   })
 }
@@ -154,6 +155,13 @@ fn list_verdicts(
   })
 }
 
+fn list_pairs(_: SignedIn<Text>, request: Request, id: Str, wanted: Wanted) -> Page<report.Pair> {
+  database.read(request, state => {
+    _ = error.found(state.replays.get(id))
+    report.pairs_page(state, id, wanted)
+  })
+}
+
 data DifferencesWanted is http.Query { limit: u32 = 100 }
 
 fn show_verdict(
@@ -166,7 +174,7 @@ fn show_verdict(
   database.read(request, state => {
     replay = error.found(state.replays.get(id))
     verdict = error.found(state.verdicts.get((id, index)))
-    report.verdict_detail(state, replay, index, verdict, wanted.limit)
+    report.verdict_detail(state, id, replay, index, verdict, wanted.limit)
   })
 }
 

@@ -4,6 +4,10 @@ import json { Json }
 import ./compare
 import ./exchange { Reply, Request }
 import ./fields
+import ./following
+import ./ids { Id }
+import ./paging { Page, Wanted }
+import ./pairs { Made }
 import ./pointers
 import ./state { Replay, State, has_diverged }
 import ./tally
@@ -27,13 +31,28 @@ fn first_difference(recorded: Reply, finding: Finding) -> Difference? {
 }
 
 // Returns the first `most` of a finding's differences.
-fn differences(replay: Replay, recorded: Reply, finding: Finding, most: Size) -> List<Difference> {
+fn differences(
+  state: State,
+  id: Str,
+  replay: Replay,
+  index: Int,
+  recorded: Reply,
+  finding: Finding,
+  most: Size,
+) -> List<Difference> {
   :differed(_, live) = finding else {
     return if first_difference(recorded, finding) is some(only) { [only] } else { [] }
   }
 
   (was, now) = (fields.of_reply(recorded), fields.of_reply(live))
-  paths = compare.differences(was.root(), now.root(), replay.plan.patterns(), most)
+  paths = if replay.plan.ids is some(listed) {
+    made = state.made.get((id, index)) else Frozen.of(Made {})
+    expected = fields.of_reply(following.expected_reply(state, id, listed, recorded, made))
+    compare.differences(expected.root(), now.root(), replay.plan.patterns(), most)
+  } else {
+    compare.differences(was.root(), now.root(), replay.plan.patterns(), most)
+  }
+
   (old_values, new_values) = (was.values_at(paths), now.values_at(paths))
   List.filled_by(paths.size, at => Difference {
     path: pointers.format(paths[at]),
@@ -163,13 +182,14 @@ pub VerdictDetail is Json
 
 pub fn verdict_detail(
   state: State,
+  id: Str,
   replay: Replay,
   index: Int,
   verdict: Verdict,
   limit: Size,
 ) -> VerdictDetail {
   recorded = state.exchange(replay, index)
-  found = differences(replay, recorded.reply, verdict.finding, limit + 1)
+  found = differences(state, id, replay, index, recorded.reply, verdict.finding, limit + 1)
   VerdictDetail {
     summary: format.Flat(verdict_summary(index, verdict)),
     request: recorded.request,
@@ -180,3 +200,32 @@ pub fn verdict_detail(
     has_more_differences: found.size > limit,
   }
 }
+
+// `index` is that of the exchange that made it.
+pub data Pair { recorded: json.RawJson, live: json.RawJson, index: Int }
+pub Pair is Json
+
+// A cursor is a maker's index and a position among its pairs. As in the other lists, anything else
+// gets the first page.
+pub fn pairs_page(state: State, id: Str, wanted: Wanted) -> Page<Pair> {
+  (first_index, first_position) = place_in(wanted.from) else (0, 0)
+  var items = List<Pair>()
+  for row in state.made.all().under(id).from((id, first_index)) {
+    (index, pairs) = (row.key().1, row.value().pairs)
+    for position in (if index == first_index { first_position } else { 0 })..pairs.size {
+      if items.size == wanted.limit { return Page { items, next: "{index}.{position}" } }
+      live = pairs.value_at(position)
+      recorded = Id { ..live, name: pairs.key_at(position) }
+      items.push(Pair { recorded: raw_id(recorded), live: raw_id(live), index })
+    }
+  }
+
+  Page { items, next: none }
+}
+
+fn place_in(cursor: Str) -> (Size, Size)? {
+  (index, position) = cursor.cut('.')
+  (try Size.of(try index.to_int()), try Size.of(try position?.to_int()))
+}
+
+fn raw_id(id: Id) -> json.RawJson { raw(id.json()) else panic("an id is a value") }

@@ -12,11 +12,13 @@ import server/http
 import server/jobs
 import server/saved_state { Tx }
 import ./causal_key
+import ./following { Expectation }
 import ./makers
-import ./progress { Progress }
+import ./pairs { Made }
+import ./progress { Progress, Turn }
 import ./state { Replay, State, database }
 import ./tally
-import ./upstream { Upstreams }
+import ./upstream { Outcome, Upstreams }
 import ./verdict { Finding, Verdict }
 
 data Check { replay: Text, index: Size }
@@ -28,6 +30,9 @@ Checks is jobs.Queue {
   name = "checks"
   Value = Check
 }
+
+// What a job found, and the outcome that it was found in.
+data Checked { finding: Finding, made: Made, outcome: Outcome }
 
 // A request may take this much longer than it did in the recording.
 const extra_time = 60s
@@ -74,6 +79,7 @@ pub fn remove(edit state: State, edit tx: Tx, id: Str) {
   state.replays.remove(id)
   state.progress.remove(id)
   state.makers.remove(id)
+  _ = state.made.remove_range(:under(id))
   _ = state.verdicts.remove_range(:under(id))
 }
 
@@ -159,7 +165,7 @@ fn open_exchanges(state: State, id: Str, replay: Replay, edit progress: Progress
 }
 
 // Returns none if the replay has been deleted.
-fn check_exchange(job: jobs.Job<Check>) -> Finding? {
+fn check_exchange(job: jobs.Job<Check>) -> Checked? {
   // An exchange is sent only if the saved progress has it as due, and so as having no verdict.
   claim before Upstreams.send(_, _, _, _) { Progress.due_turn(_, job.value.index) returned some(_) }
 
@@ -184,7 +190,7 @@ fn check_exchange(job: jobs.Job<Check>) -> Finding? {
 
   // That finding is the job's answer. Only a deleted replay's job ends without one.
   claim if succeeds and result is some(answer) {
-    any verdict.judge(_, _, _) returned found { identical(answer, found) }
+    any verdict.judge(_, _, _) returned found { identical(answer.finding, found) }
   }
 
   claim if succeeds and result is none {
@@ -200,27 +206,50 @@ fn check_exchange(job: jobs.Job<Check>) -> Finding? {
 
   timeout = (recorded.ended_at - recorded.started_at) + extra_time
   outcome = settings.Given<Upstreams>.get().send(replay.plan.upstream, recorded.request, timeout)
-  volatile = replay.plan.patterns()
-  finding = cores.compute(() => verdict.judge(recorded.reply, outcome, volatile))
-    else fail error.other("the comparison was canceled")
-
-  if finding.pointer() is some(path) {
-    logging.warn("divergence", [
-      ("replay", "{id}"),
-      ("session", "{replay.plan.session}"),
-      ("key", "{turn.key}"),
-      ("index", "{index}"),
-      ("path", "{path}"),
-    ])
+  expected = if replay.plan.ids is some(paths) {
+    cores.compute(() => following.expectation(state, id, paths, index, recorded.reply, outcome))
+      else fail error.other("the pairing was canceled")
+  } else {
+    Expectation { reply: recorded.reply }
   }
 
-  finding
+  volatile = replay.plan.patterns()
+  finding = cores.compute(() => verdict.judge(expected.reply, outcome, volatile))
+    else fail error.other("the comparison was canceled")
+
+  log_divergence(id, replay, turn, finding)
+  Checked { finding, made: expected.made, outcome }
 }
 
-fn save_verdict(edit state: State, edit tx: Tx, job: Check, answer: Finding?) {
+fn log_divergence(id: Str, replay: Replay, turn: Turn, finding: Finding) {
+  path = finding.pointer() else return
+  logging.warn("divergence", [
+    ("replay", "{id}"),
+    ("session", "{replay.plan.session}"),
+    ("key", "{turn.key}"),
+    ("index", "{turn.index}"),
+    ("path", "{path}"),
+  ])
+}
+
+// Two makers that are under way together may be given one live id, which only the first to be
+// saved can have. The other is judged again here, since a job that failed would send it again.
+fn settled(state: State, id: Str, replay: Replay, turn: Turn, take checked: Checked) -> Checked {
+  paths = replay.plan.ids else return checked
+  if not following.is_overtaken(state, id, checked.made) { return checked }
+
+  recorded = state.exchange(replay, turn.index).reply
+  expected = following.expectation(state, id, paths, turn.index, recorded, checked.outcome)
+  finding = verdict.judge(expected.reply, checked.outcome, replay.plan.patterns())
+  if finding.pointer() != checked.finding.pointer() { log_divergence(id, replay, turn, finding) }
+  Checked { finding, made: expected.made, outcome: checked.outcome }
+}
+
+fn save_verdict(edit state: State, edit tx: Tx, job: Check, answer: Checked?) {
   // The finding is saved for the exchange whose job it was.
   claim if answer is some(found) and (old state).replays.row(job.replay) is not none {
-    state.verdicts.row((job.replay, job.index)) is some(saved) and identical(saved.finding, found)
+    state.verdicts.row((job.replay, job.index)) is some(saved)
+      and identical(saved.finding, found.finding)
   }
 
   // The exchanges that are due afterward are just those that keep their job and those that get one.
@@ -236,10 +265,12 @@ fn save_verdict(edit state: State, edit tx: Tx, job: Check, answer: Finding?) {
   }
 
   Check { replay: id, index } = job
-  finding = answer else return
+  checked = answer else return
   replay = state.replays.get(id) else return
   var progress = state.progress_of(id)
   turn = progress.due_turn(index) else panic("only a due exchange has a job")
+  Checked { finding, made, .. } = settled(state, id, replay, turn, checked)
+  if not made.is_empty() { state.made.insert((id, index), Frozen.of(made)) }
 
   // A key's exchanges are checked one at a time, so the live reply at each position within the key
   // answers the request that was recorded at that position.

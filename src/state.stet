@@ -5,7 +5,9 @@ import server/saved_state { Tx }
 import server/store
 import ./causal_key
 import ./exchange { Exchange, Request }
+import ./ids { Id }
 import ./makers { Makers }
+import ./pairs { Made }
 import ./plan { Plan }
 import ./progress { Progress, Turn }
 import ./runner
@@ -35,6 +37,19 @@ pub VerdictIndexes is store.Indexes<(Text, Int), Verdict> {
   fn add_keys(edit self, id: (Text, Int), verdict: Verdict) { @key.add((id.0, verdict.key)) }
 }
 
+pub data MadeIndexes { live: store.Index<(Text, Text)> }
+
+pub MadeIndexes is store.Indexes<(Text, Int), Frozen<Made>> {
+  fn add_keys(edit self, id: (Text, Int), made: Frozen<Made>) {
+    for _, live in made.pairs { @live.add_unique(key_for_live_id(id.0, live)) }
+  }
+}
+
+// The quote keeps a short id apart from a long one's hash.
+pub fn key_for_live_id(replay_id: Str, live: Id) -> (Text, Text) {
+  (replay_id, causal_key.shortened("\"{live.name}"))
+}
+
 // An exchange's index is its place in its session's recording order, from 0.
 pub type State {
   // By name.
@@ -55,6 +70,8 @@ pub type State {
   pub verdicts: store.Table<(Text, Int), Verdict, store.InMemory, VerdictIndexes> = store.Table(),
   // By replay, for those that follow ids.
   pub makers: store.Table<Text, Frozen<Makers>> = store.Table(),
+  // By replay and the maker's index. A row for each id would be more than one change may write.
+  pub made: store.Table<(Text, Int), Frozen<Made>, store.InMemory, MadeIndexes> = store.Table(),
 }
 
 pub State is store.Tables
@@ -71,6 +88,10 @@ pub fn State.exchange(self, replay: Replay, index: Int) -> Exchange {
 
 pub fn State.progress_of(self, replay_id: Str) -> Progress {
   @progress.get(replay_id) else panic("every replay has its progress")
+}
+
+pub fn State.makers_of(self, replay_id: Str) -> Frozen<Makers> {
+  @makers.get(replay_id) else panic("a replay that follows ids has its makers")
 }
 
 // Returns the exchanges whose verdicts the one at `index` waits for, because they make its ids.
@@ -105,6 +126,7 @@ pub State is saved_state.Stored {
       progress,
       verdicts,
       makers,
+      made,
     } = after
 
     is_fixed = recordings.all_changes(
@@ -163,6 +185,22 @@ pub State is saved_state.Stored {
       verdicts.all_changes(before.verdicts, ((id, _), was, _) => was is none or not replays.has(id))
     kept_final = tx.keeps_rule("a verdict stays as it is until its replay is deleted", is_final)
     proved require kept_final
+
+    pairs_stay =
+      made.all_changes(before.made, ((id, _), was, _) => was is none or not replays.has(id))
+    kept_pairs = tx.keeps_rule("a pair stays as it is until its replay is deleted", pairs_stay)
+    proved require kept_pairs
+
+    // An id has one maker, so it can't get a second pair. The index keeps two from sharing one.
+    is_by_maker = made.all_changes(before.made, ((id, index), _, now) => {
+      new = now else return true
+      listed = makers.get(id) else return false
+      verdicts.has((id, index))
+        and not before.verdicts.has((id, index))
+        and new.pairs.all((name, _) => listed.by_id.get(name) is some(maker) and maker == index)
+    })
+
+    tx.guard_rule("an id is paired only with its maker's verdict", is_by_maker)
 
     was_due = verdicts.all_changes(before.verdicts, ((id, index), _, now) => {
       verdict = now else return true

@@ -162,3 +162,35 @@ test "a replay's makers come and go with it, and never change" {
     == "an id's maker never changes"
   expect broken_rule(before, state => state.makers.remove("r")) == "an id's maker never changes"
 }
+
+fn pair(edit state: State, index: Int, recorded: Str, live: Str) {
+  state.made.put(("r", index), Frozen.of(Made {
+    pairs: Map.of_pairs([(recorded, Id { name: live })]),
+  }))
+}
+
+test "an id is paired only with its maker's verdict, and then stays paired" {
+  var before = running()
+  before.makers.insert("r", Frozen.of(Makers { by_id: Map.of_pairs([("A", 0), ("B", 2)]) }))
+  (name, gets_verdict) = (each("A", "B", "C"), each(true, false))
+  broken = broken_rule(before, state => {
+    pair(edit state, 0, name, "X")
+    if gets_verdict { settle(edit state, 0, "a", :matched) }
+  })
+
+  expect (broken is none) == (name == "A" and gets_verdict)
+  expect broken_rule(before, state => pair(edit state, 2, "B", "X")) is not none
+
+  pair(edit before, 2, "B", "X")
+  stays = "a pair stays as it is until its replay is deleted"
+  expect broken_rule(before, state => pair(edit state, 2, "B", "Y")) == stays
+  expect broken_rule(before, state => state.made.remove(("r", 2))) == stays
+}
+
+test "two makers in one replay can't share a live id, however long it is" {
+  live = "x".repeat(each(1, 50_000))
+  var state = running()
+  pair(edit state, 2, "B", live)
+  again = Frozen.of(Made { pairs: Map.of_pairs([("A", Id { name: live })]) })
+  expect state.made.has_conflict(("r", 0), again) and not state.made.has_conflict(("r2", 0), again)
+}
