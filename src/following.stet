@@ -1,13 +1,50 @@
 // Follows a replay's ids from the recording to the live upstream. An exchange is checked only once
 // its ids' makers have their verdicts, and their pairs never change. So a report can work out again
-// what was expected, and that isn't saved.
-import ./exchange { Reply }
-import ./ids { Id }
+// what was sent and expected, and those aren't saved.
+import ./exchange { Reply, Request }
+import ./ids { Id, Place }
 import ./makers { Makers }
 import ./pairs { Made, Pairing }
 import ./plan { IdPaths }
 import ./state { State, key_for_live_id }
 import ./upstream { Outcome }
+
+// `maker` is the exchange that's at fault.
+pub data Fault { reason: Text, maker: Size }
+
+pub type Outgoing = send(Request) | withhold(Fault)
+
+pub fn outgoing(state: State, replay_id: Str, paths: IdPaths, recorded: Request) -> Outgoing {
+  makers = state.makers_of(replay_id)
+  var fault: Fault? = none, lowest_maker: Size? = none
+  request = ids.replace_in_request(recorded, paths.request_patterns(), (id, place) => {
+    maker = try makers.by_id.get(id.name)
+    lowest_maker = min(maker, lowest_maker else maker)
+    live = pair_of(state, replay_id, makers, id)
+    if why_withheld(id, live, place) is some(reason) and maker <= (fault?.maker else maker) {
+      fault = Fault { reason, maker }
+    }
+
+    live
+  })
+
+  if fault is some(found) { return :withhold(found) }
+
+  // Each id fits its place. But a request that the client refused would never get a verdict.
+  if lowest_maker is some(maker) and upstream.why_unsendable(request) is not none {
+    return :withhold(Fault { reason: unsendable, maker })
+  }
+
+  :send(request)
+}
+
+const unsendable = "it wasn't sent, because a live id makes it unsendable"
+
+fn why_withheld(recorded: Id, live: Id?, place: Place) -> Text? {
+  // The recorded id may now be someone else's.
+  id = live else return "it wasn't sent, because it needs an id that has no pair"
+  if id.name == recorded.name or id.fits(place) { none } else { unsendable }
+}
 
 // What a live reply is compared with, and the pairs that it makes.
 pub data Expectation { reply: Reply, made: Made = Made {} }

@@ -4,6 +4,7 @@ import json
 import ./exchange { Body, Headers, Reply, Request }
 import ./fields { Field }
 import ./pointers { Pattern }
+import ./upstream
 
 // `name` is a number as it's written, or a string as JSON spells it, without the quotes. So 7 and
 // "7" have one name, and halves of surrogate pairs stay apart.
@@ -48,6 +49,22 @@ fn is_number(text: Str) -> Bool {
 
 // Where in a request an id is.
 pub type Place = segment | query | body | header
+
+// Whether the upstream could be sent this id at such a place, and would read it as it is.
+pub fn Id.fits(self, place: Place) -> Bool {
+  var request = Request { method: "GET", path: "/" }
+  match place {
+    :body => return true
+    :segment => request.path.add(@text().percent_encode())
+    :query => request.path.add("?id={@text().percent_encode()}")
+    :header => {
+      if @text().trim() != @text() { return false }
+      request.headers["id"] = @text()
+    }
+  }
+
+  not json.has_lone_surrogate(@json()) and upstream.why_unsendable(request) is none
+}
 
 // Visits the ids at the listed places, in the order of the fields.
 pub fn each_in_request(request: Request, places: [Pattern], visit: fn(Id)) {

@@ -124,3 +124,35 @@ test "just the listed ids of any body are replaced, as the parser sees it" (
 
   expect scalars(fields.of_request(sent).root()) == wanted
 }
+
+test "an id doesn't fit where the upstream would read it as something else" {
+  (live, misfits): (Str, List<Place>) = each(
+    (`"a/b c?é#"`, []),
+    (`".."`, [:segment]),
+    (`"."`, [:segment]),
+    (`"%2e%2e"`, [:segment]),
+    (`"a\u0000"`, [:segment, :header]),
+    (`"a "`, [:header]),
+    (`"a\nb: c"`, [:header]),
+    (`"a\ud83d"`, [:segment, :query, :header]),
+  )
+  id = Id.of_json(live) else panic("it's an id")
+  expect Place.all.filter(place => not id.fits(place)) == misfits
+}
+
+test "a live id that fits its places makes a sendable request, and is read back from it" (
+  text: Text,
+) {
+  live = Id.of_text(text) else return
+  request = Request { ..post("/a/A?q=A", `["A"]`), headers: Map.of_pairs([("h", "A")]) }
+  listed: [Str] = ["/path/1", "/query/q", "/body/0", "/headers/h"]
+  sent = replace_in_request(request, patterns(listed), (_, place) => if live.fits(place) {
+    live
+  } else {
+    none
+  })
+
+  expect upstream.why_unsendable(sent) is none
+  expect found(sent, listed)
+    == Place.all.map(place => if live.fits(place) { live.json() } else { `"A"` })
+}

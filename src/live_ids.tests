@@ -1,6 +1,7 @@
 // Replays that follow the ids that the live upstream makes up.
 import server/scenarios {
-  FakeResponse, PeerRequest, Peers, checkpoint, peer_address, stored_rows, wait,
+  Checkpoint, FakeResponse, PeerRequest, Peers, checkpoint, kill, peer_address, power_loss,
+  stored_rows, wait,
 }
 import ./exchange { Exchange, Reply, Request }
 import ./recording_file
@@ -52,6 +53,11 @@ fn heard() -> List<Text> {
   Peers.heard.map(request => "/" + request.route[1..].join("/"))
 }
 
+// Whether the upstream was sent just these bytes as a path and query.
+fn was_sent(since: Checkpoint, method: Str, target: Str) -> Bool {
+  since.outgoing_calls(method).any(call => call.text.words().has(target))
+}
+
 const made_a = `{"id":"A"}`
 
 test "a replay is refused if a path for ids is bad, and shows its ids only if it has them" {
@@ -80,13 +86,13 @@ test "an exchange waits for the maker of an id in its request or reply, though t
       Exchange { ..user, started_at: Moment.from_ms(50), ended_at: Moment.from_ms(120) },
       recorded("GET /stock/9", from: 60, to: 110),
     ])
-    Peers.answers = List.filled(2, FakeResponse { body: made_a, delay_ms: 5_000 })
+    Peers.answers = List.filled(2, FakeResponse { body: made_x, delay_ms: 5_000 })
     replay = start()
     wait(4s)
     expect heard().sorted() == ["/orders", "/stock/9"]
 
     _ = report_when_done(replay)
-    expect heard()[2..] == [user.request.path]
+    expect heard()[2..] == [user.request.path.replace("A", "X")]
   })
 }
 
@@ -197,5 +203,138 @@ test "pairs are listed in pages, by index and then field order, until the replay
     expect operator().delete(replay).status() == 204
     expect operator().get("{replay}/ids").status() == 404
     expect stored_rows("made").is_empty() and stored_rows("makers").is_empty()
+  })
+}
+
+fn upload_payment() {
+  upload_session([
+    recorded("POST /orders", made_a),
+    recorded(
+      "POST /orders/A/pay",
+      `{"id":"A","total":1200}`,
+      body: `{ "order_id": "A", "note": "A" }`,
+    ),
+  ])
+}
+
+test "a live id is sent at the listed places, escaped, and nowhere else" {
+  with_server(() => {
+    upload_payment()
+    (live, segment): (Str, Str) = each(("X", "X"), ("a/b c", "a%2Fb%20c"))
+    answer_with([made_x.replace("X", live), `{"id":"X","total":1200}`.replace("X", live)])
+    since = checkpoint()
+    replay = start()
+    expect report_when_done(replay).text_at("status") == "matched"
+    expect was_sent(since, "POST", "/orders/{segment}/pay")
+    expect Peers.heard[1].body == `{ "order_id": "X", "note": "A" }`.replace("X", live)
+    expect pairs(replay) == a_is_x.replace("X", live)
+  })
+}
+
+test "ids are followed through a repeated query parameter and through headers" {
+  with_server(() => {
+    var batch = recorded("POST /batch", `{"items":[{"id":"A"},{"id":"B"}]}`)
+    var ship = recorded("PUT /ship?order=A&order=B&x=B")
+    batch.reply.headers["etag"] = `"v1"`
+    ship.request.headers["if-match"] = `"v1"`
+    upload_session([batch, ship])
+    Peers.answers = [
+      FakeResponse { body: `{"items":[{"id":"X"},{"id":"Y"}]}`, headers: [("ETag", `"w5"`)] },
+    ]
+    since = checkpoint()
+    replay = start(
+      `{"in_replies":["/body/items/*/id","/headers/etag"],`
+        + `"in_requests":["/query/order","/headers/if-match"]}`
+    )
+    expect outcomes(replay) == ["", ""]
+    expect was_sent(since, "PUT", "/ship?order=X&order=Y&x=B")
+    expect Peers.heard[1].header("if-match") == `"w5"`
+    expect pairs(replay)
+      == `[{"recorded":"A","live":"X","index":0},{"recorded":"B","live":"Y","index":0},`
+        + `{"recorded":"\"v1\"","live":"\"w5\"","index":0}]`
+  })
+}
+
+test "a request that needs an id with no pair isn't sent" {
+  with_server(() => {
+    made_b = `{"id":"B"}`
+    upload_session([
+      recorded("POST /orders", made_a),
+      recorded("POST /orders", made_b),
+      recorded("GET /orders/B", made_b),
+      recorded("GET /orders/A", made_a),
+    ])
+    answer_with([made_x, made_x, made_x])
+    is_volatile = each(false, true)
+    since = checkpoint()
+    replay = start(volatile: if is_volatile { "/body/id" } else { "/body/at" })
+    expect outcomes(replay) == ["", if is_volatile { "" } else { "/body/id" }, "/status", ""]
+    expect heard() == ["/orders", "/orders", "/orders/X"]
+    expect operator().get(replay).int_at("divergence_count") == if is_volatile { 1 } else { 2 }
+    expect since.was_logged(`key="B" index=2 path="/status"`)
+
+    withheld = operator().get("{replay}/verdicts/2")
+    expect withheld.int_at("id_from") == 1 and withheld.text_at("no_reply").contains("no pair")
+    expect withheld.json_at("differences") == `[{"path":"/status","recorded":200}]`
+  })
+}
+
+test "a request that a live id makes unsendable isn't sent" {
+  with_server(() => {
+    upload_payment()
+    answer_with([`{"id":".."}`])
+    replay = start()
+    expect outcomes(replay) == ["", "/status"] and heard() == ["/orders"]
+    report = operator().get(replay)
+    expect report.text_at("status") == "diverged" and report.int_at("first_divergence.id_from") == 0
+    expect report.text_at("first_divergence.no_reply").contains("unsendable")
+  })
+}
+
+test "if a maker fails, what needs its id isn't sent" {
+  with_server(() => {
+    upload_payment()
+    Peers.answers = [FakeResponse { status: each(500, 0), body: "" }]
+    replay = start()
+    expect outcomes(replay) == ["/status", "/status"] and heard() == ["/orders"]
+    expect not operator().get("{replay}/verdicts/0").contains("id_from")
+  })
+}
+
+test "the lowest maker at fault is named, and what a withheld request would make has no pair" {
+  with_server(() => {
+    upload_session([
+      recorded("POST /orders", made_a),
+      recorded("POST /orders", `{"id":"B"}`),
+      recorded("POST /orders", `{"id":"C"}`),
+      recorded(each("POST /merge/C/B/A", "POST /merge/A/B/C"), `{"id":"D"}`),
+      recorded("GET /orders/D"),
+      recorded("GET /latest", `{"id":"D"}`),
+    ])
+    faults: [Str] = [`{"id":".."}`, `{}`]
+    first = each(0, 1)
+    answer_with([made_x, faults[first], faults[1 - first], `{"id":"D"}`])
+    replay = start(`{"in_replies":["/body/id"],"in_requests":["/path/*"]}`)
+    expect outcomes(replay)[3..] == ["/status", "/status", ""] and heard()[3..] == ["/latest"]
+    expect [3, 4].map(index => operator().get("{replay}/verdicts/{index}").int_at("id_from"))
+      == [1, 3]
+  })
+}
+
+test "pairs outlast a restart, and each replay has its own" {
+  with_server(() => {
+    upload_payment()
+    paid = `{"id":"X","total":1200}`
+    answer_with([made_x, paid, paid, made_x.replace("X", "Y"), paid.replace("X", "Y")])
+    Peers.answers[1].delay_ms = 10_000
+    replay = start()
+    wait(2s)
+    expect operator().get(replay).int_at("checked_count") == 1
+
+    if each(true, false) { kill() } else { power_loss() }
+    scenarios.start([])
+    expect outcomes(replay) == ["", ""] and outcomes(start()) == ["", ""]
+    expect heard() == ["/orders", "/orders/X/pay", "/orders/X/pay", "/orders", "/orders/Y/pay"]
+    expect pairs(replay) == a_is_x
   })
 }

@@ -21,7 +21,11 @@ pub Difference is Json
 fn first_difference(recorded: Reply, finding: Finding) -> Difference? {
   match finding {
     :matched => none
-    :no_reply(_) => Difference { path: "/status", recorded: raw("{recorded.status}"), live: none }
+    :no_reply(_) | :withheld(_, _) => Difference {
+      path: "/status",
+      recorded: raw("{recorded.status}"),
+      live: none,
+    }
     :differed(path, live) => Difference {
       path: pointers.format(path),
       recorded: raw(fields.of_reply(recorded).value_at(path)),
@@ -79,6 +83,7 @@ pub data Divergence {
   recorded: json.RawJson?,
   live: json.RawJson?,
   no_reply: Text?,
+  id_from: Int?,
   led_up_to_it: List<Earlier>,
 }
 
@@ -133,6 +138,7 @@ pub fn first_divergence(state: State, id: Str, replay: Replay) -> Divergence? {
     recorded: difference.recorded,
     live: difference.live,
     no_reply: verdict.finding.reason_for_no_reply(),
+    id_from: verdict.finding.id_from(),
     led_up_to_it: lead_up(state, id, replay, index, verdict.key),
   }
 }
@@ -174,6 +180,7 @@ pub data VerdictDetail {
   recorded_reply: Reply,
   live_reply: Reply?,
   no_reply: Text?,
+  id_from: Int?,
   differences: List<Difference>,
   has_more_differences: Bool,
 }
@@ -196,6 +203,7 @@ pub fn verdict_detail(
     recorded_reply: recorded.reply,
     live_reply: if verdict.finding is :differed(_, live) { live } else { none },
     no_reply: verdict.finding.reason_for_no_reply(),
+    id_from: verdict.finding.id_from(),
     differences: found.first_items(limit),
     has_more_differences: found.size > limit,
   }

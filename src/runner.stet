@@ -12,7 +12,7 @@ import server/http
 import server/jobs
 import server/saved_state { Tx }
 import ./causal_key
-import ./following { Expectation }
+import ./following { Expectation, Outgoing }
 import ./makers
 import ./pairs { Made }
 import ./progress { Progress, Turn }
@@ -31,8 +31,8 @@ Checks is jobs.Queue {
   Value = Check
 }
 
-// What a job found, and the outcome that it was found in.
-data Checked { finding: Finding, made: Made, outcome: Outcome }
+// What a job found, and what came of its request if that was sent.
+data Checked { finding: Finding, made: Made = Made {}, outcome: Outcome? = none }
 
 // A request may take this much longer than it did in the recording.
 const extra_time = 60s
@@ -204,8 +204,24 @@ fn check_exchange(job: jobs.Job<Check>) -> Checked? {
   turn = state.progress_of(id).due_turn(index) else panic("only a due exchange has a job")
   recorded = state.exchange(replay, index)
 
+  outgoing: Outgoing = if replay.plan.ids is some(paths) {
+    cores.compute(() => following.outgoing(state, id, paths, recorded.request))
+      else fail error.other("the request was canceled")
+  } else {
+    :send(recorded.request)
+  }
+
+  request = match take outgoing {
+    :send(request) => request
+    :withhold(fault) => {
+      finding = Finding.withheld(fault.reason, fault.maker)
+      log_divergence(id, replay, turn, finding)
+      return Checked { finding }
+    }
+  }
+
   timeout = (recorded.ended_at - recorded.started_at) + extra_time
-  outcome = settings.Given<Upstreams>.get().send(replay.plan.upstream, recorded.request, timeout)
+  outcome = settings.Given<Upstreams>.get().send(replay.plan.upstream, request, timeout)
   expected = if replay.plan.ids is some(paths) {
     cores.compute(() => following.expectation(state, id, paths, index, recorded.reply, outcome))
       else fail error.other("the pairing was canceled")
@@ -238,11 +254,12 @@ fn settled(state: State, id: Str, replay: Replay, turn: Turn, take checked: Chec
   paths = replay.plan.ids else return checked
   if not following.is_overtaken(state, id, checked.made) { return checked }
 
+  outcome = checked.outcome else panic("only a reply makes pairs")
   recorded = state.exchange(replay, turn.index).reply
-  expected = following.expectation(state, id, paths, turn.index, recorded, checked.outcome)
-  finding = verdict.judge(expected.reply, checked.outcome, replay.plan.patterns())
+  expected = following.expectation(state, id, paths, turn.index, recorded, outcome)
+  finding = verdict.judge(expected.reply, outcome, replay.plan.patterns())
   if finding.pointer() != checked.finding.pointer() { log_divergence(id, replay, turn, finding) }
-  Checked { finding, made: expected.made, outcome: checked.outcome }
+  Checked { finding, made: expected.made, outcome }
 }
 
 fn save_verdict(edit state: State, edit tx: Tx, job: Check, answer: Checked?) {

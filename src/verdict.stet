@@ -5,8 +5,13 @@ import ./fields { FieldPath }
 import ./pointers { Pattern }
 import ./upstream { Outcome }
 
-// `path` is the first difference. The others can be found again from the live reply.
-pub type Finding = matched | differed(path: FieldPath, live: Reply) | no_reply(reason: Text)
+// `path` is the first difference. The others can be found again from the live reply. A request
+// is `withheld` for want of an id that it can be sent with, which the exchange at `id_from` makes.
+pub type Finding =
+  | matched
+  | differed(path: FieldPath, live: Reply)
+  | no_reply(reason: Text)
+  | withheld(reason: Text, id_from: Size)
 
 // `position` counts the session's earlier exchanges that have the same key.
 pub data Verdict { key: Text, position: Int, finding: Finding }
@@ -14,6 +19,7 @@ pub data Verdict { key: Text, position: Int, finding: Finding }
 pub fn judge(recorded: Reply, outcome: Outcome, volatile: [Pattern]) -> Finding {
   // A reply that came either matches or differs.
   claim (result is :no_reply(_)) == (outcome is :no_reply(_))
+  claim result is not :withheld(_, _)
 
   // It matches only if every difference is in a volatile field.
   claim if outcome is :reply(live) and result is :matched {
@@ -47,10 +53,14 @@ pub fn Finding.pointer(self) -> Text? {
   match self {
     :matched => none
     :differed(path, _) => pointers.format(path)
-    :no_reply(_) => "/status"
+    :no_reply(_) | :withheld(_, _) => "/status"
   }
 }
 
 pub fn Finding.reason_for_no_reply(self) -> Text? {
-  if self is :no_reply(reason) { reason } else { none }
+  if self is :no_reply(reason) | :withheld(reason, _) { reason } else { none }
+}
+
+pub fn Finding.id_from(self) -> Size? {
+  if self is :withheld(_, maker) { maker } else { none }
 }
