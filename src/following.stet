@@ -5,7 +5,8 @@ import ./exchange { Reply, Request }
 import ./ids { Id, Place }
 import ./makers { Makers }
 import ./pairs { Made, Pairing }
-import ./plan { IdPaths }
+import ./plan { IdPaths, Plan }
+import ./pointers
 import ./state { State, key_for_live_id }
 import ./upstream { Outcome }
 
@@ -44,6 +45,12 @@ fn why_withheld(recorded: Id, live: Id?, place: Place) -> Text? {
   // The recorded id may now be someone else's.
   id = live else return "it wasn't sent, because it needs an id that has no pair"
   if id.name == recorded.name or id.fits(place) { none } else { unsendable }
+}
+
+// Returns what an exchange that has a verdict was sent as, if an id changed that.
+pub fn changed_request(state: State, replay_id: Str, plan: Plan, recorded: Request) -> Request? {
+  :send(request) = outgoing(state, replay_id, try plan.ids, recorded) else return none
+  if request == recorded { none } else { request }
 }
 
 // What a live reply is compared with, and the pairs that it makes.
@@ -88,6 +95,13 @@ pub fn expected_reply(
     if clashes.swap_remove(id.name) { return Id { name: "" } }
     made.pairs.get(id.name) else pair_of(state, replay_id, makers, id)
   })
+}
+
+// Returns the id that's expected at `path` in a reply, if the JSON `recorded` is a paired id there.
+pub fn expected_id(state: State, replay_id: Str, plan: Plan, path: [Text], recorded: Text?) -> Id? {
+  id = try Id.of_json(try recorded)
+  if not (try plan.ids).reply_patterns().any(it => pointers.names(it, path)) { return none }
+  pair_of(state, replay_id, state.makers_of(replay_id), id)?.in_place_of(id)
 }
 
 fn pair_of(state: State, replay_id: Str, makers: Makers, recorded: Id) -> Id? {

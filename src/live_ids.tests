@@ -338,3 +338,73 @@ test "pairs outlast a restart, and each replay has its own" {
     expect pairs(replay) == a_is_x
   })
 }
+
+test "a divergence has the request as it was recorded, and as it was sent" {
+  with_server(() => {
+    upload_payment()
+    answer_with([made_x, `{"id":"X","total":1201}`])
+    replay = start()
+    report = report_when_done(replay)
+    expect report.int_at("first_divergence.index") == 1
+      and report.text_at("first_divergence.key") == "A"
+    expect report.text_at("first_divergence.path") == "/body/total"
+      and not report.contains("expected")
+    expect report.text_at("first_divergence.request.path") == "/orders/A/pay"
+    expect report.text_at("first_divergence.sent_request.path") == "/orders/X/pay"
+    expect report.text_at("first_divergence.sent_request.body.text") == Peers.heard[1].body
+
+    expect operator().get("{replay}/verdicts/1").json_at("sent_request")
+      == report.json_at("first_divergence.sent_request")
+    expect not operator().get("{replay}/verdicts/0").contains("sent_request")
+  })
+}
+
+test "a verdict has a sent request just if one was sent, and an id changed it" {
+  with_server(() => {
+    upload_payment()
+    (live, status) = (each("X", "A", ".."), each(200, 0))
+    Peers.answers = [
+      FakeResponse { body: made_x.replace("X", live) },
+      FakeResponse { status, body: `{"id":"X","total":1200}`.replace("X", live) },
+    ]
+    replay = start()
+    _ = report_when_done(replay)
+    expect operator().get("{replay}/verdicts/1").contains("sent_request") == (live == "X")
+  })
+}
+
+test "the wrong order's id is a difference, which shows the id that was expected" {
+  with_server(() => {
+    (seven, eight, nine) = (`{"id":7}`, `{"id":8}`, `{"id":9}`)
+    upload_session([
+      recorded("POST /orders", seven),
+      recorded("POST /orders", eight),
+      recorded("GET /orders/7", seven),
+      recorded("GET /orders/8", eight),
+    ])
+    wrong = each(9, 7)
+    answer_with([eight, nine, "\{\"id\":{wrong}}", nine])
+    replay = start()
+    expect outcomes(replay) == ["", "", "/body/id", ""]
+      and heard()[2..] == ["/orders/8", "/orders/9"]
+
+    difference = `"path":"/body/id","recorded":7,"expected":8,"live":` + "{wrong}"
+    expect operator().get(replay).body.contains(difference)
+    expect operator().get("{replay}/verdicts/2").json_at("differences") == "[\{{difference}}]"
+  })
+}
+
+test "an expected id has its field's type, and only a listed field has one" {
+  with_server(() => {
+    var read = recorded("GET /orders/7", `{"id":"7","total":7}`)
+    read.reply.headers["x-order"] = "7"
+    upload_session([recorded("POST /orders", `{"id":7}`), read])
+    answer_with([`{"id":8}`, `{"id":8,"total":8}`])
+    replay = start(`{"in_replies":["/body/id","/headers/X-Order"]}`)
+    expect outcomes(replay) == ["", "/body/id"]
+    expect operator().get("{replay}/verdicts/1").json_at("differences")
+      == `[{"path":"/body/id","recorded":"7","expected":"8","live":8},`
+        + `{"path":"/body/total","recorded":7,"live":8},`
+        + `{"path":"/headers/x-order","recorded":"7","expected":"8"}]`
+  })
+}

@@ -12,6 +12,16 @@ pub fn Step.matches(self, name: Str) -> Bool {
   }
 }
 
+// Whether the pattern names just the field at `path`, and not one above it.
+pub fn names(pattern: [Step], path: [Text]) -> Bool {
+  if pattern.size != path.size { return false }
+  for at, step in pattern {
+    if not step.matches(path[at]) { return false }
+  }
+
+  true
+}
+
 pub fn format(path: [Text]) -> Text {
   var pointer = ""
   for name in path {

@@ -13,12 +13,36 @@ import ./state { Replay, State, has_diverged }
 import ./tally
 import ./verdict { Finding, Verdict }
 
-// A value is left out if that reply has no such field.
-pub data Difference { path: Text, recorded: json.RawJson?, live: json.RawJson? }
+// A value is left out if that reply has no such field. `expected` is the recorded id's pair.
+pub data Difference {
+  path: Text,
+  recorded: json.RawJson?,
+  expected: json.RawJson? = none,
+  live: json.RawJson?,
+}
+
 pub Difference is Json
 
+fn Difference.of(
+  path: [Text],
+  recorded: Text?,
+  live: Text?,
+  expected_id: fn([Text], Text?) -> Id?,
+) -> Difference {
+  Difference {
+    path: pointers.format(path),
+    recorded: raw(recorded),
+    expected: raw(expected_id(path, recorded)?.json()),
+    live: raw(live),
+  }
+}
+
 // Returns the difference that a finding was saved with, without comparing the replies again.
-fn first_difference(recorded: Reply, finding: Finding) -> Difference? {
+fn first_difference(
+  recorded: Reply,
+  finding: Finding,
+  expected_id: fn([Text], Text?) -> Id?,
+) -> Difference? {
   match finding {
     :matched => none
     :no_reply(_) | :withheld(_, _) => Difference {
@@ -26,10 +50,10 @@ fn first_difference(recorded: Reply, finding: Finding) -> Difference? {
       recorded: raw("{recorded.status}"),
       live: none,
     }
-    :differed(path, live) => Difference {
-      path: pointers.format(path),
-      recorded: raw(fields.of_reply(recorded).value_at(path)),
-      live: raw(fields.of_reply(live).value_at(path)),
+    :differed(path, live) => {
+      was = fields.of_reply(recorded).value_at(path)
+      now = fields.of_reply(live).value_at(path)
+      Difference.of(path, was, now, expected_id)
     }
   }
 }
@@ -45,7 +69,11 @@ fn differences(
   most: Size,
 ) -> List<Difference> {
   :differed(_, live) = finding else {
-    return if first_difference(recorded, finding) is some(only) { [only] } else { [] }
+    return if first_difference(recorded, finding, (_, _) => none) is some(only) {
+      [only]
+    } else {
+      []
+    }
   }
 
   (was, now) = (fields.of_reply(recorded), fields.of_reply(live))
@@ -58,11 +86,15 @@ fn differences(
   }
 
   (old_values, new_values) = (was.values_at(paths), now.values_at(paths))
-  List.filled_by(paths.size, at => Difference {
-    path: pointers.format(paths[at]),
-    recorded: raw(old_values[at]),
-    live: raw(new_values[at]),
-  })
+  List.filled_by(
+    paths.size,
+    at => Difference.of(
+      paths[at],
+      old_values[at],
+      new_values[at],
+      (path, value) => following.expected_id(state, id, replay.plan, path, value),
+    ),
+  )
 }
 
 fn raw(value: Text?) -> json.RawJson? {
@@ -79,8 +111,10 @@ pub data Divergence {
   position: Int,
   is_final: Bool,
   request: Request,
+  sent_request: Request?,
   path: Text,
   recorded: json.RawJson?,
+  expected: json.RawJson?,
   live: json.RawJson?,
   no_reply: Text?,
   id_from: Int?,
@@ -120,8 +154,11 @@ pub fn first_divergence(state: State, id: Str, replay: Replay) -> Divergence? {
   index = try progress.first_divergence
   verdict = state.verdicts.get((id, index)) else panic("a divergence has a verdict")
   recorded = state.exchange(replay, index)
-  difference =
-    first_difference(recorded.reply, verdict.finding) else panic("a divergence has a difference")
+  difference = first_difference(
+    recorded.reply,
+    verdict.finding,
+    (path, value) => following.expected_id(state, id, replay.plan, path, value),
+  ) else panic("a divergence has a difference")
 
   prove if tally.adds_up(state)
       and progress.open.first_where(turn => turn.index <= index) is some(turn) {
@@ -134,8 +171,10 @@ pub fn first_divergence(state: State, id: Str, replay: Replay) -> Divergence? {
     position: verdict.position,
     is_final: progress.has_final_divergence(),
     request: recorded.request,
+    sent_request: following.changed_request(state, id, replay.plan, recorded.request),
     path: difference.path,
     recorded: difference.recorded,
+    expected: difference.expected,
     live: difference.live,
     no_reply: verdict.finding.reason_for_no_reply(),
     id_from: verdict.finding.id_from(),
@@ -177,6 +216,7 @@ pub fn verdict_summary(index: Int, verdict: Verdict) -> VerdictSummary {
 pub data VerdictDetail {
   summary: format.Flat<VerdictSummary>,
   request: Request,
+  sent_request: Request?,
   recorded_reply: Reply,
   live_reply: Reply?,
   no_reply: Text?,
@@ -200,6 +240,7 @@ pub fn verdict_detail(
   VerdictDetail {
     summary: format.Flat(verdict_summary(index, verdict)),
     request: recorded.request,
+    sent_request: following.changed_request(state, id, replay.plan, recorded.request),
     recorded_reply: recorded.reply,
     live_reply: if verdict.finding is :differed(_, live) { live } else { none },
     no_reply: verdict.finding.reason_for_no_reply(),
