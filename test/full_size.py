@@ -45,9 +45,9 @@ class UpstreamServer(http.server.ThreadingHTTPServer):
     request_queue_size = 128
 
 
-def start():
+def start(memory="1G"):
     settings = {"OPERATOR_TOKENS": f"ann:{TOKEN}", "UPSTREAMS": UPSTREAM, "UPSTREAM_TOKEN": UPSTREAM_TOKEN}
-    settings["STET_MEMORY"] = "1G"  # what README.md asks for
+    settings["STET_MEMORY"] = memory  # what README.md asks for
     server = subprocess.Popen([os.environ["PROGRAM"]], env=os.environ | settings, stdout=subprocess.PIPE)
     assert server.stdout.readline(), "the server didn't start"
     return server
@@ -75,8 +75,9 @@ def line(session, path, second, reply="", posted=""):
     return json.dumps(exchange, separators=(",", ":")) + "\n"
 
 
-def start_replay(recording, volatile=(), key="/path/0"):
+def start_replay(recording, volatile=(), key="/path/0", ids=None):
     plan = {"recording": recording, "session": "s", "upstream": UPSTREAM, "causal_key": [key], "volatile": volatile}
+    plan |= {"ids": ids} if ids else {}
     return "/replays/" + json.loads(call("POST", "/replays", json.dumps(plan), 202))["id"]
 
 
@@ -92,13 +93,17 @@ def report_when_done(replay):
     return wait_for(replay, lambda report: report["status"] != "running")
 
 
-def verdict_indexes(replay):
-    indexes, cursor = [], ""
+def all_items(path):
+    items, cursor = [], ""
     while cursor is not None:
-        page = json.loads(call("GET", f"{replay}/verdicts?limit=1000&from={cursor}"))
-        indexes += [verdict["index"] for verdict in page["items"]]
+        page = json.loads(call("GET", f"{path}?limit=1000&from={cursor}"))
+        items += page["items"]
         cursor = page["next"]
-    return indexes
+    return items
+
+
+def verdict_indexes(replay):
+    return [verdict["index"] for verdict in all_items(f"{replay}/verdicts")]
 
 
 def long_replay_survives_a_kill():
@@ -174,6 +179,48 @@ def write_before_densest_request_is_sent_once():
     assert heard["/small"] == heard["/readings"] == 1
 
 
+def ids_of_largest_reply_are_followed():
+    row_count = 380_000
+
+    def orders(first_id):
+        rows = [{"id": first_id + index, "at": "old", "total": 5} for index in range(row_count)]
+        return json.dumps(rows, separators=(",", ":"))
+
+    # Each live id but the last is also the next row's recorded one.
+    recording = line("s", "/batch", 0, orders(0), posted="{}") + line("s", "/batch/7", 1, "[7]")
+    assert MAX_BYTES * 0.95 < len(recording) <= MAX_BYTES, len(recording)
+    bodies["/batch"], bodies["/batch/8"] = orders(1), "[7]"
+    call("PUT", "/recordings/batch", recording, 201)
+    replay = start_replay("batch", ids={"in_replies": ["/body/*/id", "/body/0"], "in_requests": ["/path/1"]})
+    divergence = report_when_done(replay)["first_divergence"]
+    assert (divergence["index"], divergence["expected"], divergence["sent_request"]["path"]) == (1, 8, "/batch/8")
+    assert all_items(f"{replay}/ids") == [{"recorded": it, "live": it + 1, "index": 0} for it in range(row_count)]
+    assert heard["/batch"] == 1
+    call("DELETE", replay, status=204)
+    call("DELETE", "/recordings/batch", status=204)
+
+
+def write_that_makes_most_ids_is_sent_once():
+    global server
+    count = 2_230_000
+    server.kill()
+    server.wait()
+    server = start(memory=f"{1_024 + count // 1_024}M")  # README.md asks for 1 KiB more for each id
+
+    def numbers(first):
+        return json.dumps(list(range(first, first + count)), separators=(",", ":"))
+
+    # The live reply differs at its end, so it's saved along with all of its pairs.
+    recording = line("s", "/most", 0, numbers(0), posted="{}") + line("s", f"/most/{count - 1}", 1)
+    assert MAX_BYTES * 0.99 < len(recording) <= MAX_BYTES, len(recording)
+    bodies["/most"] = numbers(1)[:-1] + ",0]"
+    call("PUT", "/recordings/most", recording, 201)
+    replay = start_replay("most", ids={"in_replies": ["/body/*"], "in_requests": ["/path/1"]})
+    assert report_when_done(replay)["divergence_count"] == 1
+    assert json.loads(call("GET", f"{replay}/verdicts/0"))["differences"] == [{"path": f"/body/{count}", "live": 0}]
+    assert heard["/most"] == heard[f"/most/{count}"] == 1
+
+
 def largest_reply_is_recorded():
     bodies["/recorded"] = "x" * MAX_BYTES
     call("PUT", "/recorders/shop", json.dumps({"upstream": UPSTREAM, "is_on": True}))
@@ -194,8 +241,10 @@ try:
         largest_reply_is_compared,
         write_with_densest_reply_is_sent_once,
         write_before_densest_request_is_sent_once,
+        ids_of_largest_reply_are_followed,
         largest_reply_is_recorded,
         file_of_zeros_is_recorded,
+        write_that_makes_most_ids_is_sent_once,
     ):
         began = time.monotonic()
         check()
