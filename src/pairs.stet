@@ -13,6 +13,9 @@ pub fn Made.is_empty(self) -> Bool { @pairs.is_empty() and @clashes.is_empty() }
 // `misfits` got no pair because their live value wasn't an id of their type.
 pub type Pairing { pub readonly made: Made, live_names: Set<Text>, misfits: Set<Text> }
   claim every _, live in @made.pairs { @live_names.has(live.name) }
+  claim every name in @live_names {
+    any _, live in @made.pairs { live.name == name }
+  }
   // No two ids share a live one.
   claim every name, live in @made.pairs {
     every other, its_live in @made.pairs { its_live.name != live.name or other == name }
@@ -38,6 +41,13 @@ pub fn Pairing.add_field(edit self, recorded: Id, live: Id?, is_taken: Bool) {
   // A new pair is that field's live value, which has the same type and is nobody else's.
   claim if not (old self).has_tried(recorded.name) and @made.pairs.get(recorded.name) is some(id) {
     live == id and id.is_number == recorded.is_number and not is_taken
+  }
+
+  // Nothing else keeps it from a pair.
+  claim if live is some(id) and id.is_number == recorded.is_number and not is_taken {
+    (old self).has_tried(recorded.name)
+      or (old @made.pairs).any((_, other) => other.name == id.name)
+      or @made.pairs.get(recorded.name) == id
   }
 
   if @has_tried(recorded.name) { return }

@@ -12,9 +12,11 @@ import server/http
 import server/jobs
 import server/saved_state { Tx }
 import ./causal_key
+import ./exchange { Reply, Request }
 import ./following { Expectation, Outgoing }
 import ./makers
 import ./pairs { Made }
+import ./plan { Plan }
 import ./progress { Progress, Turn }
 import ./state { Replay, State, database }
 import ./tally
@@ -133,6 +135,16 @@ fn add_job(edit tx: Tx, id: Str, index: Size) {
   Checks {}.add(edit tx, id, Check { replay: id, index })
 }
 
+spec fn waits_for_makers(state: State, id: Str, progress: Progress, turn: Turn) -> Bool {
+  every other in progress.open {
+    if other.index < turn.index
+        and state.makers.row(id)?.needed_by.get(turn.index) is some(needed)
+        and needed.has(other.index) {
+      turn.makers.has(other.index)
+    }
+  }
+}
+
 fn open_exchanges(state: State, id: Str, replay: Replay, edit progress: Progress) {
   // It only adds to the open exchanges, and leaves one open unless the session is at its end.
   claim every index: Int {
@@ -155,6 +167,11 @@ fn open_exchanges(state: State, id: Str, replay: Replay, edit progress: Progress
     (old progress).open.has(turn) or state.is_turn_of(replay, turn)
   }
 
+  // An exchange that it opens waits for each of its ids' makers that has no verdict.
+  claim every turn in progress.open {
+    turn.index < old progress.opened_count or waits_for_makers(state, id, progress, turn)
+  }
+
   places = replay.plan.key_places()
   while progress.opened_count < replay.exchange_count {
     next = state.exchange(replay, progress.opened_count)
@@ -169,28 +186,63 @@ fn check_exchange(job: jobs.Job<Check>) -> Checked? {
   // An exchange is sent only if the saved progress has it as due, and so as having no verdict.
   claim before Upstreams.send(_, _, _, _) { Progress.due_turn(_, job.value.index) returned some(_) }
 
-  // What's sent is that exchange's request, once, to its replay's upstream.
+  // What's sent is that exchange's request, as its ids leave it, once, to its replay's upstream.
   claim Upstreams.send.calls.size <= 1
+  claim before outgoing_for(given, replay_id, plan, request) {
+    last saved_state.Database<State>.state returned saved
+      and saved.replays.row(job.value.replay) is some(it)
+      and identical((given, replay_id, plan), (saved, job.value.replay, it.plan))
+      and identical(request, saved.exchange(it, job.value.index).request)
+  }
+
   claim before Upstreams.send(_, base, request, _) {
     last saved_state.Database<State>.state returned saved
       and saved.replays.row(job.value.replay) is some(it)
       and base == it.plan.upstream
-      and identical(request, saved.exchange(it, job.value.index).request)
+      and last outgoing_for returned :send(followed)
+      and identical(request, followed)
   }
 
-  // What comes of it is judged against the same exchange's reply, by that replay's volatile fields.
+  // What comes of it is judged against the same exchange's reply, as its ids leave that, by that
+  // replay's volatile fields.
+  claim before expectation_for(given, replay_id, plan, at, reply, live) {
+    last saved_state.Database<State>.state returned saved
+      and saved.replays.row(job.value.replay) is some(it)
+      and identical((given, replay_id, plan), (saved, job.value.replay, it.plan))
+      and at == job.value.index
+      and identical(reply, saved.exchange(it, job.value.index).reply)
+      and last Upstreams.send returned sent
+      and identical(live, sent)
+  }
+
   claim before verdict.judge(expected, live, patterns) {
     last saved_state.Database<State>.state returned saved
       and saved.replays.row(job.value.replay) is some(it)
-      and identical(expected, saved.exchange(it, job.value.index).reply)
+      and last expectation_for returned followed
+      and identical(expected, followed.reply)
       and patterns == it.plan.patterns()
       and last Upstreams.send returned sent
       and identical(live, sent)
   }
 
-  // That finding is the job's answer. Only a deleted replay's job ends without one.
-  claim if succeeds and result is some(answer) {
+  // That finding is the job's answer, unless the request was withheld. Only a deleted replay's job
+  // ends without one.
+  claim if succeeds and result is some(answer) and answer.outcome is not none {
     any verdict.judge(_, _, _) returned found { identical(answer.finding, found) }
+  }
+
+  claim if succeeds and result is some(answer) {
+    if answer.outcome is none {
+      last outgoing_for returned :withhold(fault)
+        and answer.finding == :withheld(fault.reason, fault.maker)
+        and Upstreams.send never called
+        and answer.made.is_empty()
+    } else {
+      last Upstreams.send returned sent
+        and identical(answer.outcome, some(sent))
+        and last expectation_for returned followed
+        and identical(answer.made, followed.made)
+    }
   }
 
   claim if succeeds and result is none {
@@ -204,14 +256,7 @@ fn check_exchange(job: jobs.Job<Check>) -> Checked? {
   turn = state.progress_of(id).due_turn(index) else panic("only a due exchange has a job")
   recorded = state.exchange(replay, index)
 
-  outgoing: Outgoing = if replay.plan.ids is some(paths) {
-    cores.compute(() => following.outgoing(state, id, paths, recorded.request))
-      else fail error.other("the request was canceled")
-  } else {
-    :send(recorded.request)
-  }
-
-  request = match take outgoing {
+  request = match outgoing_for(state, id, replay.plan, recorded.request) {
     :send(request) => request
     :withhold(fault) => {
       finding = Finding.withheld(fault.reason, fault.maker)
@@ -222,19 +267,38 @@ fn check_exchange(job: jobs.Job<Check>) -> Checked? {
 
   timeout = (recorded.ended_at - recorded.started_at) + extra_time
   outcome = settings.Given<Upstreams>.get().send(replay.plan.upstream, request, timeout)
-  expected = if replay.plan.ids is some(paths) {
-    cores.compute(() => following.expectation(state, id, paths, index, recorded.reply, outcome))
-      else fail error.other("the pairing was canceled")
-  } else {
-    Expectation { reply: recorded.reply }
-  }
-
+  expected = expectation_for(state, id, replay.plan, index, recorded.reply, outcome)
   volatile = replay.plan.patterns()
   finding = cores.compute(() => verdict.judge(expected.reply, outcome, volatile))
     else fail error.other("the comparison was canceled")
 
   log_divergence(id, replay, turn, finding)
   Checked { finding, made: expected.made, outcome }
+}
+
+fn outgoing_for(state: State, id: Str, plan: Plan, recorded: Request) -> Outgoing {
+  claim if plan.ids is none { succeeds and identical(result, :send(recorded)) }
+
+  paths = plan.ids else return :send(recorded)
+  cores.compute(() => following.outgoing(state, id, paths, recorded))
+    else fail error.other("the request was canceled")
+}
+
+fn expectation_for(
+  state: State,
+  id: Str,
+  plan: Plan,
+  index: Size,
+  recorded: Reply,
+  outcome: Outcome,
+) -> Expectation {
+  claim if plan.ids is none {
+    succeeds and identical(result.reply, recorded) and result.made.is_empty()
+  }
+
+  paths = plan.ids else return Expectation { reply: recorded }
+  cores.compute(() => following.expectation(state, id, paths, index, recorded, outcome))
+    else fail error.other("the pairing was canceled")
 }
 
 fn log_divergence(id: Str, replay: Replay, turn: Turn, finding: Finding) {
@@ -251,6 +315,27 @@ fn log_divergence(id: Str, replay: Replay, turn: Turn, finding: Finding) {
 // Two makers that are under way together may be given one live id, which only the first to be
 // saved can have. The other is judged again here, since a job that failed would send it again.
 fn settled(state: State, id: Str, replay: Replay, turn: Turn, take checked: Checked) -> Checked {
+  claim if replay.plan.ids is none or following.is_overtaken returned false {
+    identical(result, old checked)
+  }
+
+  // Otherwise the same outcome is judged, against the same exchange's reply.
+  claim identical(result, old checked)
+    or any verdict.judge(_, _, _) returned found { identical(result.finding, found) }
+  claim before following.expectation(_, _, paths, at, reply, live) {
+    replay.plan.ids == paths
+      and at == turn.index
+      and identical(reply, state.exchange(replay, turn.index).reply)
+      and identical(some(live), (old checked).outcome)
+  }
+
+  claim before verdict.judge(expected, live, patterns) {
+    last following.expectation returned followed
+      and identical(expected, followed.reply)
+      and identical(some(live), (old checked).outcome)
+      and patterns == replay.plan.patterns()
+  }
+
   paths = replay.plan.ids else return checked
   if not following.is_overtaken(state, id, checked.made) { return checked }
 
@@ -263,10 +348,18 @@ fn settled(state: State, id: Str, replay: Replay, turn: Turn, take checked: Chec
 }
 
 fn save_verdict(edit state: State, edit tx: Tx, job: Check, answer: Checked?) {
-  // The finding is saved for the exchange whose job it was.
-  claim if answer is some(found) and (old state).replays.row(job.replay) is not none {
+  // The finding is saved for the exchange whose job it was, once it's settled.
+  claim if answer is not none and (old state).replays.row(job.replay) is not none {
     state.verdicts.row((job.replay, job.index)) is some(saved)
+      and last settled returned found
       and identical(saved.finding, found.finding)
+  }
+
+  claim before settled(_, id, replay, turn, checked) {
+    id == job.replay
+      and identical(some(replay), (old state).replays.row(id))
+      and turn.index == job.index
+      and identical(some(checked), answer)
   }
 
   // The exchanges that are due afterward are just those that keep their job and those that get one.
