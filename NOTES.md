@@ -66,7 +66,8 @@ Replaying
   were recorded. A live reply is kept only if it differed.
 - A body with no fields, or with a byte-order mark, is shown as in a recording. So the text `hi` and
   the JSON `{"text":"hi"}` diverge with values that look alike. The verdict has both replies whole.
-- A divergence is logged before it's saved, so after a crash it may be logged twice.
+- A divergence is logged before it's saved, so after a crash it may be logged twice. If another maker
+  takes one of its live ids in between, it's judged again, and any new path is logged too.
 - A backslash in a query is sent as `%5C`. If UPSTREAM_TOKEN is set, Forwarded and X-Forwarded-Host
   are left out, since they could lead the token to another host.
 - An `upstream` may have a path, which goes before each request's own.

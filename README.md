@@ -18,7 +18,7 @@ upstream, and reports the first divergence.
 | `HOST`, `PORT`, `DATA` | Where it listens and keeps its data. The defaults are 127.0.0.1, 8080 and ./data |
 
 Give it at least 1 GiB of memory, which is enough to compare the largest replies. It also holds what
-it stores in memory, so add twice the size of that.
+it stores in memory, so add twice the size of that, and 1 KiB for each id that a replay follows.
 
 ## An example
 With the old upstream on port 9001 and the new one on 9002:
@@ -54,6 +54,36 @@ The report's `status` is `running`, `matched` or `diverged`. Once a reply has di
 `recorded` or `live` is left out if that reply has no such field. `is_final` is false while an
 earlier exchange is still unchecked.
 
+## Following ids
+If the live upstream makes up new ids, as for each order, say where they are. The replay then
+carries on with the live ones:
+
+    id=$(api /replays --json '{
+      "recording": "monday", "session": "checkout-1", "upstream": "http://127.0.0.1:9002",
+      "causal_key": ["/path/1"], "volatile": ["/headers/date"],
+      "ids": {"in_replies": ["/body/id"], "in_requests": ["/path/1", "/body/order_id"]}
+    }' | cut -d '"' -f 4)
+    api /replays/$id/ids
+
+Say that `POST /orders` was answered `{"id":"A"}`, and is now answered `{"id":"X"}`. That exchange
+is the id's *maker*, and the list has its *pair*:
+
+    {"items": [{"recorded": "A", "live": "X", "index": 0}], "next": null}
+
+The recorded `POST /orders/A/pay` waits for the maker, and goes to `/orders/X/pay`. Its reply should
+now have "X" where it had "A". The first divergence and a single verdict can also have:
+
+| Field | When it's there |
+|-|-|
+| `sent_request` | An id changed what was sent. `request` is still the recorded one |
+| `expected` | The difference is at a paired id. This is its pair, beside `recorded` and `live` |
+| `id_from` | The request wasn't sent, because an id got no pair or made it unsendable. This is the maker's index, and `no_reply` has the reason |
+
+The limits:
+- An id inside a longer string, such as the header `Location: /orders/A`, isn't followed.
+- Ids are told apart only by value, so order 7 and customer 7 count as one id.
+- Only JSON bodies have fields, for ids, keys and volatile paths alike.
+
 ## Routes
 | Route | What it does |
 |-|-|
@@ -66,6 +96,7 @@ earlier exchange is still unchecked.
 | `GET /replays/ID` | The report |
 | `GET /replays/ID/verdicts` | Lists the checked exchanges in recording order |
 | `GET /replays/ID/verdicts/INDEX` | One exchange, with its first 100 differences, or `?limit=` of them |
+| `GET /replays/ID/ids` | Lists the pairs of ids, by their maker's index and then in the order of its fields |
 | `GET /recorders`, `/recordings`, `/replays` | Lists them |
 | `DELETE /recorders/NAME`, `/recordings/NAME`, `/replays/ID` | Deletes it. A running replay stops |
 
@@ -84,9 +115,12 @@ Fields are named by JSON Pointers.
   for a name that is just a star. Nothing is volatile unless it's listed, not even `/headers/date`.
 - **`causal_key`** lists places in a request, under `/body`, `/query`, `/headers` or `/path`, where
   `/path/1` is the 7 in /orders/7. The first that has a value gives the request's key.
+- **`ids`** has `in_replies`, which lists fields under a reply's `/body` or `/headers`, and
+  `in_requests`, which lists places as `causal_key` does. Both allow `*`, and are empty if left out.
 
-Requests that overlapped in the recording are sent together, unless they have the same key. Any
-other waits for the replies that came before it. NOTES.md has the finer rules.
+Requests that overlapped in the recording are sent together, unless they have the same key or one
+makes the other's id. Any other waits for the replies that came before it. NOTES.md has the finer
+rules.
 
 ## What's proved, and what's tested
 The proofs take the library's word for how its store, its queue of jobs and its HTTP client work.
@@ -97,11 +131,17 @@ Proved:
   fields, parsing the volatile paths and showing the two values are only tested.
 - A job sends its own exchange's request to its replay's upstream. What comes back is judged against
   that exchange's recorded reply, and the finding is saved under that exchange's index. Writing the
-  request as an address and bytes is only tested.
+  request as an address and bytes is only tested. With `ids`, the request and the reply first have
+  their ids followed, and what that does to them, or that it withholds a request, is only tested.
+- Saved pairs never change until their replay is deleted. Within one reply, an id is paired the
+  first time it's offered a live value or never, with one of its own type, and no two share one.
+  Finding the ids and their live values is only tested.
 - An exchange is never due to be sent once it has a verdict, or while an earlier one of its key has
   none. Its key is the one that its own request gives. Only a due exchange gets a verdict, which
   then never changes. That an exchange is due is checked each time that it's sent. Reading a key out
   of a request, numbering its position and sorting an upload into recording order are only tested.
+- An exchange is opened to wait for each maker that's saved for it and has no verdict, and isn't due
+  while it waits. Working out the makers is only tested.
 - Starting a replay and saving a verdict add a job for just the exchanges that have become due, and
   a replay that's running always has one that's due. That the queue then runs each job, and that
   every request which an upload accepts can be sent, are only tested.
@@ -116,10 +156,12 @@ checks them of data that was changed by other means.
 
 Checked on every change to the data: a recording and a replay's plan never change, a recording is
 kept while it has replays, and a session's count is that of its exchanges. Whenever a replay's
-progress changes, it has to have as many jobs as it has exchanges that are due. The runtime refuses
-a connection to anything but `UPSTREAMS`.
+progress changes, it has to have as many jobs as it has exchanges that are due. An id's maker never
+changes, an id is paired only along with its maker's verdict, and no two of a replay's makers share
+a live id. The runtime refuses a connection to anything but `UPSTREAMS`.
 
 Only tested: that a replay resumes and checks every exchange after a kill, a power loss, a full disk
 or an outage, with one key under way or several; that overlapping requests are sent together; that
-the largest bodies fit in memory; recording; the log; that only operators get in, and strangers
-can't tell what's stored; and that no token or recorded body is logged.
+an id with a maker is sent only as its pair; that the largest bodies fit in memory; recording; the
+log; that only operators get in, and strangers can't tell what's stored; and that no token or
+recorded body is logged.

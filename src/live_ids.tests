@@ -200,6 +200,7 @@ test "pairs are listed in pages, by index and then field order, until the replay
     }
 
     expect listed == [(0, 13), (0, 11), (0, 12), (2, 15), (2, 14)]
+    expect operator().get("{replay}/ids?from=0.99").int_at("items.size") == 2
     expect operator().delete(replay).status() == 204
     expect operator().get("{replay}/ids").status() == 404
     expect stored_rows("made").is_empty() and stored_rows("makers").is_empty()
