@@ -1,10 +1,10 @@
 # Notes
 
 ## Open questions
-- **Can a reply diverge though it's just as it was recorded?** With `ids`, it can. The ticket that
-  added them says so, but also that the old rules hold, and rule 1 once ruled this out. If 7 is
-  paired with 8, a live 7 is the wrong order. And if the recorded 8 is then made as 8 too, the
-  upstream has given two orders one id. Both are reported, unless the field is volatile.
+- **With `reads_only` and `ids`, should a read be sent if a skipped write makes its id?** It isn't
+  sent. The ticket says that the reads around a write are still sent, but it doesn't mention ids,
+  and rule 8 outranks it: that id has no pair, and the recorded one may now be someone else's. So
+  the read diverges, with the write's index as `id_from`. Without `ids`, it's sent as recorded.
 
 ## Rules that must always hold
 1. Two replies that differ only in fields that I declared volatile are never called a divergence.
@@ -18,6 +18,8 @@
 7. Within a replay, a recorded id has at most one live id, no two share one, and a pair never
    changes, even after a restart.
 8. An id that has a maker goes out at a listed place only as its pair.
+9. With `reads_only`, no write reaches the upstream, even after a restart.
+10. A skipped write is never counted, reported or logged as a divergence.
 
 ## Other rules
 Comparing
@@ -42,7 +44,8 @@ Comparing
 - No compression is asked for, so a recording should hold uncompressed bodies.
 
 Replaying
-- A replay goes on past a divergence to the end, writes included. Deleting the replay stops it.
+- A replay goes on past a divergence to the end, writes included unless it's `reads_only`. Deleting
+  the replay stops it.
 - An exchange that was in flight at a crash or a shutdown has no verdict, so it's sent again. The
   upstream may then get a write twice, and its second answer may be reported as a divergence. No
   idempotency key is added. One whose check runs out of memory is sent again until there's room.
@@ -91,6 +94,17 @@ Following ids
   half a surrogate pair outside a body. `id_from` is the lowest of the makers at fault, and the ids
   that it would have made get no pair.
 - In a recorded reply, an id that got no pair holds nothing back, and is compared as it's recorded.
+- A reply that's just as it was recorded can diverge, if it has a stale id or one that's already
+  another's pair, unless that field is volatile.
+
+Replaying only the reads
+- Only the method makes a request a read. A GET with X-HTTP-Method-Override is sent like any other.
+- A write is skipped when it would have been sent, so it waits its turn, and `skipped_count` is the
+  number skipped so far.
+- A skipped write pairs no ids. It's skipped even if it has an id with no pair, and never has a
+  `sent_request` or an `id_from`.
+- A `reads_only` of null gets 400, since taking it for false would send the writes. The report's
+  `plan` has `reads_only` only if it's true.
 
 Recording and uploading
 - All operators share all recorders, recordings and replays, which are kept until they're deleted.
