@@ -24,6 +24,9 @@ pub type Status = Int where 200 <= it <= 599
 pub data Request { method: Text, path: Text, headers: Headers = Map(), body: Body = :text("") }
 pub Request is Json
 
+// Any other request is a write, even a POST that only searches.
+pub fn Request.is_read(self) -> Bool { @method is "GET" | "HEAD" | "OPTIONS" }
+
 pub data Reply { status: Status, headers: Headers = Map(), body: Body = :text("") }
 pub Reply is Json
 

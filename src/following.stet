@@ -49,6 +49,7 @@ fn why_withheld(recorded: Id, live: Id?, place: Place) -> Text? {
 
 // Returns what an exchange that has a verdict was sent as, if an id changed that.
 pub fn changed_request(state: State, replay_id: Str, plan: Plan, recorded: Request) -> Request? {
+  if plan.skips(recorded) { return none }
   :send(request) = outgoing(state, replay_id, try plan.ids, recorded) else return none
   if request == recorded { none } else { request }
 }

@@ -1,5 +1,6 @@
 // What an operator asks to have replayed, and how.
 import json { Json }
+import ./exchange { Request }
 import ./fields { FieldPath, reply_parts, request_parts }
 import ./pointers { Pattern, parse_path, parse_pattern }
 
@@ -30,9 +31,12 @@ pub data Plan {
   causal_key: List<KeyPlace> = [],
   volatile: List<VolatileField> = [],
   ids: IdPaths? = none,
+  reads_only: Bool = false,
 }
 
 pub Plan is Json
+
+pub fn Plan.skips(self, request: Request) -> Bool { @reads_only and not request.is_read() }
 
 pub fn Plan.key_places(self) -> List<FieldPath> {
   @causal_key.map(it => parse_path(it, request_parts) else panic("a KeyPlace can be parsed"))

@@ -7,7 +7,7 @@ import system
 import server/http { Request, Response, SignedIn }
 import server/verbs { Verbs }
 import ./paging { Page, Wanted }
-import ./plan { Plan }
+import ./plan { IdPaths, KeyPlace, Plan, VolatileField }
 import ./report { VerdictDetail, VerdictSummary }
 import ./runner
 import ./state { Replay, State, database }
@@ -30,10 +30,34 @@ pub fn add_routes(edit router: http.Router<Text>) {
 
 type Status = running | matched | diverged
 
+// `reads_only` is left out unless it's true.
+data PlanView {
+  recording: Text,
+  session: Text,
+  upstream: Text,
+  causal_key: List<KeyPlace>,
+  volatile: List<VolatileField>,
+  ids: IdPaths?,
+  reads_only: Bool?,
+}
+
+fn view_of(plan: Plan) -> PlanView {
+  Plan { recording, session, upstream, causal_key, volatile, ids, reads_only } = plan
+  PlanView {
+    recording,
+    session,
+    upstream,
+    causal_key,
+    volatile,
+    ids,
+    reads_only: if reads_only { true } else { none },
+  }
+}
+
 data Summary is Json {
   id: Text,
   status: Status,
-  plan: Plan,
+  plan: PlanView,
   started_by: Text,
   started_at: Moment,
   exchange_count: Int,
@@ -82,7 +106,7 @@ fn summary_of(state: State, id: Str) -> Summary {
   Summary {
     id,
     status,
-    plan,
+    plan: view_of(plan),
     started_by,
     started_at,
     exchange_count,

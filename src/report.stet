@@ -44,7 +44,7 @@ fn first_difference(
   expected_id: fn([Text], Text?) -> Id?,
 ) -> Difference? {
   match finding {
-    :matched => none
+    :matched | :skipped => none
     :no_reply(_) | :withheld(_, _) => Difference {
       path: "/status",
       recorded: raw("{recorded.status}"),
@@ -208,7 +208,12 @@ pub VerdictSummary is Json
 
 pub fn verdict_summary(index: Int, verdict: Verdict) -> VerdictSummary {
   Verdict { key, position, finding } = verdict
-  word = if finding is :matched { "matched" } else { "diverged" }
+  word = match finding {
+    :matched => "matched"
+    :skipped => "skipped"
+    :differed(_, _) | :no_reply(_) | :withheld(_, _) => "diverged"
+  }
+
   VerdictSummary { index, key, position, verdict: word, path: finding.pointer() }
 }
 

@@ -1,6 +1,6 @@
-// Runs replays. Each exchange that's due has one job, which sends it. The change that saves its
-// verdict also removes that job, and adds the jobs that were waiting for it. So after a restart the
-// saved jobs are just the exchanges that are due and have no verdict.
+// Runs replays. Each exchange that's due has one job, which sends it or skips it. The change that
+// saves its verdict also removes that job, and adds the jobs that were waiting for it. So after a
+// restart the saved jobs are just the exchanges that are due and have no verdict.
 import cores
 import error
 import json { Json }
@@ -255,6 +255,7 @@ fn check_exchange(job: jobs.Job<Check>) -> Checked? {
   replay = try state.replays.get(id)
   turn = state.progress_of(id).due_turn(index) else panic("only a due exchange has a job")
   recorded = state.exchange(replay, index)
+  if replay.plan.skips(recorded.request) { return Checked { finding: :skipped } }
 
   request = match outgoing_for(state, id, replay.plan, recorded.request) {
     :send(request) => request
@@ -388,7 +389,7 @@ fn save_verdict(edit state: State, edit tx: Tx, job: Check, answer: Checked?) {
   state.verdicts.insert((id, index), Verdict { key: turn.key, position, finding })
 
   were_due = progress.due_indexes()
-  progress.close(index, has_diverged: finding is not :matched)
+  progress.close(index, has_diverged: finding.is_divergence())
   open_exchanges(state, id, replay, edit progress)
   add_jobs_for(edit tx, id, progress, were_due)
 

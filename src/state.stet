@@ -288,5 +288,5 @@ fn comes_or_goes(before: State, after: State, recording: Str) -> Bool {
 }
 
 pub fn has_diverged(verdict: Verdict?) -> Bool {
-  verdict is some(it) and it.finding is not :matched
+  verdict is some(it) and it.finding.is_divergence()
 }

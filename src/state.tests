@@ -48,7 +48,7 @@ fn close(edit state: State, index: Size, has_diverged: Bool) {
 
 fn settle(edit state: State, index: Size, key: Str, finding: Finding) {
   put_verdict(edit state, index, key, finding)
-  close(edit state, index, finding is not :matched)
+  close(edit state, index, finding.is_divergence())
 }
 
 // Returns the rule that a change breaks, if it leaves a job for each due exchange but those listed.

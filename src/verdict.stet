@@ -7,11 +7,13 @@ import ./upstream { Outcome }
 
 // `path` is the first difference. The others can be found again from the live reply. A request
 // is `withheld` for want of an id that it can be sent with, which the exchange at `id_from` makes.
+// A write is `skipped` if its replay is of the reads only.
 pub type Finding =
   | matched
   | differed(path: FieldPath, live: Reply)
   | no_reply(reason: Text)
   | withheld(reason: Text, id_from: Size)
+  | skipped
 
 // `position` counts the session's earlier exchanges that have the same key.
 pub data Verdict { key: Text, position: Int, finding: Finding }
@@ -48,10 +50,12 @@ pub fn judge(recorded: Reply, outcome: Outcome, volatile: [Pattern]) -> Finding 
   }
 }
 
+pub fn Finding.is_divergence(self) -> Bool { self is not :matched | :skipped }
+
 // Returns where the replies first differ. If none came, it's the status that's missing.
 pub fn Finding.pointer(self) -> Text? {
   match self {
-    :matched => none
+    :matched | :skipped => none
     :differed(path, _) => pointers.format(path)
     :no_reply(_) | :withheld(_, _) => "/status"
   }

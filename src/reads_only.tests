@@ -1,0 +1,208 @@
+// Replays that skip their writes.
+import server/scenarios {
+  FakeResponse, PeerRequest, Peers, checkpoint, kill, peer_address, power_loss, wait,
+}
+import ./exchange { Exchange, Reply, Request }
+import ./recording_file
+import ./scenes { operator, plan, report_when_done, upload, with_server }
+
+// Answers a call, which is a method and a path, with `{}` unless it's listed.
+shared type Scripted { answers: Map<Text, FakeResponse> = Map(), heard: List<Text> = [] }
+
+Scripted is Peers {
+  fn respond(edit self, request: PeerRequest) -> FakeResponse {
+    call = "{request.route[0]} /{request.route[1..].join("/")}"
+    @heard.push(call)
+    @answers.get(call) else FakeResponse {}
+  }
+}
+
+with scenarios, Peers = Scripted {}
+
+fn recorded(call: Str, reply: Str = `{}`) -> Exchange {
+  (method, path) = call.cut(' ')
+  Exchange {
+    started_at: Moment.epoch(),
+    ended_at: Moment.epoch(),
+    request: Request { method, path: path else panic("a call has a path") },
+    reply: Reply { status: 200, body: :text(reply) },
+  }
+}
+
+fn upload_session(session: [Exchange]) {
+  upload(session.map(it => recording_file.line_for("s1", it)).join(""))
+}
+
+const reads_only = `,"reads_only":true`
+
+fn plan_with(members: Str) -> Text {
+  plan(peer_address("live")).trim_suffix("\}") + members + "\}"
+}
+
+// Returns the replay's path.
+fn start(members: Str = reads_only) -> Text {
+  started = operator().post("/replays", plan_with(members))
+  expect started.status() == 202
+  "/replays/{started.text_at("id")}"
+}
+
+const shop_calls: List<Text> = [
+  "GET /stock/9", "POST /orders", "PUT /orders/7", "GET /orders/7", "DELETE /orders/7",
+]
+
+const total = `{"total":1200}`
+
+fn upload_shop() {
+  upload_session(shop_calls.map(call => if call == "GET /orders/7" {
+    recorded(call, total)
+  } else {
+    recorded(call)
+  }))
+
+  Peers.answers["GET /orders/7"] = FakeResponse { body: total }
+}
+
+fn expect_shop_matches(replay: Str) {
+  report = report_when_done(replay)
+  expect report.text_at("status") == "matched" and not report.contains("first_divergence")
+  expect report.json_at("plan.reads_only") == "true"
+  expect report.int_at("exchange_count") == 5 and report.int_at("checked_count") == 5
+  expect report.int_at("divergence_count") == 0
+  expect operator().get("{replay}/verdicts").json_at("items")
+    == `[{"index":0,"key":"9","position":0,"verdict":"matched"},`
+      + `{"index":1,"key":"","position":0,"verdict":"skipped"},`
+      + `{"index":2,"key":"7","position":0,"verdict":"skipped"},`
+      + `{"index":3,"key":"7","position":1,"verdict":"matched"},`
+      + `{"index":4,"key":"7","position":2,"verdict":"skipped"}]`
+}
+
+test "writes are skipped, and keep their keys and positions" {
+  with_server(() => {
+    upload_shop()
+    since = checkpoint()
+    expect_shop_matches(start())
+    expect Peers.heard == ["GET /stock/9", "GET /orders/7"]
+    expect not since.was_logged("divergence")
+  })
+}
+
+test "a read can diverge, with skipped writes leading up to it" {
+  with_server(() => {
+    upload_shop()
+    Peers.answers["GET /orders/7"] = FakeResponse { body: `{"total":1250}` }
+    since = checkpoint()
+    replay = start()
+    report = report_when_done(replay)
+    expect report.text_at("status") == "diverged" and report.int_at("divergence_count") == 1
+    expect report.json_at("first_divergence")
+      .starts_with(`{"index":3,"key":"7","position":1,"is_final":true,`)
+    expect report.text_at("first_divergence.path") == "/body/total"
+    expect report.int_at("first_divergence.led_up_to_it.size") == 3
+    for at in 0..3 {
+      expect report.int_at("first_divergence.led_up_to_it.{at}.index") == at
+    }
+
+    expect since.log_lines().count(it => it.contains("divergence")) == 1
+
+    expect operator().get("{replay}/verdicts/2").body
+      == `{"index":2,"key":"7","position":0,"verdict":"skipped",`
+        + `"request":{"method":"PUT","path":"/orders/7","headers":{},"body":{"text":""}},`
+        + `"recorded_reply":{"status":200,"headers":{},"body":{"text":"{}"}},`
+        + `"differences":[],"has_more_differences":false}`
+  })
+}
+
+test "HEAD and OPTIONS are reads, and any other method but GET is a write" {
+  with_server(() => {
+    calls: [Str] = [
+      "HEAD /files/1", "PATCH /files/1", "OPTIONS /files/1", "PURGE /files/1", "POST /search",
+    ]
+    upload_session(calls.map(call => recorded(call)))
+    expect report_when_done(start()).int_at("checked_count") == 5
+    expect Peers.heard == ["HEAD /files/1", "OPTIONS /files/1"]
+  })
+}
+
+test "a reads_only that isn't true or false is refused" {
+  with_server(() => {
+    upload_shop()
+    for value in [`"yes"`, `"true"`, "1", "0", "null", "[]"] {
+      refused = operator().post("/replays", plan_with(",\"reads_only\":{value}"))
+      expect refused.status() == 400 and refused.text_at("field") == "reads_only"
+    }
+
+    expect operator().get("/replays").int_at("items.size") == 0 and Peers.heard.is_empty()
+  })
+}
+
+test "if reads_only is false or left out, writes are sent and the report doesn't mention it" {
+  with_server(() => {
+    upload_shop()
+    report = report_when_done(start(each(`,"reads_only":false`, "")))
+    expect Peers.heard == shop_calls
+    expect report.text_at("status") == "matched" and report.json_at("plan") == plan_with("")
+  })
+}
+
+test "after a restart, only the read that was under way is sent again" {
+  with_server(() => {
+    upload_shop()
+    Peers.answers["GET /orders/7"] = FakeResponse { body: total, delay_ms: 10_000 }
+    replay = start()
+    wait(5s)
+    expect Peers.heard == ["GET /stock/9", "GET /orders/7"]
+
+    if each(true, false) { kill() } else { power_loss() }
+    scenarios.start([])
+    expect_shop_matches(replay)
+    expect Peers.heard[2..] == ["GET /orders/7"]
+  })
+}
+
+test "a read is reached after a long run of writes" {
+  set_time_limit(120s)
+  with_server(() => {
+    upload_session(List.filled(1_000, recorded("POST /events")) + [recorded("GET /stock/9")])
+    report = report_when_done(start())
+    expect report.text_at("status") == "matched" and report.int_at("checked_count") == 1_001
+    expect Peers.heard == ["GET /stock/9"]
+  })
+}
+
+const with_ids = `,"reads_only":true,"ids":{"in_replies":["/body/id"],"in_requests":["/path/1"]}`
+
+test "a read's id is followed, and a skipped write that has it isn't shown as sent" {
+  with_server(() => {
+    upload_session([
+      recorded("GET /cart", `{"id":"A"}`),
+      recorded("PUT /orders/A"),
+      recorded("GET /orders/A"),
+    ])
+    Peers.answers["GET /cart"] = FakeResponse { body: `{"id":"X"}` }
+    replay = start(with_ids)
+    expect report_when_done(replay).text_at("status") == "matched"
+    expect Peers.heard == ["GET /cart", "GET /orders/X"]
+    expect not operator().get("{replay}/verdicts/1").contains("sent_request")
+    expect operator().get("{replay}/verdicts/2").text_at("sent_request.path") == "/orders/X"
+  })
+}
+
+test "a read is withheld if a skipped write makes its id, and a write that has it is just skipped" {
+  with_server(() => {
+    upload_session([
+      recorded("POST /orders", `{"id":"A"}`),
+      recorded("POST /orders/A/pay"),
+      recorded("GET /orders/A"),
+      recorded("GET /stock/9"),
+    ])
+    replay = start(with_ids)
+    report = report_when_done(replay)
+    expect Peers.heard == ["GET /stock/9"] and report.int_at("divergence_count") == 1
+    expect report.int_at("first_divergence.index") == 2
+      and report.int_at("first_divergence.id_from") == 0
+    expect operator().get("{replay}/ids").json_at("items") == "[]"
+
+    payment = operator().get("{replay}/verdicts/1")
+    expect payment.text_at("verdict") == "skipped" and not payment.contains("id_from")
+  })
+}
