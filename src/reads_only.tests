@@ -67,7 +67,7 @@ fn expect_shop_matches(replay: Str) {
   expect report.text_at("status") == "matched" and not report.contains("first_divergence")
   expect report.json_at("plan.reads_only") == "true"
   expect report.int_at("exchange_count") == 5 and report.int_at("checked_count") == 5
-  expect report.int_at("divergence_count") == 0
+  expect report.int_at("skipped_count") == 3 and report.int_at("divergence_count") == 0
   expect operator().get("{replay}/verdicts").json_at("items")
     == `[{"index":0,"key":"9","position":0,"verdict":"matched"},`
       + `{"index":1,"key":"","position":0,"verdict":"skipped"},`
@@ -94,6 +94,7 @@ test "a read can diverge, with skipped writes leading up to it" {
     replay = start()
     report = report_when_done(replay)
     expect report.text_at("status") == "diverged" and report.int_at("divergence_count") == 1
+    expect report.int_at("skipped_count") == 3
     expect report.json_at("first_divergence")
       .starts_with(`{"index":3,"key":"7","position":1,"is_final":true,`)
     expect report.text_at("first_divergence.path") == "/body/total"
@@ -118,8 +119,32 @@ test "HEAD and OPTIONS are reads, and any other method but GET is a write" {
       "HEAD /files/1", "PATCH /files/1", "OPTIONS /files/1", "PURGE /files/1", "POST /search",
     ]
     upload_session(calls.map(call => recorded(call)))
-    expect report_when_done(start()).int_at("checked_count") == 5
+    expect report_when_done(start()).int_at("skipped_count") == 3
     expect Peers.heard == ["HEAD /files/1", "OPTIONS /files/1"]
+  })
+}
+
+test "a session of just reads has none skipped" {
+  with_server(() => {
+    upload_session([recorded("GET /stock/9")])
+    expect report_when_done(start()).int_at("skipped_count") == 0
+  })
+}
+
+test "replays that run together each send and count their own writes" {
+  with_server(() => {
+    upload_shop()
+    Peers.answers["GET /stock/9"] = FakeResponse { delay_ms: 5_000 }
+    (first, whole, last) = (start(), start(""), start())
+    expect operator().get(first).int_at("skipped_count") == 0
+    for replay in [first, whole, last] { _ = report_when_done(replay) }
+    for call in shop_calls {
+      expect Peers.heard.count(it => it == call) == if call.starts_with("GET") { 3 } else { 1 }
+    }
+
+    listed = operator().get("/replays")
+    expect [0, 2].all(at => listed.int_at("items.{at}.skipped_count") == 3)
+    expect not listed.json_at("items.1").contains("skipped_count")
   })
 }
 
@@ -141,6 +166,7 @@ test "if reads_only is false or left out, writes are sent and the report doesn't
     report = report_when_done(start(each(`,"reads_only":false`, "")))
     expect Peers.heard == shop_calls
     expect report.text_at("status") == "matched" and report.json_at("plan") == plan_with("")
+    expect not report.contains("skipped_count")
   })
 }
 
@@ -154,6 +180,7 @@ test "after a restart, only the read that was under way is sent again" {
 
     if each(true, false) { kill() } else { power_loss() }
     scenarios.start([])
+    expect operator().get(replay).int_at("skipped_count") == 2
     expect_shop_matches(replay)
     expect Peers.heard[2..] == ["GET /orders/7"]
   })
@@ -165,7 +192,7 @@ test "a read is reached after a long run of writes" {
     upload_session(List.filled(1_000, recorded("POST /events")) + [recorded("GET /stock/9")])
     report = report_when_done(start())
     expect report.text_at("status") == "matched" and report.int_at("checked_count") == 1_001
-    expect Peers.heard == ["GET /stock/9"]
+    expect report.int_at("skipped_count") == 1_000 and Peers.heard == ["GET /stock/9"]
   })
 }
 

@@ -62,6 +62,7 @@ data Summary is Json {
   started_at: Moment,
   exchange_count: Int,
   checked_count: Int,
+  skipped_count: Int?,
   divergence_count: Int,
 }
 
@@ -88,6 +89,12 @@ fn summary_of(state: State, id: Str) -> Summary {
   Replay { plan, exchange_count, started_by, started_at } =
     state.replays.get(id) else panic("only a saved replay is shown")
   checked_count = state.verdicts.count_under(id)
+  skipped_count: Int? = if plan.reads_only {
+    state.verdicts.count_by(it => it.skipped, id)
+  } else {
+    none
+  }
+
   progress = state.progress_of(id)
   divergence_count = progress.divergence_count
   proof tally.unchecked_add_nothing(state.verdicts, id, progress.opened_count, exchange_count)
@@ -111,6 +118,7 @@ fn summary_of(state: State, id: Str) -> Summary {
     started_at,
     exchange_count,
     checked_count,
+    skipped_count,
     divergence_count,
   }
 }

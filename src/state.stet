@@ -31,10 +31,16 @@ pub ReplayIndexes is store.Indexes<Text, Replay> {
   fn add_keys(edit self, _id: Text, replay: Replay) { @recording.add(replay.plan.recording) }
 }
 
-pub data VerdictIndexes { key: store.Index<(Text, Text)> }  // by replay and causal key
+pub data VerdictIndexes {
+  key: store.Index<(Text, Text)>,  // by replay and causal key
+  skipped: store.Index<Text>,      // by replay
+}
 
 pub VerdictIndexes is store.Indexes<(Text, Int), Verdict> {
-  fn add_keys(edit self, id: (Text, Int), verdict: Verdict) { @key.add((id.0, verdict.key)) }
+  fn add_keys(edit self, id: (Text, Int), verdict: Verdict) {
+    @key.add((id.0, verdict.key))
+    if verdict.finding is :skipped { @skipped.add(id.0) }
+  }
 }
 
 pub data MadeIndexes { live: store.Index<(Text, Text)> }
