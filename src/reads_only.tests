@@ -148,6 +148,20 @@ test "replays that run together each send and count their own writes" {
   })
 }
 
+test "a session with no reads is refused, even if another in its recording has one" {
+  with_server(() => {
+    upload(
+      recording_file.line_for("s1", recorded("POST /orders"))
+        + recording_file.line_for("s1", recorded("DELETE /orders/7"))
+        + recording_file.line_for("s2", recorded("GET /stock/9"))
+    )
+    refused = operator().post("/replays", plan_with(reads_only))
+    expect refused.status() == 400 and refused.contains("no_reads")
+    expect operator().get("/replays").int_at("items.size") == 0 and Peers.heard.is_empty()
+    expect report_when_done(start("")).text_at("status") == "matched"
+  })
+}
+
 test "a reads_only that isn't true or false is refused" {
   with_server(() => {
     upload_shop()

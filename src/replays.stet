@@ -137,9 +137,21 @@ fn start(caller: SignedIn<Text>, request: Request, plan: Plan) -> Response {
       started_at: tx.now,
     }
 
+    if plan.reads_only and not has_a_read(state, replay) {
+      fail error.bad_request("the session has no reads to check", code: "no_reads")
+    }
+
     runner.start(edit state, edit tx, id, replay)
     http.json_of(202, summary_of(state, id))
   })
+}
+
+fn has_a_read(state: State, replay: Replay) -> Bool {
+  for index in 0..replay.exchange_count {
+    if state.exchange(replay, index).request.is_read() { return true }
+  }
+
+  false
 }
 
 data Report is Json {
