@@ -1,10 +1,10 @@
 // Replays that skip their writes.
-import server/scenarios {
-  FakeResponse, PeerRequest, Peers, checkpoint, kill, peer_address, power_loss, wait,
-}
+import server/scenarios { FakeResponse, PeerRequest, Peers, checkpoint, kill, power_loss, wait }
 import ./exchange { Exchange, Reply, Request }
 import ./recording_file
-import ./scenes { operator, plan, report_when_done, upload, with_server }
+import ./scenes {
+  operator, plan_with, reads_only, report_when_done, start_replay, upload, with_server,
+}
 
 // Answers a call, which is a method and a path, with `{}` unless it's listed.
 shared type Scripted { answers: Map<Text, FakeResponse> = Map(), heard: List<Text> = [] }
@@ -31,19 +31,6 @@ fn recorded(call: Str, reply: Str = `{}`) -> Exchange {
 
 fn upload_session(session: [Exchange]) {
   upload(session.map(it => recording_file.line_for("s1", it)).join(""))
-}
-
-const reads_only = `,"reads_only":true`
-
-fn plan_with(members: Str) -> Text {
-  plan(peer_address("live")).trim_suffix("\}") + members + "\}"
-}
-
-// Returns the replay's path.
-fn start(members: Str = reads_only) -> Text {
-  started = operator().post("/replays", plan_with(members))
-  expect started.status() == 202
-  "/replays/{started.text_at("id")}"
 }
 
 const shop_calls: List<Text> = [
@@ -80,7 +67,7 @@ test "writes are skipped, and keep their keys and positions" {
   with_server(() => {
     upload_shop()
     since = checkpoint()
-    expect_shop_matches(start())
+    expect_shop_matches(start_replay(reads_only))
     expect Peers.heard == ["GET /stock/9", "GET /orders/7"]
     expect not since.was_logged("divergence")
   })
@@ -91,7 +78,7 @@ test "a read can diverge, with skipped writes leading up to it" {
     upload_shop()
     Peers.answers["GET /orders/7"] = FakeResponse { body: `{"total":1250}` }
     since = checkpoint()
-    replay = start()
+    replay = start_replay(reads_only)
     report = report_when_done(replay)
     expect report.text_at("status") == "diverged" and report.int_at("divergence_count") == 1
     expect report.int_at("skipped_count") == 3
@@ -119,7 +106,7 @@ test "HEAD and OPTIONS are reads, and any other method but GET is a write" {
       "HEAD /files/1", "PATCH /files/1", "OPTIONS /files/1", "PURGE /files/1", "POST /search",
     ]
     upload_session(calls.map(call => recorded(call)))
-    expect report_when_done(start()).int_at("skipped_count") == 3
+    expect report_when_done(start_replay(reads_only)).int_at("skipped_count") == 3
     expect Peers.heard == ["HEAD /files/1", "OPTIONS /files/1"]
   })
 }
@@ -127,7 +114,7 @@ test "HEAD and OPTIONS are reads, and any other method but GET is a write" {
 test "a session of just reads has none skipped" {
   with_server(() => {
     upload_session([recorded("GET /stock/9")])
-    expect report_when_done(start()).int_at("skipped_count") == 0
+    expect report_when_done(start_replay(reads_only)).int_at("skipped_count") == 0
   })
 }
 
@@ -135,7 +122,7 @@ test "replays that run together each send and count their own writes" {
   with_server(() => {
     upload_shop()
     Peers.answers["GET /stock/9"] = FakeResponse { delay_ms: 5_000 }
-    (first, whole, last) = (start(), start(""), start())
+    (first, whole, last) = (start_replay(reads_only), start_replay(), start_replay(reads_only))
     expect operator().get(first).int_at("skipped_count") == 0
     for replay in [first, whole, last] { _ = report_when_done(replay) }
     for call in shop_calls {
@@ -158,7 +145,7 @@ test "a session with no reads is refused, even if another in its recording has o
     refused = operator().post("/replays", plan_with(reads_only))
     expect refused.status() == 400 and refused.contains("no_reads")
     expect operator().get("/replays").int_at("items.size") == 0 and Peers.heard.is_empty()
-    expect report_when_done(start("")).text_at("status") == "matched"
+    expect report_when_done(start_replay()).text_at("status") == "matched"
   })
 }
 
@@ -177,7 +164,7 @@ test "a reads_only that isn't true or false is refused" {
 test "if reads_only is false or left out, writes are sent and the report doesn't mention it" {
   with_server(() => {
     upload_shop()
-    report = report_when_done(start(each(`,"reads_only":false`, "")))
+    report = report_when_done(start_replay(each(`,"reads_only":false`, "")))
     expect Peers.heard == shop_calls
     expect report.text_at("status") == "matched" and report.json_at("plan") == plan_with("")
     expect not report.contains("skipped_count")
@@ -188,7 +175,7 @@ test "after a restart, only the read that was under way is sent again" {
   with_server(() => {
     upload_shop()
     Peers.answers["GET /orders/7"] = FakeResponse { body: total, delay_ms: 10_000 }
-    replay = start()
+    replay = start_replay(reads_only)
     wait(5s)
     expect Peers.heard == ["GET /stock/9", "GET /orders/7"]
 
@@ -204,7 +191,7 @@ test "a read is reached after a long run of writes" {
   set_time_limit(120s)
   with_server(() => {
     upload_session(List.filled(1_000, recorded("POST /events")) + [recorded("GET /stock/9")])
-    report = report_when_done(start())
+    report = report_when_done(start_replay(reads_only))
     expect report.text_at("status") == "matched" and report.int_at("checked_count") == 1_001
     expect report.int_at("skipped_count") == 1_000 and Peers.heard == ["GET /stock/9"]
   })
@@ -220,7 +207,7 @@ test "a read's id is followed, and a skipped write that has it isn't shown as se
       recorded("GET /orders/A"),
     ])
     Peers.answers["GET /cart"] = FakeResponse { body: `{"id":"X"}` }
-    replay = start(with_ids)
+    replay = start_replay(with_ids)
     expect report_when_done(replay).text_at("status") == "matched"
     expect Peers.heard == ["GET /cart", "GET /orders/X"]
     expect not operator().get("{replay}/verdicts/1").contains("sent_request")
@@ -236,7 +223,7 @@ test "a read is withheld if a skipped write makes its id, and a write that has i
       recorded("GET /orders/A"),
       recorded("GET /stock/9"),
     ])
-    replay = start(with_ids)
+    replay = start_replay(with_ids)
     report = report_when_done(replay)
     expect Peers.heard == ["GET /stock/9"] and report.int_at("divergence_count") == 1
     expect report.int_at("first_divergence.index") == 2

@@ -4,15 +4,15 @@ import server/scenarios {
   Checkpoint, FakeResponse, PeerRequest, Peers, checkpoint, kill, power_loss, send_sigterm, wait,
 }
 import ./samples { line }
-import ./scenes { operator, report_when_done, start_replay, upload, with_server }
+import ./scenes { operator, reads_only, report_when_done, start_replay, upload, with_server }
 
-// Answers GET /orders/KEY/INDEX with that index, after `?ms`. So a reply matches only its own
+// Answers /orders/KEY/INDEX with that index, after `?ms`. So a reply matches only its own
 // exchange, however many times that's sent.
 shared type Orders {}
 
 Orders is Peers {
   fn respond(edit self, request: PeerRequest) -> FakeResponse {
-    ["GET", "orders", _, index] = request.route else return FakeResponse { status: 404 }
+    ["GET" | "POST", "orders", _, index] = request.route else return FakeResponse { status: 404 }
     FakeResponse { body: "[{index}]", delay_ms: request.query.get("ms")?.to_int() else 0 }
   }
 }
@@ -24,37 +24,48 @@ type Seconds = Int where 0 <= it <= 4
 
 // An exchange, and how the live upstream will answer it. The one at index i starts at i ms, and
 // overlaps all the later ones unless it `ends_at_once`.
-data Planned { key: Key, takes: Seconds, diverges: Bool = false, ends_at_once: Bool = false }
+data Planned {
+  key: Key,
+  takes: Seconds,
+  diverges: Bool = false,
+  ends_at_once: Bool = false,
+  is_write: Bool = false,
+}
 
 // What an operator has seen of a replay so far.
 data Watch {
   replay: Text,
   session: List<Planned>,
+  is_reads_only: Bool,
   started: Checkpoint,
   last_look: Checkpoint,
   verdicts: Map<Int, Text> = Map(),
   final_divergence: Text? = none,
 }
 
-fn begin(session: [Planned]) -> Watch {
+fn begin(session: [Planned], is_reads_only: Bool = false) -> Watch {
   var file = ""
   for index, planned in session {
     path = "/orders/{planned.key.name}/{index}?ms={planned.takes * 1_000}"
     end = if planned.ends_at_once { index } else { 99 }
-    file.add(line(path, index, end, if planned.diverges { "[-1]" } else { "[{index}]" }))
+    reply: Text = if planned.diverges { "[-1]" } else { "[{index}]" }
+    file.add(line(path, index, end, reply, method: if planned.is_write { "POST" } else { "GET" }))
   }
 
   upload(file)
   started = checkpoint()
-  Watch { replay: start_replay(), session, started, last_look: started }
+  replay = start_replay(if is_reads_only { reads_only } else { "" })
+  Watch { replay, session, is_reads_only, started, last_look: started }
 }
 
 // The indexes of the exchanges that have reached the upstream, in order.
 fn sent(since: Checkpoint) -> List<Int> {
-  since.outgoing_calls("GET").map(call => {
+  since.outgoing_calls("").map(call => {
     call.text.cut('?').0.cut_last('/').1?.to_int() else panic("an unknown request")
   })
 }
+
+fn Watch.skips(self, index: Int) -> Bool { @is_reads_only and @session[index].is_write }
 
 fn Watch.diverged(self) -> List<Int> {
   @verdicts.keys().filter(index => @verdicts[index] == "diverged").sorted()
@@ -73,6 +84,8 @@ fn Watch.look(edit self) {
     expect sent(@started).filter(index => @session[index].key == key).is_sorted()
   }
 
+  expect not sent(@started).any(index => @skips(index))
+
   var verdicts = Map<Int, Text>()
   for item in 0..listed.int_at("items.size") {
     index = listed.int_at("items.{item}.index")
@@ -80,6 +93,7 @@ fn Watch.look(edit self) {
     expect listed.text_at("items.{item}.key") == key.name
     expect listed.int_at("items.{item}.position") == @session[..index].count(it => it.key == key)
     verdicts[index] = listed.text_at("items.{item}.verdict")
+    expect (verdicts[index] == "skipped") == @skips(index)
   }
 
   expect @verdicts.all((index, verdict) => verdicts.get(index) == verdict)
@@ -92,6 +106,10 @@ fn Watch.look(edit self) {
 fn Watch.check_report(edit self, report: scenarios.Reply) {
   diverged = @diverged()
   expect report.int_at("divergence_count") == diverged.size
+  if @is_reads_only {
+    expect report.int_at("skipped_count") == @verdicts.count((index, _) => @skips(index))
+  }
+
   expect report.text_at("status")
     == if @verdicts.size < @session.size {
       "running"
@@ -120,34 +138,52 @@ fn Watch.finish(edit self) {
   @look()
   @check_report(report)
   expect @verdicts.size == @session.size
+  for index in 0..@session.size {
+    if @skips(index) { expect not @started.was_logged("index={index} path=") }
+  }
 }
 
 type Step = pass(Seconds) | kill | lose_power | shut_down
 type Steps = List<Step> where it.size <= 6
 type Session = List<Planned> where 1 <= it.size <= 7
 
+fn replay_through(steps: [Step], session: [Planned], is_reads_only: Bool) {
+  var watch = begin(session, is_reads_only)
+  for step in steps {
+    match step {
+      :pass(seconds) => wait(1s * seconds + 300ms)
+      :kill => kill()
+      :lose_power => power_loss()
+      :shut_down => send_sigterm()
+    }
+
+    if step is not :pass(_) { scenarios.start([]) }
+    watch.look()
+  }
+
+  watch.finish()
+  for index, planned in session {
+    expect watch.diverged().has(index) == (planned.diverges and not watch.skips(index))
+  }
+}
+
 test "any session gets the same verdicts, whenever the server restarts" (
   session: Session,
   steps: Steps,
 ) {
   set_time_limit(120s)
-  with_server(() => {
-    var watch = begin(session)
-    for step in steps {
-      match step {
-        :pass(seconds) => wait(1s * seconds + 300ms)
-        :kill => kill()
-        :lose_power => power_loss()
-        :shut_down => send_sigterm()
-      }
+  with_server(() => replay_through(steps, session, is_reads_only: false))
+}
 
-      if step is not :pass(_) { scenarios.start([]) }
-      watch.look()
-    }
-
-    watch.finish()
-    for index, planned in session { expect watch.diverged().has(index) == planned.diverges }
-  })
+test "any session with a read has just its writes skipped, whenever the server restarts" (
+  session: Session,
+  a_read: u8,
+  steps: Steps,
+) {
+  set_time_limit(120s)
+  var with_a_read: List<Planned> = copy session
+  with_a_read[Int(a_read) % session.size].is_write = false
+  with_server(() => replay_through(steps, with_a_read, is_reads_only: true))
 }
 
 // All three keys are under way at first. Exchange 2 diverges after a second, and 0 after four.
@@ -219,5 +255,30 @@ test "whatever fails, with three keys under way, no divergence is missed" {
   with_server(() => {
     watch = replay_overtaken(scene => simulate(scene))
     expect watch.diverged().has(0) and watch.diverged().has(2)
+  })
+}
+
+test "whatever fails, no write is sent or diverges in a replay of the reads" {
+  set_time_limit(120s)
+  with_server(() => {
+    session: [Planned] = [
+      Planned { key: :a, takes: 1 },
+      Planned { key: :b, takes: 1, diverges: true },
+      Planned { key: :a, takes: 0, diverges: true, is_write: true },
+      Planned { key: :b, takes: 0, is_write: true },
+      Planned { key: :a, takes: 1 },
+    ]
+    var watch = begin(session, is_reads_only: true)
+    simulate(
+      () => for _ in 0..2 {
+        wait(1100ms)
+        watch.look()
+      }
+    )
+
+    power_loss()
+    scenarios.start([])
+    watch.finish()
+    expect watch.diverged().has(1)
   })
 }

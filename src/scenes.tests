@@ -25,13 +25,20 @@ pub fn plan(upstream: Str) -> Text {
     .finish()
 }
 
+// The usual plan, and more members, each with a comma before it.
+pub fn plan_with(members: Str) -> Text {
+  plan(peer_address("live")).trim_suffix("\}") + members + "\}"
+}
+
+pub const reads_only = `,"reads_only":true`
+
 pub fn upload(file: Str) {
   expect operator().put("/recordings/monday", file, :text).status() == 201
 }
 
 // Returns the replay's path.
-pub fn start_replay() -> Text {
-  started = operator().post("/replays", plan(peer_address("live")))
+pub fn start_replay(members: Str = "") -> Text {
+  started = operator().post("/replays", plan_with(members))
   expect started.status() == 202
   "/replays/{started.text_at("id")}"
 }

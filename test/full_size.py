@@ -75,9 +75,10 @@ def line(session, path, second, reply="", posted=""):
     return json.dumps(exchange, separators=(",", ":")) + "\n"
 
 
-def start_replay(recording, volatile=(), key="/path/0", ids=None):
+def start_replay(recording, volatile=(), key="/path/0", ids=None, reads_only=False):
     plan = {"recording": recording, "session": "s", "upstream": UPSTREAM, "causal_key": [key], "volatile": volatile}
     plan |= {"ids": ids} if ids else {}
+    plan |= {"reads_only": True} if reads_only else {}
     return "/replays/" + json.loads(call("POST", "/replays", json.dumps(plan), 202))["id"]
 
 
@@ -138,6 +139,30 @@ def long_replay_survives_a_kill():
     assert call("GET", "/recordings/long") == recording
     call("DELETE", replay, status=204)
     call("DELETE", "/recordings/long", status=204)
+
+
+def long_run_of_writes_is_skipped_through_a_kill():
+    global server
+    write, read = line("s", "/events", 0, posted="{}"), line("s", "/stock", 1)
+    most = (MAX_BYTES - len(read)) // len(write)
+    call("PUT", "/recordings/writes", write * most, 201)
+    plan = {"recording": "writes", "session": "s", "upstream": UPSTREAM, "reads_only": True}
+    assert "no_reads" in call("POST", "/replays", json.dumps(plan), 400)
+    call("DELETE", "/recordings/writes", status=204)
+
+    count = min(REPLAYED, most)
+    call("PUT", "/recordings/writes", write * count + read, 201)
+    replay = start_replay("writes", reads_only=True)
+    wait_for(replay, lambda report: report["skipped_count"] > count // 3)
+    server.kill()
+    server.wait()
+    server = start()
+
+    report = report_when_done(replay)
+    assert (report["status"], report["checked_count"], report["skipped_count"]) == ("matched", count + 1, count), report
+    assert "/events" not in heard and "/stock" in heard
+    call("DELETE", replay, status=204)
+    call("DELETE", "/recordings/writes", status=204)
 
 
 def largest_reply_is_compared():
@@ -238,6 +263,7 @@ server = start()
 try:
     for check in (
         long_replay_survives_a_kill,
+        long_run_of_writes_is_skipped_through_a_kill,
         largest_reply_is_compared,
         write_with_densest_reply_is_sent_once,
         write_before_densest_request_is_sent_once,
