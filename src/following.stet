@@ -16,6 +16,8 @@ pub data Fault { reason: Text, maker: Size }
 pub type Outgoing = send(Request) | withhold(Fault)
 
 pub fn outgoing(state: State, replay_id: Str, paths: IdPaths, recorded: Request) -> Outgoing {
+  claim if result is :send(request) { request.method == recorded.method }
+
   makers = state.makers_of(replay_id)
   var fault: Fault? = none, lowest_maker: Size? = none
   request = ids.replace_in_request(recorded, paths.request_patterns(), (id, place) => {

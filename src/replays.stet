@@ -69,10 +69,10 @@ data Summary is Json {
 fn summary_of(state: State, id: Str) -> Summary {
   claim state.replays.row(id)?.exchange_count == result.exchange_count
 
-  // A replay has matched just when every one of its exchanges has been checked and has matched.
+  // A replay has matched just when every one of its exchanges has matched or been skipped.
   claim if tally.adds_up(state) {
     (result.status is :matched) == every index in 0..result.exchange_count {
-      state.verdicts.row((id, index))?.finding is some(:matched)
+      state.verdicts.row((id, index))?.finding is some(:matched | :skipped)
     }
   }
 

@@ -186,6 +186,26 @@ fn check_exchange(job: jobs.Job<Check>) -> Checked? {
   // An exchange is sent only if the saved progress has it as due, and so as having no verdict.
   claim before Upstreams.send(_, _, _, _) { Progress.due_turn(_, job.value.index) returned some(_) }
 
+  // A replay of the reads never sends a write, whatever its ids do to a request.
+  claim before Upstreams.send(_, _, request, _) {
+    last saved_state.Database<State>.state returned saved
+      and saved.replays.row(job.value.replay) is some(it)
+      and (not it.plan.reads_only or request.method is "GET" | "HEAD" | "OPTIONS")
+  }
+
+  // It skips each of its writes, and nothing else is ever skipped.
+  claim if succeeds and result is some(answer) {
+    last saved_state.Database<State>.state returned saved
+      and saved.replays.row(job.value.replay) is some(it)
+      and saved.exchanges.row((it.plan.recording, it.plan.session, job.value.index)) is some(own)
+      and (answer.finding is :skipped)
+        == (it.plan.reads_only and own.request.method is not "GET" | "HEAD" | "OPTIONS")
+  }
+
+  claim if succeeds and result is some(answer) and answer.finding is :skipped {
+    log_divergence never called
+  }
+
   // What's sent is that exchange's request, as its ids leave it, once, to its replay's upstream.
   claim Upstreams.send.calls.size <= 1
   claim before outgoing_for(given, replay_id, plan, request) {
@@ -225,16 +245,17 @@ fn check_exchange(job: jobs.Job<Check>) -> Checked? {
       and identical(live, sent)
   }
 
-  // That finding is the job's answer, unless the request was withheld. Only a deleted replay's job
-  // ends without one.
+  // That finding is the job's answer, unless the request was skipped or withheld. Only a deleted
+  // replay's job ends without one.
   claim if succeeds and result is some(answer) and answer.outcome is not none {
     any verdict.judge(_, _, _) returned found { identical(answer.finding, found) }
   }
 
   claim if succeeds and result is some(answer) {
     if answer.outcome is none {
-      last outgoing_for returned :withhold(fault)
-        and answer.finding == :withheld(fault.reason, fault.maker)
+      (answer.finding is :skipped
+          or (last outgoing_for returned :withhold(fault)
+            and answer.finding == :withheld(fault.reason, fault.maker)))
         and Upstreams.send never called
         and answer.made.is_empty()
     } else {
@@ -272,6 +293,7 @@ fn check_exchange(job: jobs.Job<Check>) -> Checked? {
   volatile = replay.plan.patterns()
   finding = cores.compute(() => verdict.judge(expected.reply, outcome, volatile))
     else fail error.other("the comparison was canceled")
+  prove finding is not :skipped
 
   log_divergence(id, replay, turn, finding)
   Checked { finding, made: expected.made, outcome }
@@ -279,6 +301,7 @@ fn check_exchange(job: jobs.Job<Check>) -> Checked? {
 
 fn outgoing_for(state: State, id: Str, plan: Plan, recorded: Request) -> Outgoing {
   claim if plan.ids is none { succeeds and identical(result, :send(recorded)) }
+  claim if succeeds and result is :send(request) { request.method == recorded.method }
 
   paths = plan.ids else return :send(recorded)
   cores.compute(() => following.outgoing(state, id, paths, recorded))
@@ -318,6 +341,11 @@ fn log_divergence(id: Str, replay: Replay, turn: Turn, finding: Finding) {
 fn settled(state: State, id: Str, replay: Replay, turn: Turn, take checked: Checked) -> Checked {
   claim if replay.plan.ids is none or following.is_overtaken returned false {
     identical(result, old checked)
+  }
+
+  // A check that made no pairs, such as a skipped write's, is left as it is and isn't logged.
+  claim if (old checked).made.is_empty() {
+    identical(result, old checked) and log_divergence never called
   }
 
   // Otherwise the same outcome is judged, against the same exchange's reply.

@@ -21,7 +21,7 @@ pub data Verdict { key: Text, position: Int, finding: Finding }
 pub fn judge(recorded: Reply, outcome: Outcome, volatile: [Pattern]) -> Finding {
   // A reply that came either matches or differs.
   claim (result is :no_reply(_)) == (outcome is :no_reply(_))
-  claim result is not :withheld(_, _)
+  claim result is not :withheld(_, _) | :skipped
 
   // It matches only if every difference is in a volatile field.
   claim if outcome is :reply(live) and result is :matched {
@@ -50,7 +50,12 @@ pub fn judge(recorded: Reply, outcome: Outcome, volatile: [Pattern]) -> Finding 
   }
 }
 
-pub fn Finding.is_divergence(self) -> Bool { self is not :matched | :skipped }
+pub fn Finding.is_divergence(self) -> Bool {
+  // The tally and its claims both call this, so only this claim would notice a mistake in it.
+  claim result == (self is :differed(_, _) | :no_reply(_) | :withheld(_, _))
+
+  self is not :matched | :skipped
+}
 
 // Returns where the replies first differ. If none came, it's the status that's missing.
 pub fn Finding.pointer(self) -> Text? {
