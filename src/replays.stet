@@ -97,6 +97,8 @@ fn summary_of(state: State, id: Str) -> Summary {
 
   progress = state.progress_of(id)
   divergence_count = progress.divergence_count
+
+  // The exchanges that haven't been opened add no divergences to that count.
   proof tally.unchecked_add_nothing(state.verdicts, id, progress.opened_count, exchange_count)
   prove if tally.adds_up(state) and progress.open.first() is some(turn) {
     state.verdicts.row((id, turn.index)) is none
