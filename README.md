@@ -54,6 +54,24 @@ The report's `status` is `running`, `matched` or `diverged`. Once a reply has di
 `recorded` or `live` is left out if that reply has no such field. `is_final` is false while an
 earlier exchange is still unchecked.
 
+## Replaying only the reads
+To check an upstream whose data mustn't change, add `"reads_only": true`:
+
+    id=$(api /replays --json '{
+      "recording": "monday", "session": "checkout-1", "upstream": "http://127.0.0.1:9002",
+      "causal_key": ["/path/1"], "volatile": ["/headers/date"], "reads_only": true
+    }' | cut -d '"' -f 4)
+
+A read is a GET, HEAD or OPTIONS request. Any other is a write, even a POST that only searches. A
+write isn't sent, and its verdict is `skipped`. The report has a `skipped_count`, which
+`checked_count` includes, and the replay ends as `matched` if no read diverged. A session with no
+reads gets 400.
+
+**A read may diverge because a skipped write would have changed its answer.** If `PUT /orders/7` is
+skipped, `GET /orders/7` gets the order as it was before. Look for such a write in `led_up_to_it`.
+And with `ids`, below, a skipped write pairs no ids. A read that needs one of them isn't sent, and
+diverges with the write's index as `id_from`. Leave `ids` out to send it as it was recorded.
+
 ## Following ids
 If the live upstream makes up new ids, as for each order, say where they are. The replay then
 carries on with the live ones:
@@ -133,6 +151,10 @@ Proved:
   that exchange's recorded reply, and the finding is saved under that exchange's index. Writing the
   request as an address and bytes is only tested. With `ids`, the request and the reply first have
   their ids followed, and what that does to them, or that it withholds a request, is only tested.
+- With `reads_only`, a job sends nothing but a GET, HEAD or OPTIONS, and a write's verdict is
+  `skipped`. Nothing else is ever skipped. Checking a skipped write logs no divergence, and it's
+  neither in `divergence_count` nor the `first_divergence`. `skipped_count`, how a skipped verdict
+  is shown, and refusing a session with no reads are only tested.
 - Saved pairs never change until their replay is deleted. Within one reply, an id is paired the
   first time it's offered a live value or never, with one of its own type, and no two share one.
   Finding the ids and their live values is only tested.
