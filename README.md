@@ -141,49 +141,56 @@ makes the other's id. Any other waits for the replies that came before it. NOTES
 rules.
 
 ## What's proved, and what's tested
-The proofs take the library's word for how its store, its queue of jobs and its HTTP client work.
+The proofs start from the exchanges and the plan as they're saved, and end at the report's values.
+The steps on either side are only tested: reading an upload into sessions in recording order,
+reading and saving a plan (`reads_only` included), writing a request as bytes, reading a reply into
+fields, and sending the report as JSON. The proofs also trust the library's store, queue of jobs and
+HTTP client, and hold only for data that this server has written, starting from an empty folder.
 
 Proved:
-- A reply's fields match the recorded ones if they differ only in volatile fields, and not
-  otherwise. The path that's reported is one where they do differ. Reading a reply's bytes into
-  fields, parsing the volatile paths and showing the two values are only tested.
-- A job sends its own exchange's request to its replay's upstream. What comes back is judged against
-  that exchange's recorded reply, and the finding is saved under that exchange's index. Writing the
-  request as an address and bytes is only tested. With `ids`, the request and the reply first have
-  their ids followed, and what that does to them, or that it withholds a request, is only tested.
-- With `reads_only`, a job sends nothing but a GET, HEAD or OPTIONS, and a write's verdict is
-  `skipped`. Nothing else is ever skipped. Checking a skipped write logs no divergence, and it's
-  neither in `divergence_count` nor the `first_divergence`. `skipped_count`, how a skipped verdict
-  is shown, and refusing a session with no reads are only tested.
-- Saved pairs never change until their replay is deleted. Within one reply, an id is paired the
-  first time it's offered a live value or never, with one of its own type, and no two share one.
-  Finding the ids and their live values is only tested.
-- An exchange is never due to be sent once it has a verdict, or while an earlier one of its key has
-  none. Its key is the one that its own request gives. Only a due exchange gets a verdict, which
-  then never changes. That an exchange is due is checked each time that it's sent. Reading a key out
-  of a request, numbering its position and sorting an upload into recording order are only tested.
-- An exchange is opened to wait for each maker that's saved for it and has no verdict, and isn't due
-  while it waits. Working out the makers is only tested.
-- Starting a replay and saving a verdict add a job for just the exchanges that have become due, and
-  a replay that's running always has one that's due. That the queue then runs each job, and that
-  every request which an upload accepts can be sent, are only tested.
-- `status` is `matched` just when every exchange of the session has a verdict and none diverged, and
-  `running` just while one has no verdict. `divergence_count` is the number that diverged.
-- `first_divergence` is the earliest in recording order of those with a verdict. `is_final` is true
-  just when every earlier exchange has a verdict, and from then on no other takes its place. Its
-  other fields, and sending the report as JSON, are only tested.
+- **Comparing.** A reply matches just when it differs from the recorded one only in volatile fields.
+  Otherwise the two do differ at the field that's reported. Parsing the volatile paths, and showing
+  the path and the two values, are only tested.
+- **The right reply.** Each request goes to its replay's upstream. The answer is compared with that
+  same exchange's recorded reply, and the verdict is saved for that exchange. With `ids`, putting in
+  the live ids, or holding a request back for want of one, is only tested.
+- **Order.** An exchange is *due* only while it has no verdict and every earlier one with its key has
+  one. Only a due exchange gets a verdict, which then never changes. That it's due is checked each
+  time that it's sent. Reading a key out of a request, and its `position`, are only tested.
+- **Going on.** A running replay always has an exchange that's due, and each is queued when it
+  becomes due. That it's then sent and gets its verdict is only tested.
+- **Only the reads.** With `reads_only`, nothing but a GET, HEAD or OPTIONS is sent. A write's verdict
+  is `skipped`, and nothing else is ever skipped. A skipped write isn't logged as a divergence,
+  counted in `divergence_count` or given as the `first_divergence`. `skipped_count`, how a skipped
+  verdict is shown, and refusing a session with no reads are only tested.
+- **Ids.** An exchange isn't due until the makers that were found for its ids have their verdicts.
+  Within one reply, an id is paired at its first field or not at all, with a live id of the same JSON
+  type that no other has. A saved pair never changes. Finding the ids, their makers and their live
+  values, saving the pairs, and sending an id only as its pair are only tested.
+- **Status.** `status` is `running` just while an exchange has no verdict, and `matched` just when
+  all have one and none diverged. `divergence_count` is the number that diverged.
+- **The first divergence.** It's the earliest in recording order that has diverged so far. `is_final`
+  is true just when every earlier exchange has a verdict, and from then on no other takes its place.
+  Its other fields are only tested.
 
-The last two hold for data that this server has written, starting from an empty folder. Nothing
-checks them of data that was changed by other means.
+None of this says that the upstream hears a request just once. One that has no verdict yet is sent
+again after a crash, even if it's a write. And the HTTP client may repeat a GET whose connection was
+reset, in which case only the second answer is compared.
 
-Checked on every change to the data: a recording and a replay's plan never change, a recording is
-kept while it has replays, and a session's count is that of its exchanges. Whenever a replay's
-progress changes, it has to have as many jobs as it has exchanges that are due. An id's maker never
-changes, an id is paired only along with its maker's verdict, and no two of a replay's makers share
-a live id. The runtime refuses a connection to anything but `UPSTREAMS`.
+Checked on every change to the data:
+- A recording and a replay's plan never change, and a recording is kept while it has replays.
+- A session's count is that of its exchanges, and a replay has as many queued as are due.
+- An id's maker never changes, an id is paired only along with its maker's verdict, and no two of a
+  replay's pairs share a live id.
 
-Only tested: that a replay resumes and checks every exchange after a kill, a power loss, a full disk
-or an outage, with one key under way or several; that overlapping requests are sent together; that
-an id with a maker is sent only as its pair; that the largest bodies fit in memory; recording; the
-log; that only operators get in, and strangers can't tell what's stored; and that no token or
-recorded body is logged.
+The runtime refuses a connection to anything but `UPSTREAMS`.
+
+Also only tested:
+- A replay resumes and checks every exchange after a kill, a power loss, a full disk or an outage,
+  with one key under way or several.
+- Every request that an upload accepts can be sent, and overlapping ones are sent together.
+- The largest bodies fit in memory.
+- Recorders, and what the log says.
+- Only operators get in, and strangers can't tell what's stored.
+- No token or whole body is logged. A causal key is, even if it's from a body, and so is the path of
+  a difference.
