@@ -70,3 +70,86 @@ These follow from limits that are written down, but could hurt:
 - A data folder behind a link, which works, and one that's cut short or in use, which is refused.
 
 I didn't try an https upstream, or a full disk.
+
+## 2027-01-07, second review, of a3d50aa
+I ran the built server on what the review above left out, and found three more bugs. The code hasn't
+changed since, so its bug is still open too.
+
+### Bug 1: a download that's cut short by a delete looks whole
+**Input.** Record 7,000 requests `GET /via/shop/orders/N` in one session, each answered with 2,000
+bytes, and turn the recorder off. Start `curl --fail --limit-rate 2M` on
+`/recorders/shop/recording`. A tenth of a second later, send `DELETE /recorders/shop`, as another
+operator might to clear it for the next run.
+
+**The right answer** is all 7,000 lines, or a download that visibly fails. README.md says that the
+route downloads what was recorded, and after the delete this file is the only copy. An uploaded
+recording that's deleted during its download does arrive whole.
+
+**What it did.** The DELETE got 204. The download ended cleanly with 200, and curl exited with 0,
+but it had 1,215 to 1,620 whole lines in three runs. That file was accepted as an upload, and its
+replay was `matched` against an upstream that had changed its answer to `/orders/6999`. When I also
+made `shop` again and recorded three requests, the download had 1,215 old lines and those three.
+
+### Bug 2: an upstream that closes its connections gets false divergences, and misses writes
+**Input.** The session is `GET /orders/7`, and five seconds later `DELETE /orders/7`. The upstream
+gives each request its recorded reply, by HTTP/1.1 with a Content-Length. It closes the connection
+1 ms after each reply, and doesn't send `Connection: close`, which HTTP advises but doesn't require.
+I used Python's `http.server`, with `close_connection = True` and a sleep after the reply.
+
+**The right answer** is `matched`, with the DELETE heard once. The upstream answers every request
+that it reads just as it was recorded. NOTES.md says that a request that can't reach the upstream
+gets no verdict, and is tried again.
+
+**What it did.** In 20 replays of 20, the upstream never read the DELETE, and the replay was
+`diverged` at index 1, with `no_reply` "the connection ended without a valid reply". That's also what
+it says of a write that the upstream did act on. It was the same at 5 ms and 50 ms, and all 20
+matched with no delay. At 5 ms, a PUT or an OPTIONS after a GET was lost too, but not a POST or a
+PATCH. Through a recorder, such a DELETE sometimes got 502.
+
+### Bug 3: other replays can make a replay diverge
+**Input.** The session is `GET /poll`, from 0 to 2 s and answered `event`, and `POST /write`, from 1
+to 1.5 s. `causal_key` is `["/path/0"]`, so the poll has a key of its own, as NOTES.md advises. The
+upstream answers the poll with `event` once it hears the write, or with `nothing` after 2 s. Replay
+it while six other replays each have 64 requests under way at another, slow upstream. I used
+`STET_MEMORY=1G`. With a limit of 1,024 open files, two other replays are enough.
+
+**The right answer** is `matched`, as it is with five others. README.md says that requests that
+overlapped are sent together, and the only limit in NOTES.md is 64 for each replay.
+
+**What it did.** The write wasn't sent until the poll had ended. The replay was `diverged` at
+`/body`, with `event` against `nothing`, and the report didn't say that a request had been held back.
+
+### For the owner to decide
+I saw each of these.
+- **With `ids`, a list that overlaps a write becomes the maker of its id.** `GET /list` ran from 0 to
+  0.3 s and had order A, which `POST /orders` made from 0.1 to 0.2 s. With `/body/id` and
+  `/body/*/id` in `in_replies`, the POST waits for the list, which then lacks the order. So an
+  unchanged upstream diverges, and `POST /orders/A/pay` is never sent. Without `ids` it matches.
+  This follows from the rule for makers in NOTES.md.
+- **An upstream that echoes its headers reveals `UPSTREAM_TOKEN`.** The live reply is saved, and the
+  report shows the token to every operator. It isn't logged.
+- **Over https, a reply that ends by closing diverges unless TLS says goodbye** (`close_notify`).
+  `no_reply` is "the reply broke off". Over http the same reply matches.
+- **Over https, a GET is also repeated unseen after an ordinary close,** and not only after a reset,
+  which is all that README.md mentions.
+- **A second reply to one request is taken for the next request's.** With an upstream that repeated
+  each reply after 20 ms, `GET /1` was compared with the reply to `GET /0`.
+- **A recorder can't call the upstream's own address.** `/via/shop` and `/via/shop?x=1` get 404, and
+  `/via/shop/` keeps its slash. A service with one endpoint, as for GraphQL, has to put that
+  endpoint's path after `/via/shop`.
+
+### What else I tried, and found right
+- An https upstream: untrusted and then trusted after a restart, with 64 requests at once, and with
+  `UPSTREAM_TOKEN` beside odd headers, paths and spellings of the upstream.
+- Data from e0b6188, 971ce48 and 2119154, each killed in mid-replay and resumed by this version.
+- Writes to the data folder failing for 20 s, by a limit on file size. The replay then finished, and
+  no POST was sent twice. I didn't try a disk that's really full.
+- 4,000 random pairs of JSON bodies, with awkward names, numbers and volatile paths. Every list of
+  differences agreed with a model. Five shapes of body of 13 to 15 MB took at most 8 s each.
+- 100,000 divergences in one replay, all logged, and 200 live replies of 3 MB that differed.
+- 26,000 requests through a recorder, from up to 16 callers. Each session kept its order, with no
+  false overlap. Gzip bodies, and conditional, CORS and idempotency headers were passed on unchanged.
+- A download that took 73 s, and one cut off by a shutdown, which visibly fails.
+- The same file under two names, and 70 rounds each of repeated, refused and deleted uploads of
+  16 MiB, which left no files behind and used up no quota.
+- A healthy replay beside 100 whose upstream was down.
