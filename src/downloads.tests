@@ -8,9 +8,9 @@ with scenarios
 // It's more than the server reads from the store at once.
 const line_count = 1_001
 
-fn turn_on() {
-  settings = json.object().put("upstream", peer_address("live")).put("is_on", true).finish()
-  expect operator().put("/recorders/shop", settings).status() == 200
+fn set_recorder(name: Str, is_on: Bool = true) {
+  settings = json.object().put("upstream", peer_address("live")).put("is_on", is_on).finish()
+  expect operator().put("/recorders/{name}", settings).status() == 200
 }
 
 fn record(count: Int, path: Str) {
@@ -19,8 +19,6 @@ fn record(count: Int, path: Str) {
     expect service.get("/via/shop{path}/{index}").status() == 200
   }
 }
-
-fn delete() { expect operator().delete("/recorders/shop").status() == 204 }
 
 fn download_around(query: Str, meanwhile: fn()) -> Reply {
   request = "GET /recorders/shop/recording{query} HTTP/1.1\r\n"
@@ -34,16 +32,56 @@ fn download_around(query: Str, meanwhile: fn()) -> Reply {
 test "a download breaks off if its recorder is deleted, and never has a new one's lines" {
   set_time_limit(120s)
   with_server(() => {
-    turn_on()
+    set_recorder("shop")
     record(line_count, "/old")
     download = download_around(each("", "?session=s"), () => {
-      delete()
-      turn_on()
+      expect operator().delete("/recorders/shop").status() == 204
+      set_recorder("shop")
       record(3, "/new")
     })
 
     expect download.end is :truncated and not download.contains("/new/")
     fresh = operator().get("/recorders/shop/recording").body
     expect fresh.lines().size == 3 and not fresh.contains("/old/")
+  })
+}
+
+type Change = turn_off | make_and_record | delete | delete_another
+type Changes = List<Change> where it.size <= 3
+
+fn apply(change: Change) {
+  match change {
+    :turn_off => set_recorder("shop", is_on: false)
+    :make_and_record => {
+      set_recorder("shop")
+      record(1, "/new")
+    }
+    :delete => _ = operator().delete("/recorders/shop")
+    :delete_another => {
+      set_recorder("sho")
+      expect operator().delete("/recorders/sho").status() == 204
+    }
+  }
+}
+
+test "a download that ends cleanly is whole, whatever happens to its recorder meanwhile" (
+  changes: Changes,
+  is_one_session: Bool,
+) {
+  set_time_limit(120s)
+  with_server(() => {
+    set_recorder("shop")
+    record(line_count, "/old")
+    whole = operator().get("/recorders/shop/recording").body
+    expect whole.lines().size == line_count
+
+    query: Str = if is_one_session { "?session=s" } else { "" }
+    download = download_around(query, () => for change in changes { apply(change) })
+    if changes.has(:delete) {
+      expect download.end is :truncated or download.body == whole
+      expect not download.contains("/new/")
+    } else {
+      expect download.status() == 200 and download.body.starts_with(whole)
+    }
   })
 }
