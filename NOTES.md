@@ -20,6 +20,7 @@
 8. An id that has a maker goes out at a listed place only as its pair.
 9. With `reads_only`, no write reaches the upstream, even after a restart.
 10. A skipped write is never counted, reported or logged as a divergence.
+11. A download that ends cleanly is whole.
 
 ## Other rules
 Comparing
@@ -113,6 +114,8 @@ Recording and uploading
 - A request to a recorder with no X-Replay-Session is in the session "unnamed".
 - A recorder writes a body as base64 if it has a control character other than a tab or a line break.
 - An exchange is recorded if its recorder was on when it began, and hasn't been deleted since.
+- A recorder's download has every line that it had at the start, and perhaps some recorded since. It
+  breaks off if the recorder is deleted before its last lines have been read.
 - A recorder sets a reply's Cache-Control to `no-store`, drops Retry-After from a 500 or 503, and
   adds some headers, such as nosniff and a cookie's SameSite. The recording has the upstream's own.
 - A recorder answers 502 and records nothing if no reply comes within five minutes. If it can't save

@@ -40,7 +40,7 @@ test "a download breaks off if its recorder is deleted, and never has a new one'
       record(3, "/new")
     })
 
-    expect download.end is :truncated and not download.contains("/new/")
+    expect download.end is :truncated and not download.body.contains("/new/")
     fresh = operator().get("/recorders/shop/recording").body
     expect fresh.lines().size == 3 and not fresh.contains("/old/")
   })
@@ -79,7 +79,7 @@ test "a download that ends cleanly is whole, whatever happens to its recorder me
     download = download_around(query, () => for change in changes { apply(change) })
     if changes.has(:delete) {
       expect download.end is :truncated or download.body == whole
-      expect not download.contains("/new/")
+      expect not download.body.contains("/new/")
     } else {
       expect download.status() == 200 and download.body.starts_with(whole)
     }

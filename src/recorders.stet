@@ -78,23 +78,26 @@ fn delete(caller: SignedIn<Text>, request: Request, name: Str) -> Response {
 data SessionFilter is http.Query { session: SessionName? }
 
 fn download(_: SignedIn<Text>, edit out: http.Stream, name: Str, filter: SessionFilter) {
-  _ = error.found(database.state().recorders.get(name))
+  recorder = error.found(database.state().recorders.get(name))
   out.send_with(http.bytes(200, "application/jsonl", []), body => {
     var cursor = ""
     loop {
-      state = database.state()
-      all = state.recorded_lines.all()
-      rows = if filter.session is some(session) {
-        all.under((name, session))
-      } else {
-        all.under(name)
-      }
-
-      page = rows.page(cursor, 1_000, (_, line) => line)
+      page = page_of_lines(name, recorder, filter, cursor)
       for line in page.items { body.add(line) }
       cursor = page.next else break
     }
   })
+}
+
+// Fails once the recorder has been deleted. That breaks the download off, where an empty page would
+// end it as if it were whole.
+fn page_of_lines(name: Str, recorder: Recorder, filter: SessionFilter, cursor: Str) -> Page<Text> {
+  state = database.state()
+  if not state.still_has(name, recorder) { fail error.new(404, "the recorder has been deleted") }
+
+  all = state.recorded_lines.all()
+  rows = if filter.session is some(session) { all.under((name, session)) } else { all.under(name) }
+  Page.of(rows.page(cursor, 1_000, (_, line) => line))
 }
 
 const session_header = "x-replay-session"
@@ -128,7 +131,7 @@ fn pass_on(
     // The upstream has acted, so this is saved even if the service has hung up. It isn't a `write`,
     // because an idempotency key here is meant for the upstream.
     tasks.uncanceled(30s, () => database.change(caller, (state, tx) => {
-      if state.recorders.get(name)?.id == recorder.id {
+      if state.still_has(name, recorder) {
         state.recorded_lines.insert((name, session, tx.new_id()), line)
       }
     }))

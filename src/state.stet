@@ -84,6 +84,11 @@ pub State is store.Tables
 
 pub const database = saved_state.Database<State>.new()
 
+// Whether a recorder that was read earlier hasn't been deleted since.
+pub fn State.still_has(self, name: Str, recorder: Recorder) -> Bool {
+  @recorders.get(name)?.id == recorder.id
+}
+
 pub fn State.exchange(self, replay: Replay, index: Int) -> Exchange {
   // The runner and its claims both call this, so only this claim would notice a mistake in it.
   claim identical(@exchanges.row((replay.plan.recording, replay.plan.session, index)), some(result))
