@@ -90,3 +90,123 @@ test "replies that come out of order are paired, and after SIGTERM only the rest
   expect heard[2..] == ["/orders/b/2", "/orders/a/2", "/orders/a/2"]
   expect run.result is some(replays) and replays.contains(`"status":"matched"`)
 }
+
+// Upstreams that end their connections
+
+const live = "http://127.0.0.1:9000"
+
+// It has no `Connection: close`.
+fn answer(request: Str) -> Step {
+  body: Str = if request.starts_with("HEAD") { "" } else { `{}` }
+  test_peers.send(0, "HTTP/1.1 200 OK\r\ncontent-length: 2\r\n\r\n{body}")
+}
+
+// The method and the path.
+fn call_in(request: Str) -> Text { request.cut_text(" HTTP/1.1").0 }
+
+// Replays the calls, one after another, and returns the report.
+fn replay(calls: [Text]) -> Text {
+  var file = ""
+  for index, it in calls {
+    (method, path) = it.cut(' ')
+    reply: Str = if method == "HEAD" { "" } else { `{}` }
+    file.add(line(path else panic("a call has a path"), index, index, reply, method: method))
+  }
+
+  _ = call("PUT", "/recordings/monday", file)
+  body = plan(live).replace("/headers/content-type", "/headers")
+  id = call("POST", "/replays", body).split('"').get(3) else panic("a replay has an id")
+  _ = tasks.sleep(5s)
+  call("GET", "/replays/{id}")
+}
+
+// Passes the calls through a recorder, one after another, and returns its entry in the list.
+fn record(calls: [Text]) -> Text {
+  _ = call("PUT", "/recorders/shop", "\{\"upstream\":\"{live}\",\"is_on\":true}")
+  for it in calls {
+    (method, path) = it.cut(' ')
+    _ = call(method, "/via/shop{path else panic("a call has a path")}")
+  }
+
+  call("GET", "/recorders")
+}
+
+// The calls that an upstream read, and what the server then showed.
+data Seen { heard: List<Text>, shown: Text }
+
+fn with_upstream(
+  hears: fn(PeerEvent, edit List<u8>) -> List<Step>,
+  operate: concurrent fn() -> Text,
+) -> Text {
+  run = with_peers(
+    1m,
+    [test_peers.Server { port: 9000 }],
+    [],
+    hears,
+    () => serve_until(10s, operate),
+  )
+  run.result else panic("the server stops at SIGTERM")
+}
+
+// This upstream answers one request on each connection, reads no more, and then ends it.
+fn with_closing_upstream(ending: Step, operate: concurrent fn() -> Text) -> Seen {
+  var heard = List<Text>(), answered = Set<Text>()
+  shown = with_upstream((event, received) => {
+    if answered.has(event.peer) { return [] }
+    request = test_peers.read_http_message(edit received) else return []
+    answered.add(event.peer)
+    heard.push(call_in(request))
+    [answer(request), ending]
+  }, operate)
+
+  Seen { heard, shown }
+}
+
+test "an upstream that closes each connection without saying so hears a write after a read" {
+  calls: List<Text> = ["GET /orders/7", "{each("DELETE", "PUT", "OPTIONS")} /orders/7"]
+  ending = Step { after_ms: each(5, 50), action: :close }
+  if each(true, false) {
+    seen = with_closing_upstream(ending, () => replay(calls))
+    expect seen.heard == calls and seen.shown.contains(`"status":"matched"`)
+  } else {
+    seen = with_closing_upstream(ending, () => record(calls))
+    expect seen.heard == calls and seen.shown.contains(`"exchange_count":2`)
+  }
+}
+
+// This upstream keeps its connections, but ends one with no reply the first `times` that it reads
+// a request for /2.
+fn with_upstream_that_hangs_up(
+  ending: test_peers.Action,
+  times: Int,
+  operate: concurrent fn() -> Text,
+) -> Seen {
+  var heard = List<Text>()
+  shown = with_upstream((_, received) => {
+    request = test_peers.read_http_message(edit received) else return []
+    heard.push(call_in(request))
+    hangs_up = call_in(request).ends_with("/2") and heard.count(it => it.ends_with("/2")) <= times
+    [if hangs_up { Step { action: ending } } else { answer(request) }]
+  }, operate)
+
+  Seen { heard, shown }
+}
+
+test "a write that the upstream reads and hangs up on diverges, and isn't repeated" {
+  calls: List<Text> = ["GET /1", "{each("DELETE", "PUT", "OPTIONS", "POST", "PATCH")} /2"]
+  seen = with_upstream_that_hangs_up(each(:close, :reset), 1, () => replay(calls))
+  expect seen.heard == calls and seen.shown.contains(`"first_divergence":{"index":1,`)
+  expect seen.shown.contains(`"path":"/status"`) and seen.shown.contains(`"no_reply"`)
+}
+
+test "a GET whose reused connection is reset is sent just once more" {
+  times = each(1, 2)
+  seen = with_upstream_that_hangs_up(:reset, times, () => replay(["GET /1", "GET /2"]))
+  expect seen.heard == ["GET /1", "GET /2", "GET /2"]
+  expect seen.shown.contains(if times == 1 { `"status":"matched"` } else { `"no_reply"` })
+}
+
+test "a GET that's hung up on diverges if no connection was reused" {
+  seen = with_upstream_that_hangs_up(each(:close, :reset), 1, () => replay(["GET /2"]))
+  expect seen.heard == ["GET /2"] and seen.shown.contains(`"no_reply"`)
+}
