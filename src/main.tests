@@ -174,6 +174,35 @@ test "an upstream that closes each connection without saying so hears a write af
   }
 }
 
+type Method = get | head | options | put | delete | post | patch
+type Methods = List<Method> where 1 <= it.size <= 4
+type Milliseconds = Int where 1 <= it <= 50
+
+// With `shutdown` it stops sending but doesn't close, so a request that's lost causes no reset.
+table Ending | action: test_peers.Action {
+  close      | :close
+  shutdown   | :shutdown
+  reset      | :reset
+}
+
+test "an upstream hears each request once, however and whenever it ends its connections" (
+  methods: Methods,
+  ending: Ending,
+  after_ms: Milliseconds,
+  is_replay: Bool,
+) {
+  set_time_limit(120s)
+  calls = List.filled_by(methods.size, at => "{methods[at].name.upper_ascii()} /orders/{at}")
+  seen = with_closing_upstream(Step { after_ms, action: ending.action }, () => {
+    if is_replay { replay(calls) } else { record(calls) }
+  })
+
+  expect seen.heard == calls
+  expect seen.shown.contains(
+    if is_replay { `"status":"matched"` } else { "\"exchange_count\":{calls.size}" }
+  )
+}
+
 // This upstream keeps its connections, but ends one with no reply the first `times` that it reads
 // a request for /2.
 fn with_upstream_that_hangs_up(
