@@ -21,6 +21,7 @@
 9. With `reads_only`, no write reaches the upstream, even after a restart.
 10. A skipped write is never counted, reported or logged as a divergence.
 11. A download that ends cleanly is whole.
+12. An unchanged upstream is never blamed for a request that the checker lost.
 
 ## Other rules
 Comparing
@@ -66,6 +67,7 @@ Replaying
   upload let it through. That replay never ends, so delete it and upload a mended recording.
 - A request that was sent and got no whole reply is a divergence at `/status`, with the reason in
   `no_reply`. That includes a body of over 16 MiB, and taking 60 s longer than in the recording.
+- Any request but a GET or a HEAD has a new connection of its own, in a recorder too.
 - `led_up_to_it` has the 20 exchanges before the divergence and the last 20 with its key, as they
   were recorded. A live reply is kept only if it differed.
 - A body with no fields, or with a byte-order mark, is shown as in a recording. So the text `hi` and

@@ -44,19 +44,10 @@ pub type Outcome = reply(Reply) | no_reply(Text)
 // Fails if the request never reached the upstream, or this server is stopping. Neither says
 // anything about what the upstream would answer.
 pub fn Upstreams.send(self, base: Str, request: Request, timeout: Duration) -> Outcome {
-  address: Text = "{base.trim_suffix("/")}{request.path}"
-  credential = @credentials.first_where(it => it.is_for(address))
-  headers = exchange.header_lines(request.headers)
-    .filter(((name, _)) => credential is none or not names_a_host(name))
-  call = web.Request { ..call_for(request, headers), timeout, max_body: max_body_bytes }
-  sent = web.send_listed(
-    @origins,
-    web.full_url(address),
-    call,
-    credential,
-  ) catch net.NotAllowed(_) {
-    fail error.new(502, "the upstream is no longer in UPSTREAMS", code: "upstream_not_allowed")
-  }
+  // An upstream may close a connection just as it's reused. That looks the same as hanging up on a
+  // request that it has read, so only one that's safe to send again may take the risk.
+  reuse: web.Reuse = if request.method is "GET" | "HEAD" { :always } else { :never }
+  sent = @send_once(base, request, timeout, reuse)
 
   match take sent {
     :response(response) => outcome_of(request.method, response)
@@ -67,6 +58,23 @@ pub fn Upstreams.send(self, base: Str, request: Request, timeout: Duration) -> O
     :not_sent(cause) => fail error.other("the upstream wasn't reached: {cause.reason()}")
     :invalid(reason) => fail error.other("the request can't be sent: {reason}")
     :canceled(_) => fail error.other("the request was canceled")
+  }
+}
+
+fn Upstreams.send_once(self, base: Str, request: Request, timeout: Duration, reuse: web.Reuse) -> web.SendResult {
+  address: Text = "{base.trim_suffix("/")}{request.path}"
+  credential = @credentials.first_where(it => it.is_for(address))
+  headers = exchange.header_lines(request.headers)
+    .filter(((name, _)) => credential is none or not names_a_host(name))
+  call = web.Request { ..call_for(request, headers), timeout, max_body: max_body_bytes }
+  web.send_listed(
+    @origins,
+    web.full_url(address),
+    call,
+    credential,
+    web.Network { reuse },
+  ) catch net.NotAllowed(_) {
+    fail error.new(502, "the upstream is no longer in UPSTREAMS", code: "upstream_not_allowed")
   }
 }
 
