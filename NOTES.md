@@ -67,7 +67,9 @@ Replaying
   upload let it through. That replay never ends, so delete it and upload a mended recording.
 - A request that was sent and got no whole reply is a divergence at `/status`, with the reason in
   `no_reply`. That includes a body of over 16 MiB, and taking 60 s longer than in the recording.
-- Any request but a GET or a HEAD has a new connection of its own, in a recorder too.
+- Any request but a GET or a HEAD has a new connection of its own, in a recorder too. A GET or a
+  HEAD may reuse one, so if that ends with no reply at all, it's sent once more on a new one. It isn't
+  if the upstream has only ever answered with `Connection: close`.
 - `led_up_to_it` has the 20 exchanges before the divergence and the last 20 with its key, as they
   were recorded. A live reply is kept only if it differed.
 - A body with no fields, or with a byte-order mark, is shown as in a recording. So the text `hi` and

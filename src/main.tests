@@ -174,15 +174,22 @@ test "an upstream that closes each connection without saying so hears a write af
   }
 }
 
+test "an upstream that only stops sending, and so causes no reset, hears a read after a read" {
+  calls: List<Text> = ["GET /orders/7", "{each("GET", "HEAD")} /orders/8"]
+  seen = with_closing_upstream(Step { after_ms: 5, action: :shutdown }, () => replay(calls))
+  expect seen.heard == calls and seen.shown.contains(`"status":"matched"`)
+}
+
 type Method = get | head | options | put | delete | post | patch
 type Methods = List<Method> where 1 <= it.size <= 4
 type Milliseconds = Int where 1 <= it <= 50
 
-// With `shutdown` it stops sending but doesn't close, so a request that's lost causes no reset.
-table Ending | action: test_peers.Action {
-  close      | :close
-  shutdown   | :shutdown
-  reset      | :reset
+// With `shutdown` it stops sending but doesn't close, so a request that's lost causes no reset. A
+// reset destroys a reply that's still on its way, so it waits out the network's delays.
+table Ending | action: test_peers.Action | wait_ms: Int {
+  close      | :close                    | 0
+  shutdown   | :shutdown                 | 0
+  reset      | :reset                    | 20
 }
 
 test "an upstream hears each request once, however and whenever it ends its connections" (
@@ -193,9 +200,12 @@ test "an upstream hears each request once, however and whenever it ends its conn
 ) {
   set_time_limit(120s)
   calls = List.filled_by(methods.size, at => "{methods[at].name.upper_ascii()} /orders/{at}")
-  seen = with_closing_upstream(Step { after_ms, action: ending.action }, () => {
-    if is_replay { replay(calls) } else { record(calls) }
-  })
+  seen = with_closing_upstream(
+    Step { after_ms: ending.wait_ms + after_ms, action: ending.action },
+    () => {
+      if is_replay { replay(calls) } else { record(calls) }
+    },
+  )
 
   expect seen.heard == calls
   expect seen.shown.contains(
@@ -228,14 +238,29 @@ test "a write that the upstream reads and hangs up on diverges, and isn't repeat
   expect seen.shown.contains(`"path":"/status"`) and seen.shown.contains(`"no_reply"`)
 }
 
-test "a GET whose reused connection is reset is sent just once more" {
+test "a GET whose reused connection ends with no reply is sent just once more" {
   times = each(1, 2)
-  seen = with_upstream_that_hangs_up(:reset, times, () => replay(["GET /1", "GET /2"]))
+  seen =
+    with_upstream_that_hangs_up(each(:close, :reset), times, () => replay(["GET /1", "GET /2"]))
   expect seen.heard == ["GET /1", "GET /2", "GET /2"]
   expect seen.shown.contains(if times == 1 { `"status":"matched"` } else { `"no_reply"` })
 }
 
-test "a GET that's hung up on diverges if no connection was reused" {
+test "GETs share a connection, which no write is sent on" {
+  var connections = List<Text>()
+  _ = with_upstream(
+    (event, received) => {
+      request = test_peers.read_http_message(edit received) else return []
+      connections.push(event.peer)
+      [answer(request)]
+    },
+    () => replay(["GET /1", "GET /2", "PUT /3", "GET /4"]),
+  )
+
+  expect connections == ["9000/0", "9000/0", "9000/1", "9000/0"]
+}
+
+test "a GET that's hung up on diverges if the upstream has kept no connection" {
   seen = with_upstream_that_hangs_up(each(:close, :reset), 1, () => replay(["GET /2"]))
   expect seen.heard == ["GET /2"] and seen.shown.contains(`"no_reply"`)
 }

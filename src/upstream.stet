@@ -38,16 +38,35 @@ pub fn Upstreams.require_allowed(self, base: Str) {
   }
 }
 
+// The upstreams that have ever answered without `Connection: close`, by host and port. The client
+// doesn't say whether a lost request was on a reused connection, but only these can have had one.
+pub type Hosts { names: Set<Text> = Set() }
+
+fn Hosts.add(edit self, host: Str) { @names.add(host.lower_ascii()) }
+fn Hosts.has(self, host: Str) -> Bool { @names.has(host.lower_ascii()) }
+
+pub locked port KeptAlive = Hosts { add, has }
+default KeptAlive = Hosts {}
+
 // `no_reply` says why a request that the upstream may have acted on got no whole reply.
 pub type Outcome = reply(Reply) | no_reply(Text)
 
 // Fails if the request never reached the upstream, or this server is stopping. Neither says
 // anything about what the upstream would answer.
 pub fn Upstreams.send(self, base: Str, request: Request, timeout: Duration) -> Outcome {
+  // The upstream gets no other request twice.
+  claim if request.method is not "GET" | "HEAD" { Upstreams.send_once.calls.size <= 1 }
+
   // An upstream may close a connection just as it's reused. That looks the same as hanging up on a
   // request that it has read, so only one that's safe to send again may take the risk.
-  reuse: web.Reuse = if request.method is "GET" | "HEAD" { :always } else { :never }
-  sent = @send_once(base, request, timeout, reuse)
+  may_reuse = request.method is "GET" | "HEAD"
+  (site, began) = (web.full_url(copy base), Clock.monotonic())
+  var sent = @send_once(base, request, timeout, may_reuse)
+  if may_reuse and sent is :lost(:no_response) and KeptAlive.has(site.host_and_port()) {
+    sent = @send_once(base, request, timeout - (Clock.monotonic() - began), may_reuse: false)
+  } else if may_reuse and sent is :response(it) and it.header("connection") != "close" {
+    KeptAlive.add(site.host_and_port())
+  }
 
   match take sent {
     :response(response) => outcome_of(request.method, response)
@@ -61,19 +80,29 @@ pub fn Upstreams.send(self, base: Str, request: Request, timeout: Duration) -> O
   }
 }
 
-fn Upstreams.send_once(self, base: Str, request: Request, timeout: Duration, reuse: web.Reuse) -> web.SendResult {
+fn Upstreams.send_once(
+  self,
+  base: Str,
+  request: Request,
+  timeout: Duration,
+  may_reuse: Bool,
+) -> web.SendResult {
   address: Text = "{base.trim_suffix("/")}{request.path}"
   credential = @credentials.first_where(it => it.is_for(address))
   headers = exchange.header_lines(request.headers)
     .filter(((name, _)) => credential is none or not names_a_host(name))
-  call = web.Request { ..call_for(request, headers), timeout, max_body: max_body_bytes }
-  web.send_listed(
-    @origins,
-    web.full_url(address),
-    call,
-    credential,
-    web.Network { reuse },
-  ) catch net.NotAllowed(_) {
+
+  // The client would repeat a lost GET by itself, but in a job only if the connection was reset.
+  call = web.Request {
+    ..call_for(request, headers),
+    effect: :once,
+    timeout,
+    max_body: max_body_bytes,
+  }
+
+  web.send_listed(@origins, web.full_url(address), call, credential, web.Network {
+    reuse: if may_reuse { :always } else { :never },
+  }) catch net.NotAllowed(_) {
     fail error.new(502, "the upstream is no longer in UPSTREAMS", code: "upstream_not_allowed")
   }
 }
