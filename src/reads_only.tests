@@ -234,3 +234,17 @@ test "a read is withheld if a skipped write makes its id, and a write that has i
     expect payment.text_at("verdict") == "skipped" and not payment.contains("id_from")
   })
 }
+
+test "a reads_only in the query is refused, and starts nothing" {
+  with_server(() => {
+    upload_session([recorded("GET /orders/7"), recorded("DELETE /orders/7")])
+    query = each("reads_only=true", "reads_only=false", "readsonly=1")
+    refused = operator().post("/replays?{query}", plan_with(""))
+    expect refused.status() == 400 and refused.text_at("message").contains("in the body")
+    wait(1m)
+    expect operator().get("/replays").int_at("items.size") == 0 and Peers.heard.is_empty()
+
+    _ = report_when_done(start_replay(reads_only))
+    expect Peers.heard == ["GET /orders/7"]
+  })
+}
