@@ -1,4 +1,5 @@
 // Replays that skip their writes.
+import sim
 import server/scenarios { FakeResponse, PeerRequest, Peers, checkpoint, kill, power_loss, wait }
 import ./exchange { Exchange, Reply, Request }
 import ./recording_file
@@ -246,5 +247,23 @@ test "a reads_only in the query is refused, and starts nothing" {
 
     _ = report_when_done(start_replay(reads_only))
     expect Peers.heard == ["GET /orders/7"]
+  })
+}
+
+test "no replay starts from a request that has an option outside its body" (
+  name: Text,
+  value: Text?,
+  has_plan: Bool,
+) {
+  set_time_limit(120s)
+  with_server(() => {
+    upload_shop()
+    word = sim.one_of([name, "reads_only", "session", "ids"]).percent_encode()
+    parameter = if value is some(text) { "{word}={text.percent_encode()}" } else { word }
+    if parameter.is_empty() { return }
+
+    refused = operator().post("/replays?{parameter}", if has_plan { plan_with("") } else { "" })
+    expect refused.status() == 400 and refused.text_at("message").contains("in the body")
+    expect operator().get("/replays").int_at("items.size") == 0
   })
 }
