@@ -110,7 +110,7 @@ The limits:
 | `GET /recorders/NAME/recording` | Downloads what it has recorded, or with `?session=` just one session |
 | `PUT`, `GET /recordings/NAME` | Uploads or downloads a recording, of up to 16 MiB |
 | `GET /recordings/NAME/sessions` | Lists its sessions |
-| `POST /replays` | Starts a replay |
+| `POST /replays` | Starts a replay. Its options all go in the body, and any query parameter gets 400 |
 | `GET /replays/ID` | The report |
 | `GET /replays/ID/verdicts` | Lists the checked exchanges in recording order |
 | `GET /replays/ID/verdicts/INDEX` | One exchange, with its first 100 differences, or `?limit=` of them |

@@ -125,7 +125,13 @@ fn summary_of(state: State, id: Str) -> Summary {
   }
 }
 
-fn start(caller: SignedIn<Text>, request: Request, plan: Plan) -> Response {
+fn start(caller: SignedIn<Text>, request: Request, body: http.Later<Plan>) -> Response {
+  // The library would ignore a query, so `?reads_only=true` would send the writes.
+  if request.target().cut('?').1 is some(query) and not query.is_empty() {
+    fail error.bad_request("options belong in the body, not the query", code: "query_not_allowed")
+  }
+
+  plan = body.read()
   settings.Given<Upstreams>.get().require_allowed(plan.upstream)
   database.write(request, caller, (state, tx) => {
     session = state.sessions.get((plan.recording, plan.session))
