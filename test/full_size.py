@@ -1,18 +1,14 @@
 #!/usr/bin/env python3
 """Runs the built server with real sockets and files, on the largest recordings that it accepts."""
 import collections
-import http.client
 import http.server
 import json
 import os
-import subprocess
 import threading
 import time
 
-PORT = int(os.environ["PORT"])
-UPSTREAM = f"http://127.0.0.1:{PORT + 1}"
-TOKEN = "an-operator-token-for-the-test"
-UPSTREAM_TOKEN = "the-upstream-token-for-the-test"
+from harness import PORT, UPSTREAM, UPSTREAM_TOKEN, call, line, report_when_done, start, start_replay, wait_for
+
 MAX_BYTES = 16 << 20
 
 # The long replay's length. The rest of its recording is another session.
@@ -43,55 +39,6 @@ class Upstream(http.server.BaseHTTPRequestHandler):
 
 class UpstreamServer(http.server.ThreadingHTTPServer):
     request_queue_size = 128
-
-
-def start(memory="1G"):
-    settings = {"OPERATOR_TOKENS": f"ann:{TOKEN}", "UPSTREAMS": UPSTREAM, "UPSTREAM_TOKEN": UPSTREAM_TOKEN}
-    settings["STET_MEMORY"] = memory  # what README.md asks for
-    server = subprocess.Popen([os.environ["PROGRAM"]], env=os.environ | settings, stdout=subprocess.PIPE)
-    assert server.stdout.readline(), "the server didn't start"
-    return server
-
-
-def call(method, path, body=None, status=200):
-    connection = http.client.HTTPConnection("127.0.0.1", PORT, timeout=120)
-    headers = {"authorization": f"Bearer {TOKEN}", "content-type": "application/json"}
-    connection.request(method, path, body, headers)
-    response = connection.getresponse()
-    text = response.read().decode()
-    assert response.status == status, (method, path, response.status, text[:500])
-    return text
-
-
-def line(session, path, second, reply="", posted=""):
-    start, end = (time.strftime("%Y-%m-%dT%H:%M:%SZ", time.gmtime(it)) for it in (second, second + 1))
-    exchange = {
-        "session": session,
-        "started_at": start,
-        "ended_at": end,
-        "request": {"method": "GET", "path": path} | ({"method": "POST", "body": {"text": posted}} if posted else {}),
-        "reply": {"status": 200} | ({"body": {"text": reply}} if reply else {}),
-    }
-    return json.dumps(exchange, separators=(",", ":")) + "\n"
-
-
-def start_replay(recording, volatile=(), key="/path/0", ids=None, reads_only=False):
-    plan = {"recording": recording, "session": "s", "upstream": UPSTREAM, "causal_key": [key], "volatile": volatile}
-    plan |= {"ids": ids} if ids else {}
-    plan |= {"reads_only": True} if reads_only else {}
-    return "/replays/" + json.loads(call("POST", "/replays", json.dumps(plan), 202))["id"]
-
-
-def wait_for(replay, is_ready):
-    deadline = time.monotonic() + 240
-    while not is_ready(report := json.loads(call("GET", replay))):
-        assert "retrying_because" not in report and time.monotonic() < deadline, report
-        time.sleep(0.05)
-    return report
-
-
-def report_when_done(replay):
-    return wait_for(replay, lambda report: report["status"] != "running")
 
 
 def all_items(path):
