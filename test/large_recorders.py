@@ -1,0 +1,106 @@
+#!/usr/bin/env python3
+"""Fills a recorder of the built server with more than one change can remove, and deletes it."""
+import asyncio
+import itertools
+import json
+import shutil
+import threading
+import time
+
+from harness import PORT, TOKEN, UPSTREAM, call, start
+
+reply = b""
+
+
+class Upstream(asyncio.Protocol):
+    """Answers each GET with `reply`."""
+
+    def connection_made(self, transport):
+        self.transport = transport
+
+    def data_received(self, data):
+        if data.endswith(b"\r\n\r\n"):
+            self.transport.write(b"HTTP/1.1 200 OK\r\ncontent-length: %d\r\n\r\n%s" % (len(reply), reply))
+
+
+def record(name, indexes, session_of=lambda index: "s"):
+    """Sends a request for each index, 16 at a time. Returns the first status that isn't 200, if any."""
+    indexes = iter(indexes)
+
+    async def service():
+        reader, writer = await asyncio.open_connection("127.0.0.1", PORT)
+        try:
+            for index in indexes:
+                headers = f"host: localhost\r\nauthorization: Bearer {TOKEN}\r\nx-replay-session: {session_of(index)}"
+                writer.write(f"GET /via/{name}/orders/{index} HTTP/1.1\r\n{headers}\r\n\r\n".encode())
+                status = int((await reader.readuntil(b"\r\n\r\n")).split()[1])
+                if status != 200:
+                    return status
+                await reader.readexactly(len(reply))
+        finally:
+            writer.close()
+
+    async def services():
+        return await asyncio.gather(*(service() for _ in range(16)))
+
+    return next(filter(None, asyncio.run(services())), None)
+
+
+def turn_on(name):
+    return json.loads(call("PUT", f"/recorders/{name}", json.dumps({"upstream": UPSTREAM, "is_on": True})))
+
+
+def counts():
+    return {it["name"]: it["exchange_count"] for it in json.loads(call("GET", "/recorders"))["items"]}
+
+
+def restart(memory="1G", is_empty=False):
+    global server
+    server.kill()
+    server.wait()
+    if is_empty:
+        shutil.rmtree("data")
+    server = start(memory)
+
+
+def recorder_with_long_session_names_is_deleted():
+    global reply
+    reply = b'{"total":1200}'
+    turn_on("shop")
+    turn_on("bank")
+    assert record("shop", range(70_000), lambda index: str(index // 20).rjust(1_000, "s")) is None
+    assert record("bank", range(3)) is None
+    assert call("GET", "/recorders/shop/recording").count("\n") == 70_000
+
+    call("DELETE", "/recorders/shop", status=204)
+    assert counts() == {"bank": 3}
+    restart()
+    assert counts() == {"bank": 3}
+    assert turn_on("shop")["exchange_count"] == 0
+    assert call("GET", "/recorders/shop/recording") == ""
+
+
+def recorder_that_filled_memory_is_deleted():
+    global reply
+    reply = b"x" * 2_000
+    restart("256M", is_empty=True)
+    turn_on("shop")
+    assert record("shop", itertools.count()) == 507
+
+    call("DELETE", "/recorders/shop", status=204)
+    turn_on("shop")
+    assert record("shop", range(1_000)) is None
+    assert counts() == {"shop": 1_000}
+
+
+loop = asyncio.new_event_loop()
+loop.run_until_complete(loop.create_server(Upstream, "127.0.0.1", PORT + 1))
+threading.Thread(target=loop.run_forever, daemon=True).start()
+server = start()
+try:
+    for check in (recorder_with_long_session_names_is_deleted, recorder_that_filled_memory_is_deleted):
+        began = time.monotonic()
+        check()
+        print(f"{check.__name__}: {time.monotonic() - began:.1f} s", flush=True)
+finally:
+    server.kill()
