@@ -17,6 +17,8 @@ import ./verdict { Verdict }
 // `id` tells it apart from a deleted one that had the same name.
 pub data Recorder { upstream: Text, is_on: Bool, id: Text = "" }
 
+pub const max_lines_removed = 500
+
 // `file` is the upload exactly as it came. Its exchanges are also kept as rows, so that a replay
 // can go on from any of them without reading the file again.
 pub data Recording { file: attachments.File, uploaded_by: Text, uploaded_at: Moment }
@@ -129,7 +131,7 @@ pub State is saved_state.Stored {
     // A new table won't compile until it's listed here.
     State {
       recorders: _,
-      recorded_lines: _,
+      recorded_lines,
       recordings,
       sessions,
       exchanges,
@@ -139,6 +141,10 @@ pub State is saved_state.Stored {
       makers,
       made,
     } = after
+
+    // Nothing limits a recorder's size, so a change that grew with it would one day be refused.
+    removes_few = before.recorded_lines.size() - recorded_lines.size() <= max_lines_removed
+    tx.guard_rule("a change removes only so many recorded lines", removes_few)
 
     is_fixed = recordings.all_changes(
       before.recordings,

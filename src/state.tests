@@ -194,3 +194,11 @@ test "two makers in one replay can't share a live id, however long it is" {
   again = Frozen.of(Made { pairs: Map.of_pairs([("A", Id { name: live })]) })
   expect state.made.has_conflict(("r", 0), again) and not state.made.has_conflict(("r2", 0), again)
 }
+
+test "a change removes only so many recorded lines" {
+  count = max_lines_removed + each(0, 1)
+  var before = running()
+  for index in 0..count { before.recorded_lines.insert(("shop", "s", "{index}"), "") }
+  broken = broken_rule(before, state => _ = state.recorded_lines.remove_range(:all))
+  expect (broken is none) == (count == max_lines_removed)
+}
