@@ -22,6 +22,7 @@
 10. A skipped write is never counted, reported or logged as a divergence.
 11. A download that ends cleanly is whole.
 12. An unchanged upstream is never blamed for a request that the checker lost.
+13. A recorder can always be deleted, and none of its exchanges comes back.
 
 ## Other rules
 Comparing
@@ -120,6 +121,8 @@ Recording and uploading
 - An exchange is recorded if its recorder was on when it began, and hasn't been deleted since.
 - A recorder's download has every line that it had at the start, and perhaps some recorded since. It
   breaks off if the recorder is deleted before its last lines have been read.
+- A deleted recorder is gone at once, and its lines are then removed in the background, even after a
+  restart. The DELETE waits up to 10 s for that. They can stay in the data folder's files for a day.
 - A recorder sets a reply's Cache-Control to `no-store`, drops Retry-After from a 500 or 503, and
   adds some headers, such as nosniff and a cookie's SameSite. The recording has the upstream's own.
 - A recorder answers 502 and records nothing if no reply comes within five minutes. If it can't save

@@ -6,12 +6,14 @@ import json { Json }
 import settings
 import tasks
 import server/http { Request, Response, SignedIn }
+import server/jobs
+import server/saved_state { Tx }
 import server/verbs { Verbs }
 import ./errors
 import ./exchange { Body, Exchange }
 import ./paging { Page, Wanted }
 import ./recording_file { SessionName }
-import ./state { Recorder, State, database }
+import ./state { Recorder, State, database, max_lines_removed, wait_until }
 import ./upstream { Upstreams }
 
 const upstream_timeout = 5m
@@ -20,8 +22,9 @@ pub fn add_routes(edit router: http.Router<Text>) {
   router.read("GET /recorders", list)
   router.write("PUT /recorders/:name", set)
   router.stream("GET /recorders/:name/recording", download)
-  router.with(http.Options { cpu: 20s, memory: 1 << 30 }, slow => {
-    slow.write("DELETE /recorders/:name", delete)
+  router.write("DELETE /recorders/:name", delete)
+  router.background(() => {
+    jobs.when_due(database, state => state.discarded_tapes.times(it => it.due), remove_some_lines)
   })
 
   relayed = http.Options {
@@ -44,14 +47,20 @@ data RecorderView is Json { name: Text, upstream: Text, is_on: Bool, exchange_co
 
 fn view_of(state: State, name: Str, recorder: Recorder) -> RecorderView {
   Recorder { upstream, is_on, .. } = recorder
-  RecorderView { name, upstream, is_on, exchange_count: state.recorded_lines.count_under(name) }
+  exchange_count = state.recorded_lines.count_under(recorder.tape(name))
+  RecorderView { name, upstream, is_on, exchange_count }
 }
 
 fn set(caller: SignedIn<Text>, request: Request, name: RecorderName, wanted: Settings) -> Response {
   settings.Given<Upstreams>.get().require_allowed(wanted.upstream)
   database.write(request, caller, (state, tx) => {
-    id = state.recorders.get(name)?.id else tx.new_id()
-    recorder = Recorder { upstream: wanted.upstream, is_on: wanted.is_on, id }
+    Settings { upstream, is_on } = wanted
+    recorder = if state.recorders.get(name) is some(existing) {
+      Recorder { ..existing, upstream, is_on }
+    } else {
+      Recorder { upstream, is_on, id: tx.new_id(), has_own_tape: true }
+    }
+
     state.recorders.put(name, recorder)
     http.json_of(200, view_of(state, name, recorder))
   })
@@ -67,12 +76,27 @@ fn list(_: SignedIn<Text>, request: Request, wanted: Wanted) -> Page<RecorderVie
 }
 
 fn delete(caller: SignedIn<Text>, request: Request, name: Str) -> Response {
-  database.write(request, caller, (state, _) => {
-    _ = error.found(state.recorders.get(name))
+  response = database.write(request, caller, (state, tx) => {
+    tx.allow_when_full()
+    tape = error.found(state.recorders.get(name)).tape(name)
     state.recorders.remove(name)
-    _ = state.recorded_lines.remove_range(:under(name))
+    state.discarded_tapes.insert(tape, tx.now)
     http.empty(204)
   })
+
+  // The recorder is gone either way, but the caller's next request may need the room.
+  _ = tasks.limit_waits(10s, () => wait_until(state => state.discarded_tapes.size() == 0))
+  response
+}
+
+fn remove_some_lines(edit state: State, edit tx: Tx, tape: Str) {
+  tx.allow_when_full()
+  _ = state.recorded_lines.remove_range(:under(tape), max_lines_removed)
+  if state.recorded_lines.count_under(tape) == 0 {
+    state.discarded_tapes.remove(tape)
+  } else {
+    _ = state.discarded_tapes.update(tape, due => due += 1ms)
+  }
 }
 
 data SessionFilter is http.Query { session: SessionName? }
@@ -95,8 +119,8 @@ fn page_of_lines(name: Str, recorder: Recorder, filter: SessionFilter, cursor: S
   state = database.state()
   if not state.still_has(name, recorder) { fail error.new(404, "the recorder has been deleted") }
 
-  all = state.recorded_lines.all()
-  rows = if filter.session is some(session) { all.under((name, session)) } else { all.under(name) }
+  (all, tape) = (state.recorded_lines.all(), recorder.tape(name))
+  rows = if filter.session is some(session) { all.under((tape, session)) } else { all.under(tape) }
   Page.of(rows.page(cursor, 1_000, (_, line) => line))
 }
 
@@ -132,7 +156,7 @@ fn pass_on(
     // because an idempotency key here is meant for the upstream.
     tasks.uncanceled(30s, () => database.change(caller, (state, tx) => {
       if state.still_has(name, recorder) {
-        state.recorded_lines.insert((name, session, tx.new_id()), line)
+        state.recorded_lines.insert((recorder.tape(name), session, tx.new_id()), line)
       }
     }))
   }

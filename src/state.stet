@@ -14,10 +14,23 @@ import ./runner
 import ./tally
 import ./verdict { Verdict }
 
-// `id` tells it apart from a deleted one that had the same name.
-pub data Recorder { upstream: Text, is_on: Bool, id: Text = "" }
+// `id` tells it apart from a deleted one that had the same name. Only a recorder that was made by
+// an earlier release lacks `has_own_tape`.
+pub data Recorder { upstream: Text, is_on: Bool, id: Text = "", has_own_tape: Bool = false }
+
+// Returns what its lines are stored under. No later recorder has the same tape, so a deleted one's
+// lines are out of sight at once, however long it takes to remove them.
+pub fn Recorder.tape(self, name: Str) -> Text {
+  if @has_own_tape { @id } else { name }
+}
 
 pub const max_lines_removed = 500
+
+pub data DiscardedIndexes { due: store.Due }
+
+pub DiscardedIndexes is store.Indexes<Text, Moment> {
+  fn add_keys(edit self, _tape: Text, due: Moment) { @due.add(due) }
+}
 
 // `file` is the upload exactly as it came. Its exchanges are also kept as rows, so that a replay
 // can go on from any of them without reading the file again.
@@ -62,8 +75,10 @@ pub fn key_for_live_id(replay_id: Str, live: Id) -> (Text, Text) {
 pub type State {
   // By name.
   pub recorders: store.Table<Text, Recorder> = store.Table(),
-  // By recorder, session and an id that rises with each line.
+  // By tape, session and an id that rises with each line.
   pub recorded_lines: store.Table<(Text, Text, Text), Text> = store.Table(),
+  // The tapes of deleted recorders, with when to remove more of their lines.
+  pub discarded_tapes: store.Table<Text, Moment, store.InMemory, DiscardedIndexes> = store.Table(),
   // By name.
   pub recordings: store.Table<Text, Recording> = store.Table(),
   // By recording and name.
@@ -85,6 +100,15 @@ pub type State {
 pub State is store.Tables
 
 pub const database = saved_state.Database<State>.new()
+
+// Returns false if the task is canceled, or reaches its deadline, before the saved state passes.
+pub fn wait_until(test: pure fn(State) -> Bool) -> Bool {
+  loop {
+    watch = database.watch(test)
+    if test(database.state()) { return true }
+    if not watch.key.wait_until(forever, () => watch.is_due()) { return false }
+  }
+}
 
 // Whether a recorder that was read earlier hasn't been deleted since.
 pub fn State.still_has(self, name: Str, recorder: Recorder) -> Bool {
@@ -130,8 +154,9 @@ pub State is saved_state.Stored {
   fn rules(before: State, after: State, edit tx: Tx) {
     // A new table won't compile until it's listed here.
     State {
-      recorders: _,
+      recorders,
       recorded_lines,
+      discarded_tapes,
       recordings,
       sessions,
       exchanges,
@@ -145,6 +170,24 @@ pub State is saved_state.Stored {
     // Nothing limits a recorder's size, so a change that grew with it would one day be refused.
     removes_few = before.recorded_lines.size() - recorded_lines.size() <= max_lines_removed
     tx.guard_rule("a change removes only so many recorded lines", removes_few)
+
+    starts_empty = recorders.all_changes(before.recorders, (name, was, now) => {
+      tape = now?.tape(name) else return true
+      tape == was?.tape(name)
+        or (recorded_lines.count_under(tape) == 0 and not discarded_tapes.has(tape))
+    })
+
+    tx.guard_rule("a new recorder has none of an earlier one's lines", starts_empty)
+
+    is_discarded = recorders.all_changes(before.recorders, (name, was, now) => {
+      tape = was?.tape(name) else return true
+      (tape == now?.tape(name)) != discarded_tapes.has(tape)
+    })
+      and discarded_tapes.all_changes(before.discarded_tapes, (tape, _, now) => {
+        now is not none or recorded_lines.count_under(tape) == 0
+      })
+
+    tx.guard_rule("a deleted recorder's tape is discarded until it's empty", is_discarded)
 
     is_fixed = recordings.all_changes(
       before.recordings,

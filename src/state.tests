@@ -202,3 +202,31 @@ test "a change removes only so many recorded lines" {
   broken = broken_rule(before, state => _ = state.recorded_lines.remove_range(:all))
   expect (broken is none) == (count == max_lines_removed)
 }
+
+// shop has one line. If it's from an earlier release, that's stored under its name.
+fn recording_on(has_own_tape: Bool) -> State {
+  var state = State {}
+  state.recorders.insert("shop", Recorder { upstream: "", is_on: true, id: "1", has_own_tape })
+  state.recorded_lines.insert((if has_own_tape { "1" } else { "shop" }, "s", "2"), "")
+  state
+}
+
+test "a deleted recorder's tape is discarded until it's empty, and no new recorder gets it" {
+  has_own_tape = each(true, false)
+  tape: Text = if has_own_tape { "1" } else { "shop" }
+  var before = recording_on(has_own_tape)
+  expect broken_rule(before, state => state.recorders.remove("shop")) is not none
+  expect broken_rule(before, state => {
+    state.recorders.remove("shop")
+    state.discarded_tapes.insert(tape, now)
+  }) is none
+
+  before.recorders.remove("shop")
+  before.discarded_tapes.insert(tape, now)
+  expect broken_rule(before, state => state.discarded_tapes.remove(tape)) is not none
+
+  same = Recorder { upstream: "", is_on: true, id: "1", has_own_tape }
+  expect broken_rule(before, state => state.recorders.insert("shop", same)) is not none
+  new = Recorder { ..same, id: "3", has_own_tape: true }
+  expect broken_rule(before, state => state.recorders.insert("shop", new)) is none
+}
