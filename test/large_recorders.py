@@ -4,22 +4,23 @@ import asyncio
 import itertools
 import json
 import shutil
+import socket
 import threading
 import time
 
-from harness import PORT, TOKEN, UPSTREAM, call, start
+from harness import PORT, TOKEN, UPSTREAM, call, line, start, start_replay
 
 reply = b""
 
 
 class Upstream(asyncio.Protocol):
-    """Answers each GET with `reply`."""
+    """Answers each GET with `reply`, but never answers /poll."""
 
     def connection_made(self, transport):
         self.transport = transport
 
     def data_received(self, data):
-        if data.endswith(b"\r\n\r\n"):
+        if data.endswith(b"\r\n\r\n") and not data.startswith(b"GET /poll"):
             self.transport.write(b"HTTP/1.1 200 OK\r\ncontent-length: %d\r\n\r\n%s" % (len(reply), reply))
 
 
@@ -44,6 +45,12 @@ def record(name, indexes, session_of=lambda index: "s"):
         return await asyncio.gather(*(service() for _ in range(16)))
 
     return next(filter(None, asyncio.run(services())), None)
+
+
+def begin_call(path):
+    connection = socket.create_connection(("127.0.0.1", PORT))
+    connection.sendall(f"GET {path} HTTP/1.1\r\nhost: localhost\r\nauthorization: Bearer {TOKEN}\r\n\r\n".encode())
+    return connection
 
 
 def turn_on(name):
@@ -85,12 +92,20 @@ def recorder_that_filled_memory_is_deleted():
     reply = b"x" * 2_000
     restart("256M", is_empty=True)
     turn_on("shop")
+    assert record("shop", range(60_000)) is None
+
+    # All three begin while those lines are there, and are still waiting when they've been deleted.
+    call("PUT", "/recordings/poll", line("s", "/poll", 0), 201)
+    start_replay("poll")
+    waiting = [begin_call("/via/shop/poll"), begin_call("/recorders/shop/recording")]
     assert record("shop", itertools.count()) == 507
 
     call("DELETE", "/recorders/shop", status=204)
     turn_on("shop")
-    assert record("shop", range(1_000)) is None
-    assert counts() == {"shop": 1_000}
+    assert record("shop", range(20_000)) is None
+    assert counts() == {"shop": 20_000}
+    for connection in waiting:
+        connection.close()
 
 
 loop = asyncio.new_event_loop()
