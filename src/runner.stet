@@ -181,6 +181,13 @@ fn open_exchanges(state: State, id: Str, replay: Replay, edit progress: Progress
   }
 }
 
+// A check reads the state more than once, and its claims name this read.
+fn state_to_send_from() -> Frozen<State> {
+  claim last saved_state.Database<State>.state returned saved and identical(result, saved)
+
+  database.state()
+}
+
 // Returns none if the replay has been deleted.
 fn check_exchange(job: jobs.Job<Check>) -> Checked? {
   // An exchange is sent only if the saved progress has it as due, and so as having no verdict.
@@ -188,14 +195,14 @@ fn check_exchange(job: jobs.Job<Check>) -> Checked? {
 
   // A replay of the reads never sends a write, whatever its ids do to a request.
   claim before Upstreams.send(_, _, request, _) {
-    last saved_state.Database<State>.state returned saved
+    last state_to_send_from returned saved
       and saved.replays.row(job.value.replay) is some(it)
       and (not it.plan.reads_only or request.method is "GET" | "HEAD" | "OPTIONS")
   }
 
   // It skips each of its writes, and nothing else is ever skipped.
   claim if succeeds and result is some(answer) {
-    last saved_state.Database<State>.state returned saved
+    last state_to_send_from returned saved
       and saved.replays.row(job.value.replay) is some(it)
       and saved.exchanges.row((it.plan.recording, it.plan.session, job.value.index)) is some(own)
       and (answer.finding is :skipped)
@@ -209,14 +216,14 @@ fn check_exchange(job: jobs.Job<Check>) -> Checked? {
   // What's sent is that exchange's request, as its ids leave it, once, to its replay's upstream.
   claim Upstreams.send.calls.size <= 1
   claim before outgoing_for(given, replay_id, plan, request) {
-    last saved_state.Database<State>.state returned saved
+    last state_to_send_from returned saved
       and saved.replays.row(job.value.replay) is some(it)
       and identical((given, replay_id, plan), (saved, job.value.replay, it.plan))
       and identical(request, saved.exchange(it, job.value.index).request)
   }
 
   claim before Upstreams.send(_, base, request, _) {
-    last saved_state.Database<State>.state returned saved
+    last state_to_send_from returned saved
       and saved.replays.row(job.value.replay) is some(it)
       and base == it.plan.upstream
       and last outgoing_for returned :send(followed)
@@ -225,10 +232,10 @@ fn check_exchange(job: jobs.Job<Check>) -> Checked? {
 
   // What comes of it is judged against the same exchange's reply, as its ids leave that, by that
   // replay's volatile fields.
-  claim before expectation_for(given, replay_id, plan, at, reply, live) {
-    last saved_state.Database<State>.state returned saved
+  claim before expectation_for(replay_id, plan, at, reply, live) {
+    last state_to_send_from returned saved
       and saved.replays.row(job.value.replay) is some(it)
-      and identical((given, replay_id, plan), (saved, job.value.replay, it.plan))
+      and identical((replay_id, plan), (job.value.replay, it.plan))
       and at == job.value.index
       and identical(reply, saved.exchange(it, job.value.index).reply)
       and last Upstreams.send returned sent
@@ -236,7 +243,7 @@ fn check_exchange(job: jobs.Job<Check>) -> Checked? {
   }
 
   claim before verdict.judge(expected, live, patterns) {
-    last saved_state.Database<State>.state returned saved
+    last state_to_send_from returned saved
       and saved.replays.row(job.value.replay) is some(it)
       and last expectation_for returned followed
       and identical(expected, followed.reply)
@@ -267,12 +274,11 @@ fn check_exchange(job: jobs.Job<Check>) -> Checked? {
   }
 
   claim if succeeds and result is none {
-    last saved_state.Database<State>.state returned saved
-      and saved.replays.row(job.value.replay) is none
+    last state_to_send_from returned saved and saved.replays.row(job.value.replay) is none
   }
 
   Check { replay: id, index } = job.value
-  state = database.state()
+  state = state_to_send_from()
   replay = try state.replays.get(id)
   turn = state.progress_of(id).due_turn(index) else panic("only a due exchange has a job")
   recorded = state.exchange(replay, index)
@@ -287,9 +293,12 @@ fn check_exchange(job: jobs.Job<Check>) -> Checked? {
     }
   }
 
+  // Held through a long wait, it would keep a deleted recorder's memory in use.
+  drop(state)
+
   timeout = (recorded.ended_at - recorded.started_at) + extra_time
   outcome = settings.Given<Upstreams>.get().send(replay.plan.upstream, request, timeout)
-  expected = expectation_for(state, id, replay.plan, index, recorded.reply, outcome)
+  expected = expectation_for(id, replay.plan, index, recorded.reply, outcome)
   volatile = replay.plan.patterns()
   finding = cores.compute(() => verdict.judge(expected.reply, outcome, volatile))
     else fail error.other("the comparison was canceled")
@@ -309,7 +318,6 @@ fn outgoing_for(state: State, id: Str, plan: Plan, recorded: Request) -> Outgoin
 }
 
 fn expectation_for(
-  state: State,
   id: Str,
   plan: Plan,
   index: Size,
@@ -320,7 +328,13 @@ fn expectation_for(
     succeeds and identical(result.reply, recorded) and result.made.is_empty()
   }
 
+  claim before following.expectation(given, _, _, _, _, _) {
+    last saved_state.Database<State>.state returned saved and identical(given, saved)
+  }
+
   paths = plan.ids else return Expectation { reply: recorded }
+  state = database.state()
+  if not state.replays.has(id) { fail error.other("the replay was deleted") }
   cores.compute(() => following.expectation(state, id, paths, index, recorded, outcome))
     else fail error.other("the pairing was canceled")
 }
