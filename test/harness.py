@@ -7,25 +7,31 @@ import time
 
 PORT = int(os.environ["PORT"])
 UPSTREAM = f"http://127.0.0.1:{PORT + 1}"
+DOWN = f"http://127.0.0.1:{PORT + 2}"  # an upstream that never listens
 TOKEN = "an-operator-token-for-the-test"
 UPSTREAM_TOKEN = "the-upstream-token-for-the-test"
 
 
-def start(memory="1G"):
-    settings = {"OPERATOR_TOKENS": f"ann:{TOKEN}", "UPSTREAMS": UPSTREAM, "UPSTREAM_TOKEN": UPSTREAM_TOKEN}
+def start(memory="1G", open_files=None):
+    settings = {"OPERATOR_TOKENS": f"ann:{TOKEN}", "UPSTREAMS": f"{UPSTREAM},{DOWN}", "UPSTREAM_TOKEN": UPSTREAM_TOKEN}
     settings["STET_MEMORY"] = memory  # what README.md asks for
-    server = subprocess.Popen([os.environ["PROGRAM"]], env=os.environ | settings, stdout=subprocess.PIPE)
+    limit = ["sh", "-c", f'ulimit -n {open_files} && exec "$0"'] if open_files else []
+    server = subprocess.Popen(limit + [os.environ["PROGRAM"]], env=os.environ | settings, stdout=subprocess.PIPE)
     assert server.stdout.readline(), "the server didn't start"
     return server
 
 
-def call(method, path, body=None, status=200):
+def send(method, path, body=None):
     connection = http.client.HTTPConnection("127.0.0.1", PORT, timeout=120)
     headers = {"authorization": f"Bearer {TOKEN}", "content-type": "application/json"}
     connection.request(method, path, body, headers)
     response = connection.getresponse()
-    text = response.read().decode()
-    assert response.status == status, (method, path, response.status, text[:500])
+    return response.status, response.read().decode()
+
+
+def call(method, path, body=None, status=200):
+    got, text = send(method, path, body)
+    assert got == status, (method, path, got, text[:500])
     return text
 
 

@@ -1,0 +1,105 @@
+#!/usr/bin/env python3
+"""Runs many replays at once on the built server, whose memory and open files then limit it."""
+import concurrent.futures
+import http.server
+import json
+import shutil
+import threading
+import time
+
+from harness import DOWN, PORT, UPSTREAM, call, line, report_when_done, send, start
+
+heard = []
+written = threading.Event()
+
+
+class Upstream(http.server.BaseHTTPRequestHandler):
+    protocol_version = "HTTP/1.1"
+
+    def do_GET(self):
+        heard.append(self.path)
+        self.rfile.read(int(self.headers.get("content-length", 0)))
+        body = b""
+        if self.path == "/poll":
+            body = b"event" if written.wait(2) else b"nothing"
+        elif self.path == "/write":
+            written.set()
+        else:
+            time.sleep(0.2 if self.path == "/quick" else 5)
+        try:
+            self.send_response_only(200)
+            self.send_header("content-length", len(body))
+            self.end_headers()
+            self.wfile.write(body)
+        except ConnectionError:
+            pass  # The server has been killed.
+
+    do_POST = do_GET
+
+    def log_message(self, *_):
+        pass
+
+
+class UpstreamServer(http.server.ThreadingHTTPServer):
+    request_queue_size = 2_048
+
+
+def restart(open_files=None, is_empty=True):
+    global server
+    server.kill()
+    server.wait()
+    heard.clear()
+    written.clear()
+    if is_empty:
+        shutil.rmtree("data")
+    server = start(open_files=open_files)
+    if is_empty:
+        call("PUT", "/recordings/wide", "".join(line("s", f"/{key}", 0) for key in range(64)), 201)
+        call("PUT", "/recordings/poll", line("s", "/poll", 0, "event") + line("s", "/write", 0, posted="{}"), 201)
+        call("PUT", "/recordings/narrow", "".join(line("s", "/quick", second) for second in range(5)), 201)
+
+
+def try_replay(recording, upstream=UPSTREAM):
+    """Returns the replay's path, or None if it's refused for lack of room."""
+    plan = {"recording": recording, "session": "s", "upstream": upstream, "causal_key": ["/path/0"]}
+    status, text = send("POST", "/replays", json.dumps(plan))
+    assert status in (202, 503), (status, text)
+    return "/replays/" + json.loads(text)["id"] if status == 202 else None
+
+
+def long_poll_is_never_held_apart_from_its_write():
+    for others, open_files in (6, None), (10, None), (20, None), (2, 1_024), (4, 1_024):
+        restart(open_files)
+        for _ in range(others):
+            try_replay("wide")
+        time.sleep(0.5)
+        if replay := try_replay("poll"):
+            assert report_when_done(replay)["status"] == "matched", (others, open_files)
+        else:
+            time.sleep(0.5)
+            assert "/poll" not in heard and "/write" not in heard
+
+
+def narrow_replays_run_side_by_side():
+    restart()
+    began = time.monotonic()
+    with concurrent.futures.ThreadPoolExecutor(60) as pool:
+        replays = list(pool.map(try_replay, ["narrow"] * 60))
+    assert all(replays) and all(report_when_done(replay)["status"] == "matched" for replay in replays)
+    assert time.monotonic() - began < 5
+
+    assert all(try_replay("narrow", DOWN) for _ in range(100))
+    began = time.monotonic()
+    assert report_when_done(try_replay("narrow"))["status"] == "matched"
+    assert time.monotonic() - began < 5
+
+
+threading.Thread(target=UpstreamServer(("127.0.0.1", PORT + 1), Upstream).serve_forever, daemon=True).start()
+server = start()
+try:
+    for check in (narrow_replays_run_side_by_side, long_poll_is_never_held_apart_from_its_write):
+        began = time.monotonic()
+        check()
+        print(f"{check.__name__}: {time.monotonic() - began:.1f} s", flush=True)
+finally:
+    server.kill()
