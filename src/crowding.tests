@@ -1,0 +1,72 @@
+// Runs replays beside one another, until the server has no room for more.
+import server/scenarios { FakeResponse, PeerRequest, Peers, kill, wait }
+import ./samples { line }
+import ./scenes { operator, plan_with, with_server }
+
+// Takes 30 s over each request. Each replay has a path of its own there, which is its number.
+shared type Slow { heard_at: Map<Text, List<Moment>> = Map() }
+
+Slow is Peers {
+  fn respond(edit self, request: PeerRequest) -> FakeResponse {
+    @heard_at.get_or_insert(request.route[1], []).push(request.at)
+    FakeResponse { delay_ms: 30_000 }
+  }
+}
+
+with scenarios, Peers = Slow {}
+
+// A replay whose `width` requests all overlapped, each under a key of its own.
+data Started { path: Text, number: Int, width: Int }
+
+// Returns none if there's no room for it.
+fn try_start(number: Int, width: Int) -> Started? {
+  file = List.filled_by(Size(width), key => line("/orders/{key}", 0, 1)).join("")
+  _ = operator().put("/recordings/{width}", file, :text)
+  live = scenarios.peer_address("live")
+  body = plan_with("").replace("monday", "{width}").replace(live, "{live}/{number}")
+  reply = operator().post("/replays", body)
+  if reply.status() == 503 { return none }
+  expect reply.status() == 202
+  Started { path: "/replays/{reply.text_at("id")}", number, width }
+}
+
+fn Started.expect_sent_together(self) {
+  times = Peers.heard_at.get("{@number}") else []
+  expect times.size == @width and times[times.size - 1] - times[0] < 1s
+}
+
+type Width = Int where 1 <= it <= 64
+type Step = start(Width) | start_widest | delete(u8) | pass_20s
+type Steps = List<Step> where it.size <= 5
+type Crowd = Int where 0 <= it <= 16
+
+test "at any load, a replay's overlapping requests go together, or it's refused and sends nothing" (
+  crowd: Crowd,
+  steps: Steps,
+) {
+  set_time_limit(120s)
+  with_server(() => {
+    var replays = List<Started>(), refused = List<Int>()
+    for number, step in List.filled(crowd, Step.start_widest) + steps + [:start(2)] {
+      match step {
+        :start(_) | :start_widest => {
+          width = if step is :start(it) { it } else { 64 }
+          if try_start(number, width) is some(it) { replays.push(it) } else { refused.push(number) }
+        }
+        :delete(pick) => if not replays.is_empty() {
+          expect operator().delete(replays.remove(Int(pick) % replays.size).path).status() == 204
+        }
+        :pass_20s => wait(20s)
+      }
+    }
+
+    wait(2m)
+    for replay in replays {
+      expect operator().get(replay.path).text_at("status") == "matched"
+      replay.expect_sent_together()
+    }
+
+    expect refused.all(number => not Peers.heard_at.has("{number}"))
+    expect operator().get("/replays").int_at("items.size") == replays.size
+  })
+}
