@@ -1,0 +1,19 @@
+// Room for the replays' requests. If one were held back while another that it overlapped went
+// ahead, a long poll could miss its write, and the upstream would get the blame. So for as long as
+// a replay runs, room is kept for its *width*, which is the most that it can have under way at once.
+import ./progress { max_open }
+
+// `turn_at` gives an exchange's key, and when it started and ended in the recording.
+pub fn width_of(exchange_count: Size, turn_at: fn(Size) -> (Text, Moment, Moment)) -> Size {
+  // Exchanges that are due together have different keys, and overlapped the last to be opened.
+  var busy_until = Map<Text, Moment>(), width: Size = 0
+  for index in 0..exchange_count {
+    (key, started_at, ended_at) = turn_at(index)
+    busy_until.retain((_, end) => end > started_at)
+    busy_until[key] = max(ended_at, busy_until.get(key) else ended_at)
+    width = max(width, busy_until.size)
+    if width == max_open { break }
+  }
+
+  width
+}
