@@ -21,7 +21,8 @@
 9. With `reads_only`, no write reaches the upstream, even after a restart.
 10. A skipped write is never counted, reported or logged as a divergence.
 11. A download that ends cleanly is whole.
-12. An unchanged upstream is never blamed for a request that the checker lost.
+12. An unchanged upstream is never blamed for a request that the checker lost, or held back for
+    lack of room.
 13. A recorder can always be deleted, and none of its exchanges comes back.
 
 ## Other rules
@@ -48,7 +49,7 @@ Comparing
 
 Replaying
 - A replay goes on past a divergence to the end, writes included unless it's `reads_only`. Deleting
-  the replay stops it.
+  the replay stops it, and cuts off any request that's under way.
 - An exchange that was in flight at a crash or a shutdown has no verdict, so it's sent again. The
   upstream may then get a write twice, and its second answer may be reported as a divergence. No
   idempotency key is added. One whose check runs out of memory is sent again until there's room.

@@ -140,6 +140,15 @@ Requests that overlapped in the recording are sent together, unless they have th
 makes the other's id. Any other waits for the replies that came before it. NOTES.md has the finer
 rules.
 
+## Limits
+**Replays at once.** For as long as a replay runs, room is kept for its *width*. That's the most
+keys whose requests overlapped in its session, from 1 to 64. The widths of the running replays may
+add up to 1,024, and a replay that doesn't fit gets 503 `no_room` and sends nothing. One that's
+waiting for an upstream that's down keeps its room, until it ends or you delete it.
+
+There's less room on a small machine: at most 2 for each MiB of memory, and about 3 for each 16 of
+the hard limit on open files, but never under 64. So it's 192 with a limit of 1,024 open files.
+
 ## What's proved, and what's tested
 The proofs start from the exchanges and the plan as they're saved, and end at the report's values.
 The steps on either side are only tested: reading an upload into sessions in recording order,

@@ -1,5 +1,5 @@
 // Runs replays beside one another, until the server has no room for more.
-import server/scenarios { FakeResponse, PeerRequest, Peers, kill, wait }
+import server/scenarios { FakeResponse, PeerRequest, Peers, wait }
 import ./samples { line }
 import ./scenes { operator, plan_with, with_server }
 
@@ -33,6 +33,20 @@ fn try_start(number: Int, width: Int) -> Started? {
 fn Started.expect_sent_together(self) {
   times = Peers.heard_at.get("{@number}") else []
   expect times.size == @width and times[times.size - 1] - times[0] < 1s
+}
+
+test "a replay is refused just while the running ones leave it no room" {
+  set_time_limit(120s)
+  with_server(() => {
+    first = try_start(0, 62) else panic("the first replay has room")
+    for number in 1..16 { expect try_start(number, 64) is not none }
+    expect try_start(16, 3) is none and try_start(17, 2) is not none and try_start(18, 1) is none
+
+    if each(true, false) { expect operator().delete(first.path).status() == 204 } else { wait(31s) }
+    last = try_start(19, 62) else panic("there's room again")
+    wait(1s)
+    last.expect_sent_together()
+  })
 }
 
 type Width = Int where 1 <= it <= 64

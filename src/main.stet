@@ -36,7 +36,7 @@ fn main() {
   // Check the settings first, since opening the data may upgrade it, and that can't be undone.
   http_config.validate(host)
   with saved_state.Store = database.open() {
-    runner.log_resumed_replays()
+    runner.prepare_resumed_replays()
     cores.each(config.core_count(port), _ => {
       with settings.Given = settings.give(copy upstreams), Http = client.new_pool() {
         http.serve(

@@ -6,9 +6,11 @@ import settings
 import system
 import server/http { Request, Response, SignedIn }
 import server/verbs { Verbs }
+import ./errors
 import ./paging { Page, Wanted }
 import ./plan { IdPaths, KeyPlace, Plan, VolatileField }
 import ./report { VerdictDetail, VerdictSummary }
+import ./room
 import ./runner
 import ./state { Replay, State, database }
 import ./tally
@@ -133,6 +135,7 @@ fn start(caller: SignedIn<Text>, request: Request, body: http.Later<Plan>) -> Re
 
   plan = body.read()
   settings.Given<Upstreams>.get().require_allowed(plan.upstream)
+  room_size = room.size()
   database.write(request, caller, (state, tx) => {
     session = state.sessions.get((plan.recording, plan.session))
       else fail error.new(404, "there's no such recording or session", code: "no_such_session")
@@ -150,6 +153,13 @@ fn start(caller: SignedIn<Text>, request: Request, body: http.Later<Plan>) -> Re
     }
 
     runner.start(edit state, edit tx, id, replay)
+    if room.in_use(state) > room_size {
+      fail errors.with_detail(
+        error.new(503, "there's no room for another replay", code: "no_room"),
+        "the running replays leave no room for its requests, so wait for one to end or delete one",
+      )
+    }
+
     http.json_of(202, summary_of(state, id))
   })
 }

@@ -1,7 +1,31 @@
 // Room for the replays' requests. If one were held back while another that it overlapped went
 // ahead, a long poll could miss its write, and the upstream would get the blame. So for as long as
-// a replay runs, room is kept for its *width*, which is the most that it can have under way at once.
+// a replay runs, room is kept for its *width*, which is the most that it can have under way at
+// once.
+import server/http
+import ./causal_key
 import ./progress { max_open }
+import ./state { Replay, State }
+
+// Each request under way may also hold a reply in memory.
+const max_size = 1_024
+
+// Returns how many requests all replays together may have under way. The server's own connections
+// may take three quarters of the limit on open files, and this fits in what's left.
+pub fn size() -> Int {
+  capacity = http.capacity() else panic("replays run only while the server does")
+  (capacity.max_connections / 4).clamp(max_open, max_size)
+}
+
+pub fn in_use(state: State) -> Int { state.widths.all().values().sum() }
+
+pub fn width_of_replay(state: State, replay: Replay) -> Size {
+  places = replay.plan.key_places()
+  width_of(replay.exchange_count, index => {
+    recorded = state.exchange(replay, index)
+    (causal_key.of(recorded.request, places), recorded.started_at, recorded.ended_at)
+  })
+}
 
 // `turn_at` gives an exchange's key, and when it started and ended in the recording.
 pub fn width_of(exchange_count: Size, turn_at: fn(Size) -> (Text, Moment, Moment)) -> Size {

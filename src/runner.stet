@@ -10,6 +10,7 @@ import system
 import tasks
 import server/http
 import server/jobs
+import server/rules
 import server/saved_state { Tx }
 import ./causal_key
 import ./exchange { Reply, Request }
@@ -18,7 +19,8 @@ import ./makers
 import ./pairs { Made }
 import ./plan { Plan }
 import ./progress { Progress, Turn }
-import ./state { Replay, State, database }
+import ./room
+import ./state { Replay, State, database, wait_until }
 import ./tally
 import ./upstream { Outcome, Upstreams }
 import ./verdict { Finding, Verdict }
@@ -43,12 +45,15 @@ pub fn add_jobs(edit router: http.Router<Text>) {
   options = jobs.Options {
     waits: jobs.doubling(1s, 1m),
     give_up: :not_ever,
+    max_concurrent: system.no_limit,  // It would split up a replay's requests. See room.stet.
     max_concurrent_per_owner: progress.max_open,
     try_timeout: forever,  // Each request has a limit of its own.
     limits: tasks.Limits { cpu: :total(60s) },
   }
 
-  router.background(() => Checks {}.run(database, :exact, check_exchange, save_verdict, options))
+  router.background(
+    () => Checks {}.run(database, :exact, check_until_deleted, save_verdict, options)
+  )
 }
 
 pub fn start(edit state: State, edit tx: Tx, id: Str, replay: Replay) {
@@ -72,21 +77,23 @@ pub fn start(edit state: State, edit tx: Tx, id: Str, replay: Replay) {
   add_jobs_for(edit tx, id, progress, were_due: [])
   state.replays.insert(id, replay)
   state.progress.insert(id, progress)
+  state.widths.insert(id, room.width_of_replay(state, replay))
   proof tally.unchecked_add_nothing(state.verdicts, id, 0, state.progress_of(id).opened_count)
 }
 
-// A request that's already under way may still reach the upstream, but no other is sent.
+// A request that's under way is cut off, but may still reach the upstream. No other is sent.
 pub fn remove(edit state: State, edit tx: Tx, id: Str) {
   Checks {}.remove_for(edit tx, id)
   state.replays.remove(id)
   state.progress.remove(id)
+  state.widths.remove(id)
   state.makers.remove(id)
   _ = state.made.remove_range(:under(id))
   _ = state.verdicts.remove_range(:under(id))
 }
 
 // Call this once as the server starts. The saved jobs are what resume each replay.
-pub fn log_resumed_replays() {
+pub fn prepare_resumed_replays() {
   state = database.state()
   for row in state.replays.all() {
     (id, replay) = (row.key(), row.value())
@@ -98,6 +105,15 @@ pub fn log_resumed_replays() {
       ("key", "{next.key}"),
       ("index", "{next.index}"),
     ])
+
+    // An earlier release kept no room for a replay.
+    if not state.widths.has(id) {
+      width = room.width_of_replay(state, replay)
+      database.change(rules.no_caller(), (saved, tx) => {
+        tx.allow_when_full()
+        saved.widths.insert(id, width)
+      })
+    }
   }
 }
 
@@ -178,6 +194,18 @@ fn open_exchanges(state: State, id: Str, replay: Replay, edit progress: Progress
     if not progress.can_open(next.started_at) { return }
     needed = state.makers_needed(id, progress.opened_count)
     progress.open_next(causal_key.of(next.request, places), next.ended_at, needed)
+  }
+}
+
+// A deleted replay's room goes to others at once, so its requests can't be left to finish.
+fn check_until_deleted(job: jobs.Job<Check>) -> Checked? {
+  id = job.value.replay
+  tasks.cancel_when(
+    () => check_exchange(job),
+    () => _ = wait_until(state => not state.replays.has(id)),
+  ) catch e {
+    if database.state().replays.has(id) { fail e }
+    none
   }
 }
 
@@ -434,6 +462,7 @@ fn save_verdict(edit state: State, edit tx: Tx, job: Check, answer: Checked?) {
   progress.close(index, has_diverged: finding.is_divergence())
   open_exchanges(state, id, replay, edit progress)
   add_jobs_for(edit tx, id, progress, were_due)
+  if progress.open.is_empty() { state.widths.remove(id) }
 
   // The count of divergences goes up by this verdict alone.
   prove if tally.adds_up(old state) {

@@ -89,6 +89,8 @@ pub type State {
   pub replays: store.Table<Text, Replay, store.InMemory, ReplayIndexes> = store.Table(),
   // By replay. It's apart from the replay's row because every verdict rewrites it.
   pub progress: store.Table<Text, Progress> = store.Table(),
+  // By replay, for those that are running. It's the room that's kept for each one's requests.
+  pub widths: store.Table<Text, Size> = store.Table(),
   // By replay and index.
   pub verdicts: store.Table<(Text, Int), Verdict, store.InMemory, VerdictIndexes> = store.Table(),
   // By replay, for those that follow ids.
@@ -104,7 +106,7 @@ pub const database = saved_state.Database<State>.new()
 // Returns false if the task is canceled, or reaches its deadline, before the saved state passes.
 pub fn wait_until(test: pure fn(State) -> Bool) -> Bool {
   loop {
-    watch = database.watch(test)
+    watch = database.watch(test) catch _ { panic("a test of rows in memory can't fail") }
     if test(database.state()) { return true }
     if not watch.key.wait_until(forever, () => watch.is_due()) { return false }
   }
@@ -162,6 +164,7 @@ pub State is saved_state.Stored {
       exchanges,
       replays,
       progress,
+      widths,
       verdicts,
       makers,
       made,
@@ -293,6 +296,13 @@ pub State is saved_state.Stored {
     })
 
     tx.guard_rule("a replay has as many jobs as it has exchanges that are due", has_its_jobs)
+
+    has_its_room = progress.all_changes(before.progress, (id, _, now) => {
+      due_count = now?.due_indexes().size else 0
+      if widths.get(id) is some(width) { 0 < due_count <= width } else { due_count == 0 }
+    })
+
+    tx.guard_rule("a replay has room for all that's due, until it ends", has_its_room)
 
     // Together, these two make the reported divergence the earliest.
     none_is_earlier = verdicts.all_changes(before.verdicts, ((id, index), _, now) => {

@@ -51,12 +51,19 @@ fn settle(edit state: State, index: Size, key: Str, finding: Finding) {
   close(edit state, index, finding.is_divergence())
 }
 
-// Returns the rule that a change breaks, if it leaves a job for each due exchange but those listed.
-fn broken_rule(before: State, make_edit: fn(edit State), jobless: [Size] = []) -> Text? {
+// Returns the rule that a change breaks, if it leaves a job for each due exchange but those listed,
+// and that much room while the replay is running.
+fn broken_rule(
+  before: State,
+  make_edit: fn(edit State),
+  jobless: [Size] = [],
+  width: Size = 4,
+) -> Text? {
   var after = copy before, tx = saved_state.fake_tx("ann", now)
   make_edit(edit after)
   if after.progress.get("r") is some(progress) {
     runner.add_jobs_for(edit tx, "r", progress, jobless)
+    if not progress.open.is_empty() { after.widths.put("r", width) }
   }
 
   saved_state.run_rules(before, after, edit tx)
@@ -120,6 +127,18 @@ test "an exchange that has a verdict is closed, and stays closed" {
 test "an exchange that's due can't be left without a job" {
   expect broken_rule(running(), state => settle(edit state, 0, "a", :matched), jobless: [1])
     == "a replay has as many jobs as it has exchanges that are due"
+}
+
+test "a replay has room for all that's due, until it ends" {
+  rule = "a replay has room for all that's due, until it ends"
+  width: Size = each(1, 2)
+  broken = broken_rule(running(), state => settle(edit state, 0, "a", :matched), width: width)
+  expect broken == if width == 1 { some(rule) } else { none }
+
+  var before = running()
+  for index in 0..2 { settle(edit before, Size(index), "a", :matched) }
+  before.widths.put("r", width)
+  expect broken_rule(before, state => settle(edit state, 3, "c", :matched)) == rule
 }
 
 test "the first divergence is the earliest, and is a divergence" {

@@ -67,6 +67,13 @@ def try_replay(recording, upstream=UPSTREAM):
     return "/replays/" + json.loads(text)["id"] if status == 202 else None
 
 
+def wait_to_hear(count):
+    deadline = time.monotonic() + 3  # before any of the slow requests has ended
+    while len(heard) < count:
+        assert time.monotonic() < deadline, len(heard)
+        time.sleep(0.01)
+
+
 def long_poll_is_never_held_apart_from_its_write():
     for others, open_files in (6, None), (10, None), (20, None), (2, 1_024), (4, 1_024):
         restart(open_files)
@@ -78,6 +85,18 @@ def long_poll_is_never_held_apart_from_its_write():
         else:
             time.sleep(0.5)
             assert "/poll" not in heard and "/write" not in heard
+
+
+def deleted_replays_give_their_room_back():
+    restart(open_files=1_024)
+    for _ in range(6):  # Their requests together would take more files than there are.
+        heard.clear()
+        replays = [try_replay("wide") for _ in range(3)]
+        assert all(replays) and not try_replay("poll")
+        wait_to_hear(3 * 64)
+        for replay in replays:
+            call("DELETE", replay, status=204)
+    assert report_when_done(try_replay("poll"))["status"] == "matched"
 
 
 def narrow_replays_run_side_by_side():
@@ -97,7 +116,11 @@ def narrow_replays_run_side_by_side():
 threading.Thread(target=UpstreamServer(("127.0.0.1", PORT + 1), Upstream).serve_forever, daemon=True).start()
 server = start()
 try:
-    for check in (narrow_replays_run_side_by_side, long_poll_is_never_held_apart_from_its_write):
+    for check in (
+        narrow_replays_run_side_by_side,
+        long_poll_is_never_held_apart_from_its_write,
+        deleted_replays_give_their_room_back,
+    ):
         began = time.monotonic()
         check()
         print(f"{check.__name__}: {time.monotonic() - began:.1f} s", flush=True)
