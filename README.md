@@ -147,7 +147,8 @@ add up to 1,024, and a replay that doesn't fit gets 503 `no_room` and sends noth
 waiting for an upstream that's down keeps its room, until it ends or you delete it.
 
 There's less room on a small machine: at most 2 for each MiB of memory, and about 3 for each 16 of
-the hard limit on open files, but never under 64. So it's 192 with a limit of 1,024 open files.
+the hard limit on open files, but never under 64. So it's 192 with a limit of 1,024 open files. If
+the server restarts with less room than its replays need, the later ones wait their turn as `running`.
 
 ## What's proved, and what's tested
 The proofs start from the exchanges and the plan as they're saved, and end at the report's values.

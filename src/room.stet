@@ -19,6 +19,18 @@ pub fn size() -> Int {
 
 pub fn in_use(state: State) -> Int { state.widths.all().values().sum() }
 
+// A replay starts only if it fits. But a server may restart with less room, and the oldest then go
+// first while the rest wait. Returns those that have to begin waiting, or can stop.
+pub fn misplaced(state: State, room_size: Int) -> List<Text> {
+  var used = 0, ids = List<Text>()
+  for row in state.widths.all() {
+    used += row.value()
+    if state.waiting.has(row.key()) != (used > room_size) { ids.push(row.key()) }
+  }
+
+  ids
+}
+
 pub fn width_of_replay(state: State, replay: Replay) -> Size {
   places = replay.plan.key_places()
   width_of(replay.exchange_count, index => {

@@ -1,6 +1,7 @@
 // Runs replays. Each exchange that's due has one job, which sends it or skips it. The change that
 // saves its verdict also removes that job, and adds the jobs that were waiting for it. So after a
-// restart the saved jobs are just the exchanges that are due and have no verdict.
+// restart the saved jobs are just the exchanges that are due and have no verdict, in the replays
+// that have room (see room.stet).
 import cores
 import error
 import json { Json }
@@ -51,9 +52,34 @@ pub fn add_jobs(edit router: http.Router<Text>) {
     limits: tasks.Limits { cpu: :total(60s) },
   }
 
-  router.background(
-    () => Checks {}.run(database, :exact, check_until_deleted, save_verdict, options)
-  )
+  router.background(() => {
+    share_room()
+    Checks {}.run(database, :exact, check_until_deleted, save_verdict, options)
+  })
+
+  router.background(() => {
+    room_size = room.size()
+    while wait_until(state => not room.misplaced(state, room_size).is_empty()) { share_room() }
+  })
+}
+
+// A replay that's waiting for room has no jobs, since they would crowd out those of the others.
+// It gets them all back in one change, so they go together.
+fn share_room() {
+  room_size = room.size()
+  if room.misplaced(database.state(), room_size).is_empty() { return }
+  database.change(rules.no_caller(), (state, tx) => {
+    tx.allow_when_full()
+    for id in room.misplaced(state, room_size) {
+      if state.waiting.has(id) {
+        state.waiting.remove(id)
+        add_jobs_for(edit tx, id, state.progress_of(id), were_due: [])
+      } else {
+        state.waiting.insert(id, ())
+        Checks {}.remove_for(edit tx, id)
+      }
+    }
+  })
 }
 
 pub fn start(edit state: State, edit tx: Tx, id: Str, replay: Replay) {
@@ -87,6 +113,7 @@ pub fn remove(edit state: State, edit tx: Tx, id: Str) {
   state.replays.remove(id)
   state.progress.remove(id)
   state.widths.remove(id)
+  state.waiting.remove(id)
   state.makers.remove(id)
   _ = state.made.remove_range(:under(id))
   _ = state.verdicts.remove_range(:under(id))
@@ -199,6 +226,13 @@ fn open_exchanges(state: State, id: Str, replay: Replay, edit progress: Progress
 
 // A deleted replay's room goes to others at once, so its requests can't be left to finish.
 fn check_until_deleted(job: jobs.Job<Check>) -> Checked? {
+  // Its answer is that of one check of this job, unless the replay has been deleted.
+  claim check_exchange.calls.size <= 1
+  claim before check_exchange(checked) { checked.value == job.value }
+  claim if succeeds and result is not none {
+    any check_exchange(_) returned answer { identical(result, answer) }
+  }
+
   id = job.value.replay
   tasks.cancel_when(
     () => check_exchange(job),

@@ -91,6 +91,8 @@ pub type State {
   pub progress: store.Table<Text, Progress> = store.Table(),
   // By replay, for those that are running. It's the room that's kept for each one's requests.
   pub widths: store.Table<Text, Size> = store.Table(),
+  // The running replays that don't have their room yet.
+  pub waiting: store.Table<Text, ()> = store.Table(),
   // By replay and index.
   pub verdicts: store.Table<(Text, Int), Verdict, store.InMemory, VerdictIndexes> = store.Table(),
   // By replay, for those that follow ids.
@@ -165,6 +167,7 @@ pub State is saved_state.Stored {
       replays,
       progress,
       widths,
+      waiting,
       verdicts,
       makers,
       made,
@@ -303,6 +306,16 @@ pub State is saved_state.Stored {
     })
 
     tx.guard_rule("a replay has room for all that's due, until it ends", has_its_room)
+
+    waits_jobless = waiting.all_changes(before.waiting, (id, _, now) => {
+      due_count = progress.get(id)?.due_indexes().size else 0
+      runner.job_count(tx, id) == if now is none { due_count } else { 0 }
+    })
+
+    tx.guard_rule(
+      "a replay has no jobs while it waits for room, and then has them all",
+      waits_jobless,
+    )
 
     // Together, these two make the reported divergence the earliest.
     none_is_earlier = verdicts.all_changes(before.verdicts, ((id, index), _, now) => {

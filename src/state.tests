@@ -141,6 +141,16 @@ test "a replay has room for all that's due, until it ends" {
   expect broken_rule(before, state => settle(edit state, 3, "c", :matched)) == rule
 }
 
+test "a replay has no jobs while it waits for room, and then has them all" {
+  has_jobs = each(true, false)
+  jobless: List<Size> = if has_jobs { [] } else { [0, 3] }
+  var before = running()
+  expect (broken_rule(before, state => state.waiting.insert("r", ()), jobless) is none) != has_jobs
+
+  before.waiting.insert("r", ())
+  expect (broken_rule(before, state => state.waiting.remove("r"), jobless) is none) == has_jobs
+}
+
 test "the first divergence is the earliest, and is a divergence" {
   expect is_allowed(state => settle(edit state, 3, "c", diverged))
   (has_diverged, is_noted) = (each(true, false), each(true, false))

@@ -48,6 +48,7 @@ def restart(open_files=None, is_empty=True):
     global server
     server.kill()
     server.wait()
+    time.sleep(0.3)  # until the upstream has read all that was sent
     heard.clear()
     written.clear()
     if is_empty:
@@ -55,7 +56,9 @@ def restart(open_files=None, is_empty=True):
     server = start(open_files=open_files)
     if is_empty:
         call("PUT", "/recordings/wide", "".join(line("s", f"/{key}", 0) for key in range(64)), 201)
-        call("PUT", "/recordings/poll", line("s", "/poll", 0, "event") + line("s", "/write", 0, posted="{}"), 201)
+        poll = line("s", "/poll", 1, "event") + line("s", "/write", 1, posted="{}")
+        call("PUT", "/recordings/poll", poll, 201)
+        call("PUT", "/recordings/late_poll", line("s", "/slow", 0) + poll, 201)
         call("PUT", "/recordings/narrow", "".join(line("s", "/quick", second) for second in range(5)), 201)
 
 
@@ -99,6 +102,23 @@ def deleted_replays_give_their_room_back():
     assert report_when_done(try_replay("poll"))["status"] == "matched"
 
 
+def resumed_replays_wait_their_turn_if_there_is_less_room():
+    restart()
+    others = [try_replay("wide") for _ in range(15)]
+    replay = try_replay("late_poll")
+    restart(open_files=512, is_empty=False)
+    wait_to_hear(64)
+    time.sleep(1.5)
+    assert len(heard) == 64 and not try_replay("narrow")
+    assert "retrying_because" not in call("GET", others[-1])
+
+    restart(open_files=1_024, is_empty=False)
+    wait_to_hear(3 * 64)
+    for other in others:
+        call("DELETE", other, status=204)
+    assert report_when_done(replay)["status"] == "matched"
+
+
 def narrow_replays_run_side_by_side():
     restart()
     began = time.monotonic()
@@ -120,6 +140,7 @@ try:
         narrow_replays_run_side_by_side,
         long_poll_is_never_held_apart_from_its_write,
         deleted_replays_give_their_room_back,
+        resumed_replays_wait_their_turn_if_there_is_less_room,
     ):
         began = time.monotonic()
         check()
