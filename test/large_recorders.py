@@ -1,6 +1,7 @@
 #!/usr/bin/env python3
 """Fills a recorder of the built server with more than one change can remove, and deletes it."""
 import asyncio
+import http.client
 import itertools
 import json
 import shutil
@@ -70,6 +71,31 @@ def restart(memory="1G", is_empty=False):
     server = start(memory)
 
 
+def download_breaks_off_at_a_delete():
+    global reply
+    reply = b"x" * 2_000
+    turn_on("shop")
+    assert record("shop", range(7_000)) is None
+    downloads = [http.client.HTTPResponse(begin_call(f"/recorders/shop/recording{it}")) for it in ("", "?session=s")]
+    for download in downloads:
+        download.begin()
+        assert download.status == 200 and len(download.read(1_000)) == 1_000
+
+    call("DELETE", "/recorders/shop", status=204)
+    turn_on("shop")
+    assert record("shop", range(3), lambda index: "new") is None
+    for download in downloads:
+        try:
+            rest = download.read()
+            assert rest.count(b"\n") == 7_000
+        except http.client.IncompleteRead as broken:
+            rest = broken.partial
+        assert b'"new"' not in rest
+
+    assert call("GET", "/recorders/shop/recording").count("\n") == 3
+    call("DELETE", "/recorders/shop", status=204)
+
+
 def recorder_with_long_session_names_is_deleted():
     global reply
     reply = b'{"total":1200}'
@@ -113,7 +139,11 @@ loop.run_until_complete(loop.create_server(Upstream, "127.0.0.1", PORT + 1))
 threading.Thread(target=loop.run_forever, daemon=True).start()
 server = start()
 try:
-    for check in (recorder_with_long_session_names_is_deleted, recorder_that_filled_memory_is_deleted):
+    for check in (
+        download_breaks_off_at_a_delete,
+        recorder_with_long_session_names_is_deleted,
+        recorder_that_filled_memory_is_deleted,
+    ):
         began = time.monotonic()
         check()
         print(f"{check.__name__}: {time.monotonic() - began:.1f} s", flush=True)
