@@ -6,7 +6,6 @@ import settings
 import system
 import server/http { Request, Response, SignedIn }
 import server/verbs { Verbs }
-import ./errors
 import ./paging { Page, Wanted }
 import ./plan { IdPaths, KeyPlace, Plan, VolatileField }
 import ./report { VerdictDetail, VerdictSummary }
@@ -154,10 +153,7 @@ fn start(caller: SignedIn<Text>, request: Request, body: http.Later<Plan>) -> Re
 
     runner.start(edit state, edit tx, id, replay)
     if room.in_use(state) > room_size {
-      fail errors.with_detail(
-        error.new(503, "there's no room for another replay", code: "no_room"),
-        "the running replays leave no room for its requests, so wait for one to end or delete one",
-      )
+      fail error.new(503, "there's no room for another replay", code: "no_room")
     }
 
     http.json_of(202, summary_of(state, id))
@@ -241,9 +237,12 @@ fn show_verdict(
 }
 
 fn delete(caller: SignedIn<Text>, request: Request, id: Str) -> Response {
-  database.write(request, caller, (state, tx) => {
+  response = database.write(request, caller, (state, tx) => {
     _ = error.found(state.replays.get(id))
     runner.remove(edit state, edit tx, id)
     http.empty(204)
   })
+
+  runner.cut_off_deleted()
+  response
 }

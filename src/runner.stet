@@ -57,10 +57,20 @@ pub fn add_jobs(edit router: http.Router<Text>) {
     Checks {}.run(database, :exact, check_until_deleted, save_verdict, options)
   })
 
-  router.background(() => {
-    room_size = room.size()
-    while wait_until(state => not room.misplaced(state, room_size).is_empty()) { share_room() }
-  })
+  router.background(resume_waiting_replays)
+}
+
+// Replays begin waiting only as the server starts, so this ends when none is left.
+fn resume_waiting_replays() {
+  room_size = room.size()
+  loop {
+    share_room()
+    if database.state().waiting.size() == 0 { return }
+    has_news = wait_until(
+      state => state.waiting.size() == 0 or not room.misplaced(state, room_size).is_empty()
+    )
+    if not has_news { return }
+  }
 }
 
 // A replay that's waiting for room has no jobs, since they would crowd out those of the others.
@@ -107,7 +117,16 @@ pub fn start(edit state: State, edit tx: Tx, id: Str, replay: Replay) {
   proof tally.unchecked_add_nothing(state.verdicts, id, 0, state.progress_of(id).opened_count)
 }
 
-// A request that's under way is cut off, but may still reach the upstream. No other is sent.
+// A watch on the store for each check would slow every save.
+const deleted = tasks.Notify.new()
+
+fn is_deleted(id: Str) -> Bool { not database.state().replays.has(id) }
+
+// Call this once a replay's removal has been saved. The requests that it has under way may
+// still reach the upstream.
+pub fn cut_off_deleted() { deleted.wake_all() }
+
+// No more of its requests are sent.
 pub fn remove(edit state: State, edit tx: Tx, id: Str) {
   Checks {}.remove_for(edit tx, id)
   state.replays.remove(id)
@@ -226,7 +245,8 @@ fn open_exchanges(state: State, id: Str, replay: Replay, edit progress: Progress
 
 // A deleted replay's room goes to others at once, so its requests can't be left to finish.
 fn check_until_deleted(job: jobs.Job<Check>) -> Checked? {
-  // Its answer is that of one check of this job, unless the replay has been deleted.
+  // Its answer is that of one check of this job. It has none only if the replay has been deleted.
+  claim if succeeds and result is none { check_exchange returned none or is_deleted returned true }
   claim check_exchange.calls.size <= 1
   claim before check_exchange(checked) { checked.value == job.value }
   claim if succeeds and result is not none {
@@ -236,9 +256,9 @@ fn check_until_deleted(job: jobs.Job<Check>) -> Checked? {
   id = job.value.replay
   tasks.cancel_when(
     () => check_exchange(job),
-    () => _ = wait_until(state => not state.replays.has(id)),
+    () => _ = deleted.wait_until(forever, () => is_deleted(id)),
   ) catch e {
-    if database.state().replays.has(id) { fail e }
+    if not is_deleted(id) { fail e }
     none
   }
 }

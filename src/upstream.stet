@@ -62,8 +62,10 @@ pub fn Upstreams.send(self, base: Str, request: Request, timeout: Duration) -> O
   may_reuse = request.method is "GET" | "HEAD"
   (site, began) = (web.full_url(copy base), Clock.monotonic())
   var sent = @send_once(base, request, timeout, may_reuse)
-  if may_reuse and sent is :lost(:no_response) and KeptAlive.has(site.host_and_port()) {
-    sent = @send_once(base, request, timeout - (Clock.monotonic() - began), may_reuse: false)
+  if may_reuse and KeptAlive.has(site.host_and_port()) {
+    if sent is :lost(:no_response) {
+      sent = @send_once(base, request, timeout - (Clock.monotonic() - began), may_reuse: false)
+    }
   } else if may_reuse and sent is :response(it) and it.header("connection") != "close" {
     KeptAlive.add(site.host_and_port())
   }
