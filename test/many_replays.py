@@ -10,7 +10,7 @@ import time
 from harness import DOWN, PORT, UPSTREAM, call, line, report_when_done, send, start
 
 heard = []
-written = threading.Event()
+written, burst = threading.Event(), threading.Event()
 
 
 class Upstream(http.server.BaseHTTPRequestHandler):
@@ -24,6 +24,9 @@ class Upstream(http.server.BaseHTTPRequestHandler):
             body = b"event" if written.wait(2) else b"nothing"
         elif self.path == "/write":
             written.set()
+        elif self.path.endswith("/burst"):
+            burst.wait(10)
+            body = b"[%s0]" % (b"0," * 20_000)
         else:
             time.sleep(0.2 if self.path == "/quick" else 5)
         try:
@@ -119,6 +122,17 @@ def resumed_replays_wait_their_turn_if_there_is_less_room():
     assert report_when_done(replay)["status"] == "matched"
 
 
+def replies_that_come_all_at_once_are_kept():
+    restart()
+    reply = "[%s0]" % ("0," * 20_000)
+    call("PUT", "/recordings/burst", "".join(line("s", f"/{key}/burst", 0, reply, posted="{}") for key in range(64)), 201)
+    replays = list(filter(None, (try_replay("burst") for _ in range(16))))
+    wait_to_hear(64 * len(replays))
+    burst.set()
+    assert replays and all(report_when_done(replay)["status"] == "matched" for replay in replays)
+    assert len(heard) == 64 * len(replays), "a write was sent again"
+
+
 def narrow_replays_run_side_by_side():
     restart()
     began = time.monotonic()
@@ -141,6 +155,7 @@ try:
         long_poll_is_never_held_apart_from_its_write,
         deleted_replays_give_their_room_back,
         resumed_replays_wait_their_turn_if_there_is_less_room,
+        replies_that_come_all_at_once_are_kept,
     ):
         began = time.monotonic()
         check()
