@@ -382,12 +382,20 @@ fn check_exchange(job: jobs.Job<Check>) -> Checked? {
   outcome = settings.Given<Upstreams>.get().send(replay.plan.upstream, request, timeout)
   expected = expectation_for(id, replay.plan, index, recorded.reply, outcome)
   volatile = replay.plan.patterns()
-  finding = cores.compute(() => verdict.judge(expected.reply, outcome, volatile))
-    else fail error.other("the comparison was canceled")
+  finding = compute(() => verdict.judge(expected.reply, outcome, volatile))
   prove finding is not :skipped
 
   log_divergence(id, replay, turn, finding)
   Checked { finding, made: expected.made, outcome }
+}
+
+// The helper threads refuse work while too much is waiting. A check that failed then would be sent
+// again, so this waits.
+inline fn compute<R: Copy + Owned>(work: pure fn() -> R allowing tasks.Pauses) -> R {
+  loop {
+    if cores.compute(work) is some(result) { return result }
+    if tasks.sleep(10ms) is not :woke { fail error.other("the check was canceled") }
+  }
 }
 
 fn outgoing_for(state: State, id: Str, plan: Plan, recorded: Request) -> Outgoing {
@@ -395,8 +403,7 @@ fn outgoing_for(state: State, id: Str, plan: Plan, recorded: Request) -> Outgoin
   claim if succeeds and result is :send(request) { request.method == recorded.method }
 
   paths = plan.ids else return :send(recorded)
-  cores.compute(() => following.outgoing(state, id, paths, recorded))
-    else fail error.other("the request was canceled")
+  compute(() => following.outgoing(state, id, paths, recorded))
 }
 
 fn expectation_for(
@@ -417,8 +424,7 @@ fn expectation_for(
   paths = plan.ids else return Expectation { reply: recorded }
   state = database.state()
   if not state.replays.has(id) { fail error.other("the replay was deleted") }
-  cores.compute(() => following.expectation(state, id, paths, index, recorded, outcome))
-    else fail error.other("the pairing was canceled")
+  compute(() => following.expectation(state, id, paths, index, recorded, outcome))
 }
 
 fn log_divergence(id: Str, replay: Replay, turn: Turn, finding: Finding) {
