@@ -1,10 +1,15 @@
 # Notes
 
 ## Open questions
-- **With `reads_only` and `ids`, should a read be sent if a skipped write makes its id?** It isn't
-  sent. The ticket says that the reads around a write are still sent, but it doesn't mention ids,
-  and rule 8 outranks it: that id has no pair, and the recorded one may now be someone else's. So
-  the read diverges, with the write's index as `id_from`. Without `ids`, it's sent as recorded.
+- **Should a replay be refused if more than 64 of its own requests overlapped?** It isn't, and the
+  65th waits, as before. Rule 12 is taken to be about other replays' load. So if all 64 are polls that
+  wait for the 65th, they diverge. So can a poll whose write has to wait for a verdict that a full
+  disk or full memory keeps from being saved.
+- **Should a large recording or replay be deletable while memory is full?** One of 90,000 exchanges
+  gets 507 then, since it goes in one change. Delete a recorder first, or restart with more memory.
+  Removing them in batches would loosen the rules that keep a session and its verdicts whole.
+- **Should other routes refuse a query parameter that they don't know?** Only `POST /replays` does.
+  `DELETE /recorders/shop?session=s` deletes the whole recorder.
 
 ## Rules that must always hold
 1. Two replies that differ only in fields that I declared volatile are never called a divergence.
@@ -70,8 +75,12 @@ Replaying
 - A request that was sent and got no whole reply is a divergence at `/status`, with the reason in
   `no_reply`. That includes a body of over 16 MiB, and taking 60 s longer than in the recording.
 - Any request but a GET or a HEAD has a new connection of its own, in a recorder too. A GET or a
-  HEAD may reuse one, so if that ends with no reply at all, it's sent once more on a new one. It isn't
-  if the upstream has only ever answered with `Connection: close`.
+  HEAD may reuse one, so if that ends with no reply at all, it's sent once more on a new one, and the
+  report doesn't say so. It isn't if the upstream has so far always said `Connection: close`.
+- If an upstream answers one GET twice, the second reply may be taken for the next GET's.
+- Over https, a reply that ends by closing the connection has broken off, unless the upstream sends
+  TLS's `close_notify`.
+- While memory or the disk is full, a replay stays `running`, and only the log says why.
 - `led_up_to_it` has the 20 exchanges before the divergence and the last 20 with its key, as they
   were recorded. A live reply is kept only if it differed.
 - A body with no fields, or with a byte-order mark, is shown as in a recording. So the text `hi` and
@@ -87,6 +96,8 @@ Following ids
   7 and the string "7" are one id, and 7.0 is another.
 - Its maker is the session's earliest exchange whose recorded reply has it. It has none if that
   exchange's request or an earlier one has it at a listed place, and is then left as it is.
+- So a list that began before the write that made an id, and has that id, is its maker. The write then
+  waits for the list, and an unchanged upstream diverges. Leave such a list out of `in_replies`.
 - It's paired with the live value of the first field that had it in the maker's reply, even if the
   replies differ elsewhere or that field is volatile. The body's fields come before the headers.
 - That value has to be an id of the same JSON type, and not yet another's pair. Otherwise there's no
@@ -110,6 +121,7 @@ Replaying only the reads
   number skipped so far.
 - A skipped write pairs no ids. It's skipped even if it has an id with no pair, and never has a
   `sent_request` or an `id_from`.
+- A read that needs a skipped write's id isn't sent, even if that write was only a search.
 - A `reads_only` of null gets 400, since taking it for false would send the writes. The report's
   `plan` has `reads_only` only if it's true.
 
@@ -128,6 +140,9 @@ Recording and uploading
   adds some headers, such as nosniff and a cookie's SameSite. The recording has the upstream's own.
 - A recorder answers 502 and records nothing if no reply comes within five minutes. If it can't save
   an exchange, the service gets that error in place of the reply, though the upstream has acted.
+- A recorder also answers 502 to a reply of over 16 MiB, after the upstream has acted.
+- `/via/NAME` with no slash after it gets 404, so a recorder can't call its `upstream`'s own address.
+  For a service with one endpoint, leave that endpoint's path out of `upstream`, and call it below.
 - A recorder keeps recording past the 16 MiB that can be uploaded at once. Download it by session
   then. A longer session has to be cut up, and each part replayed by itself.
 - An upload with a bad line is refused whole. That includes a request that can't be sent as it's

@@ -14,7 +14,7 @@ upstream, and reports the first divergence.
 |-|-|
 | `OPERATOR_TOKENS` | `name:token` pairs, with commas between. Each request needs one as its bearer token |
 | `UPSTREAMS` | The origins that requests may be sent to, with commas between |
-| `UPSTREAM_TOKEN` | Optional. It's sent as a bearer token to each of those, which must then be https or local |
+| `UPSTREAM_TOKEN` | Optional. It's sent as a bearer token to each of those, which must then be https or local. An upstream that echoes its headers reveals it to every operator, in reports and recordings |
 | `HOST`, `PORT`, `DATA` | Where it listens and keeps its data. The defaults are 127.0.0.1, 8080 and ./data |
 
 Give it at least 1 GiB of memory, which is enough to compare the largest replies. It also holds what
@@ -99,7 +99,10 @@ now have "X" where it had "A". The first divergence and a single verdict can als
 
 The limits:
 - An id inside a longer string, such as the header `Location: /orders/A`, isn't followed.
-- Ids are told apart only by value, so order 7 and customer 7 count as one id.
+  Listing that header in `in_replies` hides its change, and `/orders/A` is still sent as recorded.
+- Ids are told apart only by value, so order 7 and customer 7 count as one id. If order 7 is now 9,
+  `DELETE /customers/7` may go to `/customers/9`.
+- A live id may be one that the session already uses, and its requests then go to that thing too.
 - Only JSON bodies have fields, for ids, keys and volatile paths alike.
 
 ## Routes
@@ -107,7 +110,7 @@ The limits:
 |-|-|
 | `PUT /recorders/NAME` | Sets a recorder's `upstream`, and whether it `is_on` |
 | `GET`, `POST` and so on, below `/via/NAME/` | Passes the request on to that upstream, and records the exchange if the recorder is on |
-| `GET /recorders/NAME/recording` | Downloads what it has recorded, or with `?session=` just one session |
+| `GET /recorders/NAME/recording` | Downloads what it has recorded, or with `?session=` just one session. It breaks off with an error if the recorder is deleted meanwhile |
 | `PUT`, `GET /recordings/NAME` | Uploads or downloads a recording, of up to 16 MiB |
 | `GET /recordings/NAME/sessions` | Lists its sessions |
 | `POST /replays` | Starts a replay. Its options all go in the body, and any query parameter gets 400 |
@@ -116,7 +119,7 @@ The limits:
 | `GET /replays/ID/verdicts/INDEX` | One exchange, with its first 100 differences, or `?limit=` of them |
 | `GET /replays/ID/ids` | Lists the pairs of ids, by their maker's index and then in the order of its fields |
 | `GET /recorders`, `/recordings`, `/replays` | Lists them |
-| `DELETE /recorders/NAME`, `/recordings/NAME`, `/replays/ID` | Deletes it. A running replay stops |
+| `DELETE /recorders/NAME`, `/recordings/NAME`, `/replays/ID` | Deletes it. A running replay stops. A recorder can be deleted at any size, even when memory is full |
 
 A list has `items`, and a `next` to pass as `?from=` for the following page.
 
@@ -141,13 +144,16 @@ makes the other's id. Any other waits for the replies that came before it. NOTES
 rules.
 
 ## Limits
+**Uploads.** Each operator may keep 1 GiB of recordings, and then gets 403 `over_quota`.
+
 **Replays at once.** For as long as a replay runs, room is kept for its *width*. That's the most
 keys whose requests overlapped in its session, from 1 to 64. The widths of the running replays may
 add up to 1,024, and a replay that doesn't fit gets 503 `no_room` and sends nothing. One that's
 waiting for an upstream that's down keeps its room, until it ends or you delete it.
 
 There's less room on a small machine: at most 2 for each MiB of memory, and about 3 for each 16 of
-the hard limit on open files, but never under 64. So it's 192 with a limit of 1,024 open files. If
+the hard limit on open files, but never under 64. So it's 192 with a limit of 1,024 open files.
+Recorders use the same files, so raise that limit if hundreds of their calls run beside replays. If
 the server restarts with less room than its replays need, the later ones wait their turn as `running`.
 
 ## What's proved, and what's tested
@@ -168,7 +174,7 @@ Proved:
   one. Only a due exchange gets a verdict, which then never changes. That it's due is checked each
   time that it's sent. Reading a key out of a request, and its `position`, are only tested.
 - **Going on.** A running replay always has an exchange that's due, and each is queued when it
-  becomes due. That it's then sent and gets its verdict is only tested.
+  becomes due. That it's then sent and gets its verdict, after any wait for room, is only tested.
 - **Only the reads.** With `reads_only`, nothing but a GET, HEAD or OPTIONS is sent. A write's verdict
   is `skipped`, and nothing else is ever skipped. A skipped write isn't logged as a divergence,
   counted in `divergence_count` or given as the `first_divergence`. `skipped_count`, how a skipped
@@ -184,12 +190,16 @@ Proved:
   Its other fields are only tested.
 
 None of this says that the upstream hears a request just once. One that has no verdict yet is sent
-again after a crash, even if it's a write. And the HTTP client may repeat a GET whose connection was
-reset, in which case only the second answer is compared.
+again after a crash, even if it's a write. And a GET or a HEAD may be repeated if its connection ends
+with no reply, in which case only the second answer is compared. It's proved that no other request is
+handed to the HTTP client twice in one try.
 
 Checked on every change to the data:
 - A recording and a replay's plan never change, and a recording is kept while it has replays.
-- A session's count is that of its exchanges, and a replay has as many queued as are due.
+- A session's count is that of its exchanges, and a replay has as many queued as are due, or none
+  while it waits for room. It never has more due than its width.
+- A new recorder has none of an earlier one's lines, and a deleted one's stay marked for removal until
+  they're all gone.
 - An id's maker never changes, an id is paired only along with its maker's verdict, and no two of a
   replay's pairs share a live id.
 
@@ -198,9 +208,13 @@ The runtime refuses a connection to anything but `UPSTREAMS`.
 Also only tested:
 - A replay resumes and checks every exchange after a kill, a power loss, a full disk or an outage,
   with one key under way or several.
-- Every request that an upload accepts can be sent, and overlapping ones are sent together.
+- Every request that an upload accepts can be sent, and overlapping ones are sent together,
+  whatever other replays are running.
+- An upstream that closes its connections without saying so hears each request once.
 - The largest bodies fit in memory.
-- Recorders, and what the log says.
+- Recorders, and what the log says. A download that ends cleanly is whole, and a delete leaves a
+  recorder whole or gone.
+- A query parameter keeps a replay from starting.
 - Only operators get in, and strangers can't tell what's stored.
 - No token or whole body is logged. A causal key is, even if it's from a body, and so is the path of
   a difference.
