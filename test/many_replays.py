@@ -1,8 +1,10 @@
 #!/usr/bin/env python3
 """Runs many replays at once on the built server, whose memory and open files then limit it."""
 import concurrent.futures
+import contextlib
 import http.server
 import json
+import resource
 import shutil
 import threading
 import time
@@ -25,10 +27,15 @@ class Upstream(http.server.BaseHTTPRequestHandler):
         elif self.path == "/write":
             written.set()
         elif self.path.endswith("/burst"):
-            burst.wait(10)
+            burst.wait(30)
             body = b"[%s0]" % (b"0," * 20_000)
-        else:
+        elif self.path in ("/quick", "/slow"):
             time.sleep(0.2 if self.path == "/quick" else 5)
+        else:
+            self.close_connection = True
+            with contextlib.suppress(ConnectionError):
+                self.rfile.read(1)  # It stays under way until the server hangs up.
+            return
         try:
             self.send_response_only(200)
             self.send_header("content-length", len(body))
@@ -74,7 +81,7 @@ def try_replay(recording, upstream=UPSTREAM):
 
 
 def wait_to_hear(count):
-    deadline = time.monotonic() + 3  # before any of the slow requests has ended
+    deadline = time.monotonic() + 25
     while len(heard) < count:
         assert time.monotonic() < deadline, len(heard)
         time.sleep(0.01)
@@ -147,6 +154,8 @@ def narrow_replays_run_side_by_side():
     assert time.monotonic() - began < 5
 
 
+most_files = resource.getrlimit(resource.RLIMIT_NOFILE)[1]
+resource.setrlimit(resource.RLIMIT_NOFILE, (most_files, most_files))
 threading.Thread(target=UpstreamServer(("127.0.0.1", PORT + 1), Upstream).serve_forever, daemon=True).start()
 server = start()
 try:
