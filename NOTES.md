@@ -2,9 +2,11 @@
 
 ## Open questions
 - **Should a replay be refused if more than 64 of its own requests overlapped?** It isn't, and the
-  65th waits, as before. Rule 12 is taken to be about other replays' load. So if all 64 are polls that
-  wait for the 65th, they diverge. So can a poll whose write has to wait for a verdict that a full
-  disk or full memory keeps from being saved.
+  65th waits, as before. Rule 12 is taken to be about other replays' load. So if all 64 are polls
+  that wait for the 65th, they diverge. So can a poll whose write has to wait for a verdict that a
+  full disk or full memory keeps from being saved.
+- **Should a replay's room also count the size of its replies?** It doesn't. With 1 GiB of memory,
+  1,024 replies of 300 KB that come at once fit, but those of 1 MB don't, and some are sent again.
 - **Should a large recording or replay be deletable while memory is full?** One of 90,000 exchanges
   gets 507 then, since it goes in one change. Delete a recorder first, or restart with more memory.
   Removing them in batches would loosen the rules that keep a session and its verdicts whole.
@@ -96,8 +98,9 @@ Following ids
   7 and the string "7" are one id, and 7.0 is another.
 - Its maker is the session's earliest exchange whose recorded reply has it. It has none if that
   exchange's request or an earlier one has it at a listed place, and is then left as it is.
-- So a list that began before the write that made an id, and has that id, is its maker. The write then
-  waits for the list, and an unchanged upstream diverges. Leave such a list out of `in_replies`.
+- So a list that began before the write that made an id, and has that id, is its maker. The write
+  then waits for the list, and an unchanged upstream diverges. Leave such a list out of
+  `in_replies`.
 - It's paired with the live value of the first field that had it in the maker's reply, even if the
   replies differ elsewhere or that field is volatile. The body's fields come before the headers.
 - That value has to be an id of the same JSON type, and not yet another's pair. Otherwise there's no

@@ -153,8 +153,12 @@ waiting for an upstream that's down keeps its room, until it ends or you delete 
 
 There's less room on a small machine: at most 2 for each MiB of memory, and about 3 for each 16 of
 the hard limit on open files, but never under 64. So it's 192 with a limit of 1,024 open files.
-Recorders use the same files, so raise that limit if hundreds of their calls run beside replays. If
-the server restarts with less room than its replays need, the later ones wait their turn as `running`.
+If the server restarts with less room than its replays need, the later ones wait their turn as
+`running`.
+
+That room only counts requests. Recorders use open files too, so raise the limit if hundreds of their
+calls run beside replays. And the replies that arrive together have to fit in memory, or some of
+their requests are sent again.
 
 ## What's proved, and what's tested
 The proofs start from the exchanges and the plan as they're saved, and end at the report's values.
@@ -175,10 +179,10 @@ Proved:
   time that it's sent. Reading a key out of a request, and its `position`, are only tested.
 - **Going on.** A running replay always has an exchange that's due, and each is queued when it
   becomes due. That it's then sent and gets its verdict, after any wait for room, is only tested.
-- **Only the reads.** With `reads_only`, nothing but a GET, HEAD or OPTIONS is sent. A write's verdict
-  is `skipped`, and nothing else is ever skipped. A skipped write isn't logged as a divergence,
-  counted in `divergence_count` or given as the `first_divergence`. `skipped_count`, how a skipped
-  verdict is shown, and refusing a session with no reads are only tested.
+- **Only the reads.** With `reads_only`, nothing but a GET, HEAD or OPTIONS is sent. A write's
+  verdict is `skipped`, and nothing else is ever skipped. A skipped write isn't logged as a
+  divergence, counted in `divergence_count` or given as the `first_divergence`. `skipped_count`, how
+  a skipped verdict is shown, and refusing a session with no reads are only tested.
 - **Ids.** An exchange isn't due until the makers that were found for its ids have their verdicts.
   Within one reply, an id is paired at its first field or not at all, with a live id of the same JSON
   type that no other has. A saved pair never changes. Finding the ids, their makers and their live
@@ -198,8 +202,8 @@ Checked on every change to the data:
 - A recording and a replay's plan never change, and a recording is kept while it has replays.
 - A session's count is that of its exchanges, and a replay has as many queued as are due, or none
   while it waits for room. It never has more due than its width.
-- A new recorder has none of an earlier one's lines, and a deleted one's stay marked for removal until
-  they're all gone.
+- A new recorder has none of an earlier one's lines, and a deleted one's stay marked for removal
+  until they're all gone.
 - An id's maker never changes, an id is paired only along with its maker's verdict, and no two of a
   replay's pairs share a live id.
 

@@ -55,7 +55,7 @@ pub type Outcome = reply(Reply) | no_reply(Text)
 // anything about what the upstream would answer.
 pub fn Upstreams.send(self, base: Str, request: Request, timeout: Duration) -> Outcome {
   // The upstream gets no other request twice.
-  claim if request.method is not "GET" | "HEAD" { Upstreams.send_once.calls.size <= 1 }
+  claim if request.method is not "GET" | "HEAD" { web.send_listed.calls.size <= 1 }
 
   // An upstream may close a connection just as it's reused. That looks the same as hanging up on a
   // request that it has read, so only one that's safe to send again may take the risk.
