@@ -12,8 +12,8 @@ TOKEN = "an-operator-token-for-the-test"
 UPSTREAM_TOKEN = "the-upstream-token-for-the-test"
 
 
-def start(memory="1G", open_files=None):
-    settings = {"OPERATOR_TOKENS": f"ann:{TOKEN}", "UPSTREAMS": f"{UPSTREAM},{DOWN}", "UPSTREAM_TOKEN": UPSTREAM_TOKEN}
+def start(memory="1G", open_files=None, upstream_token=UPSTREAM_TOKEN):
+    settings = {"OPERATOR_TOKENS": f"ann:{TOKEN}", "UPSTREAMS": f"{UPSTREAM},{DOWN}", "UPSTREAM_TOKEN": upstream_token}
     settings["STET_MEMORY"] = memory  # what README.md asks for
     limit = ["sh", "-c", f'ulimit -n {open_files} && exec "$0"'] if open_files else []
     server = subprocess.Popen(limit + [os.environ["PROGRAM"]], env=os.environ | settings, stdout=subprocess.PIPE)

@@ -9,17 +9,22 @@ import shutil
 import threading
 import time
 
-from harness import DOWN, PORT, UPSTREAM, call, line, report_when_done, send, start
+from harness import DOWN, PORT, UPSTREAM, UPSTREAM_TOKEN, call, line, report_when_done, send, start
 
-heard = []
-written, burst = threading.Event(), threading.Event()
+# The upstream may read a killed server's requests long after the next server has started. So each
+# has a token of its own, and `heard` has only the paths that the latest one sent.
+heard_by_token = {}
+written_by_token = {}
+burst = threading.Event()
 
 
 class Upstream(http.server.BaseHTTPRequestHandler):
     protocol_version = "HTTP/1.1"
 
     def do_GET(self):
-        heard.append(self.path)
+        token = self.headers["authorization"].removeprefix("Bearer ")
+        heard_by_token[token].append(self.path)
+        written = written_by_token[token]
         self.rfile.read(int(self.headers.get("content-length", 0)))
         body = b""
         if self.path == "/poll":
@@ -54,16 +59,20 @@ class UpstreamServer(http.server.ThreadingHTTPServer):
     request_queue_size = 2_048
 
 
+def start_with_new_token(open_files=None):
+    global server, heard
+    token = f"{UPSTREAM_TOKEN}-{len(heard_by_token)}"
+    heard = heard_by_token[token] = []
+    written_by_token[token] = threading.Event()
+    server = start(open_files=open_files, upstream_token=token)
+
+
 def restart(open_files=None, is_empty=True):
-    global server
     server.kill()
     server.wait()
-    time.sleep(0.3)  # until the upstream has read all that was sent
-    heard.clear()
-    written.clear()
     if is_empty:
         shutil.rmtree("data")
-    server = start(open_files=open_files)
+    start_with_new_token(open_files)
     if is_empty:
         call("PUT", "/recordings/wide", "".join(line("s", f"/{key}", 0) for key in range(64)), 201)
         poll = line("s", "/poll", 1, "event") + line("s", "/write", 1, posted="{}")
@@ -90,9 +99,8 @@ def wait_to_hear(count):
 def long_poll_is_never_held_apart_from_its_write():
     for others, open_files in (6, None), (10, None), (20, None), (2, 1_024), (4, 1_024):
         restart(open_files)
-        for _ in range(others):
-            try_replay("wide")
-        time.sleep(0.5)
+        started = list(filter(None, (try_replay("wide") for _ in range(others))))
+        wait_to_hear(64 * len(started))
         if replay := try_replay("poll"):
             assert report_when_done(replay)["status"] == "matched", (others, open_files)
         else:
@@ -157,7 +165,7 @@ def narrow_replays_run_side_by_side():
 most_files = resource.getrlimit(resource.RLIMIT_NOFILE)[1]
 resource.setrlimit(resource.RLIMIT_NOFILE, (most_files, most_files))
 threading.Thread(target=UpstreamServer(("127.0.0.1", PORT + 1), Upstream).serve_forever, daemon=True).start()
-server = start()
+start_with_new_token()
 try:
     for check in (
         narrow_replays_run_side_by_side,
