@@ -113,15 +113,18 @@ The limits:
 | `GET /recorders/NAME/recording` | Downloads what it has recorded, or with `?session=` just one session. It breaks off with an error if the recorder is deleted meanwhile |
 | `PUT`, `GET /recordings/NAME` | Uploads or downloads a recording, of up to 16 MiB |
 | `GET /recordings/NAME/sessions` | Lists its sessions |
-| `POST /replays` | Starts a replay. Its options all go in the body, and any query parameter gets 400 |
+| `POST /replays` | Starts a replay. Its options all go in the body |
 | `GET /replays/ID` | The report |
 | `GET /replays/ID/verdicts` | Lists the checked exchanges in recording order |
 | `GET /replays/ID/verdicts/INDEX` | One exchange, with its first 100 differences, or `?limit=` of them |
 | `GET /replays/ID/ids` | Lists the pairs of ids, by their maker's index and then in the order of its fields |
 | `GET /recorders`, `/recordings`, `/replays` | Lists them |
-| `DELETE /recorders/NAME`, `/recordings/NAME`, `/replays/ID` | Deletes it. A running replay stops. A recorder can be deleted at any size, even when memory is full |
+| `DELETE /recorders/NAME` | Deletes the recorder with **all of its sessions, whatever the query**, so `?session=` doesn't narrow it. This works at any size, even when memory is full |
+| `DELETE /recordings/NAME`, `/replays/ID` | Deletes it. A running replay stops, and its requests are cut off |
 
 A list has `items`, and a `next` to pass as `?from=` for the following page.
+
+`POST /replays` answers 400 to any query parameter. Other routes ignore those that they don't know.
 
 ## Recordings and paths
 A recording has one exchange on each line, so another tool can write one too. `headers` and `body`
@@ -156,9 +159,32 @@ the hard limit on open files, but never under 64. So it's 192 with a limit of 1,
 If the server restarts with less room than its replays need, the later ones wait their turn as
 `running`.
 
-That room only counts requests. Recorders use open files too, so raise the limit if hundreds of their
-calls run beside replays. And the replies that arrive together have to fit in memory, or some of
-their requests are sent again.
+Room counts requests, and not bytes or open files. Recorders use open files too, so raise the limit
+if hundreds of their calls run beside replays.
+
+**Waits within a replay.** A request can be held back from others that it overlapped. If one of
+those is a long poll that's waiting for it, the poll is answered late, and diverges.
+- A replay works on at most 64 exchanges at once, so its own 65th waits for one of their verdicts.
+- A request waits behind a verdict that can't be saved because memory or the disk is full. The
+  replay stays `running`, and only the log says why.
+- A request waits for a long poll with its key, and so does whatever came after it. Give such polls
+  a key of their own.
+
+**Requests that get no reply.** A request that was sent and got no whole reply is a divergence at
+`/status`, with the reason in `no_reply`. That includes a body of over 16 MiB, and taking 60 s longer
+than in the recording. But a GET or a HEAD may reuse a connection, in a recorder too. If its
+connection ends with no reply at all, it's first sent once more on a new one, unless the upstream has
+so far always said `Connection: close`. Only the second answer is compared, and the report doesn't
+mention the first try. Any other request has a new connection of its own.
+
+**Writes may be repeated.** An exchange is sent again until it has a verdict, even if it's a write.
+No idempotency key is added, and the second answer may be reported as a divergence. That happens:
+- after a crash or a shutdown, to the requests that were under way.
+- when the replies that arrive together don't fit in memory. With 1 GiB, 1,024 replies of 300 KB
+  fit, but those of 1 MB don't.
+
+**Deleting while memory is full.** A large recording or replay may not be deletable then. One of
+90,000 exchanges gets 507. Delete a recorder first, or restart with more memory.
 
 ## What's proved, and what's tested
 The proofs start from the exchanges and the plan as they're saved, and end at the report's values.
@@ -193,10 +219,8 @@ Proved:
   is true just when every earlier exchange has a verdict, and from then on no other takes its place.
   Its other fields are only tested.
 
-None of this says that the upstream hears a request just once. One that has no verdict yet is sent
-again after a crash, even if it's a write. And a GET or a HEAD may be repeated if its connection ends
-with no reply, in which case only the second answer is compared. It's proved that no other request is
-handed to the HTTP client twice in one try.
+None of this says that the upstream hears a request just once, and "Limits" says when it may not.
+It's proved that only a GET or a HEAD is ever handed to the HTTP client twice in one try.
 
 Checked on every change to the data:
 - A recording and a replay's plan never change, and a recording is kept while it has replays.
