@@ -1,7 +1,7 @@
 // Runs replays beside one another, until the server has no room for more.
 import server/scenarios { FakeResponse, PeerRequest, Peers, wait }
-import ./samples { line }
-import ./scenes { operator, plan_with, with_server }
+import ./samples { PlanBody, line }
+import ./scenes { operator, post_plan, with_server }
 
 // Takes 30 s over each request. Each replay has a path of its own there, which is its number.
 shared type Slow { heard_at: Map<Text, List<Moment>> = Map() }
@@ -22,9 +22,8 @@ data Started { path: Text, number: Int, width: Int }
 fn try_start(number: Int, width: Int) -> Started? {
   file = List.filled_by(Size(width), key => line("/orders/{key}", 0, 1)).join("")
   _ = operator().put("/recordings/{width}", file, :text)
-  live = scenarios.peer_address("live")
-  body = plan_with("").replace("monday", "{width}").replace(live, "{live}/{number}")
-  reply = operator().post("/replays", body)
+  upstream = "{scenarios.peer_address("live")}/{number}"
+  reply = post_plan(PlanBody { recording: "{width}", upstream })
   if reply.status() == 503 { return none }
   expect reply.status() == 202
   Started { path: "/replays/{reply.text_at("id")}", number, width }

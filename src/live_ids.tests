@@ -1,11 +1,11 @@
 // Replays that follow the ids that the live upstream makes up.
 import server/scenarios {
-  Checkpoint, FakeResponse, PeerRequest, Peers, checkpoint, kill, peer_address, power_loss,
-  stored_rows, wait,
+  Checkpoint, FakeResponse, PeerRequest, Peers, checkpoint, kill, power_loss, stored_rows, wait,
 }
 import ./exchange { Exchange, Reply, Request }
 import ./recording_file
-import ./scenes { operator, plan, report_when_done, start_replay, upload, with_server }
+import ./samples { Ids, PlanBody }
+import ./scenes { operator, post_plan, report_when_done, start_replay, upload, with_server }
 
 // Gives these answers in turn, and then `{}`.
 shared type Scripted { answers: List<FakeResponse> = [], heard: List<PeerRequest> = [] }
@@ -36,18 +36,9 @@ fn upload_session(session: [Exchange]) {
   upload(session.map(it => recording_file.line_for("s1", it)).join(""))
 }
 
-const usual_ids = `{"in_replies":["/body/id"],"in_requests":["/path/1","/body/order_id"]}`
+const usual_ids = Ids { in_replies: ["/body/id"], in_requests: ["/path/1", "/body/order_id"] }
 
-fn plan_with(ids: Str) -> Text {
-  plan(peer_address("live")).trim_suffix("\}") + ",\"ids\":{ids}}"
-}
-
-// Returns the replay's path.
-fn start(ids: Str = usual_ids, volatile: Str = "/body/at") -> Text {
-  started = operator().post("/replays", plan_with(ids).replace("/body/at", volatile))
-  expect started.status() == 202
-  "/replays/{started.text_at("id")}"
-}
+fn start(ids: Ids = usual_ids) -> Text { start_replay(PlanBody { ids }) }
 
 fn heard() -> List<Text> {
   Peers.heard.map(request => "/" + request.route[1..].join("/"))
@@ -64,16 +55,16 @@ test "a replay is refused if a path for ids is bad, and shows its ids only if it
   with_server(() => {
     upload_session([recorded("POST /orders", made_a)])
     for path in ["/status", "/path/1", "/query/a", "/*", "body/id", "/body/~", ""] {
-      refused = operator().post("/replays", plan_with("\{\"in_replies\":[\"{path}\"]}"))
+      refused = post_plan(PlanBody { ids: Ids { in_replies: [path] } })
       expect refused.status() == 400 and refused.text_at("field") == "ids.in_replies[0]"
     }
 
     for path in ["/status", "/*", "path/1", "/query/~3"] {
-      expect operator().post("/replays", plan_with("\{\"in_requests\":[\"{path}\"]}")).status()
-        == 400
+      expect post_plan(PlanBody { ids: Ids { in_requests: [path] } }).status() == 400
     }
 
-    expect operator().get(start()).json_at("plan.ids") == usual_ids
+    expect operator().get(start()).json_at("plan.ids")
+      == `{"in_replies":["/body/id"],"in_requests":["/path/1","/body/order_id"]}`
     expect not operator().get(start_replay()).contains(`"ids"`)
   })
 }
@@ -123,7 +114,7 @@ test "an id is paired at its first field, even if the reply differs elsewhere or
       (`{"id":"A","at":"X","n":1}`, "/body/id"),
     )
     answer_with([live])
-    replay = start(`{"in_replies":["/body/id","/body/at"]}`)
+    replay = start(Ids { in_replies: ["/body/id", "/body/at"] })
     expect outcomes(replay) == [outcome] and pairs(replay) == a_is_x
   })
 }
@@ -141,7 +132,7 @@ test "a live id that's taken is a difference, even if it's the one that was reco
   with_server(() => {
     upload_session([recorded("POST /orders", "[7]"), recorded("POST /orders", `["8",9,10,"8"]`)])
     answer_with(["[8]", `["8",10,10,"8"]`])
-    replay = start(`{"in_replies":["/body/*"]}`)
+    replay = start(Ids { in_replies: ["/body/*"] })
     expect outcomes(replay) == ["", "/body/0"]
     expect pairs(replay) == `[{"recorded":7,"live":8,"index":0},{"recorded":9,"live":10,"index":1}]`
     expect operator().get("{replay}/verdicts/1").json_at("differences")
@@ -183,7 +174,7 @@ test "pairs are listed in pages, by index and then field order, until the replay
   with_server(() => {
     upload_session(["[3,1,2]", "[1]", "[5,4]", "[6]"].map(reply => recorded("POST /orders", reply)))
     answer_with(["[13,11,12]", "[11]", "[15,14]", "[11]"])
-    replay = start(`{"in_replies":["/body/*"]}`)
+    replay = start(Ids { in_replies: ["/body/*"] })
     expect outcomes(replay) == ["", "", "", "/body/0"]
 
     limit = each(1, 2, 3, 5)
@@ -243,10 +234,11 @@ test "ids are followed through a repeated query parameter and through headers" {
       FakeResponse { body: `{"items":[{"id":"X"},{"id":"Y"}]}`, headers: [("ETag", `"w5"`)] },
     ]
     since = checkpoint()
-    replay = start(
-      `{"in_replies":["/body/items/*/id","/headers/etag"],`
-        + `"in_requests":["/query/order","/headers/if-match"]}`
-    )
+    replay = start(Ids {
+      in_replies: ["/body/items/*/id", "/headers/etag"],
+      in_requests: ["/query/order", "/headers/if-match"],
+    })
+
     expect outcomes(replay) == ["", ""]
     expect was_sent(since, "PUT", "/ship?order=X&order=Y&x=B")
     expect Peers.heard[1].header("if-match") == `"w5"`
@@ -268,7 +260,9 @@ test "a request that needs an id with no pair isn't sent" {
     answer_with([made_x, made_x, made_x])
     is_volatile = each(false, true)
     since = checkpoint()
-    replay = start(volatile: if is_volatile { "/body/id" } else { "/body/at" })
+    var plan = PlanBody { ids: usual_ids }
+    if is_volatile { plan.volatile.push("/body/id") }
+    replay = start_replay(plan)
     expect outcomes(replay) == ["", if is_volatile { "" } else { "/body/id" }, "/status", ""]
     expect heard() == ["/orders", "/orders", "/orders/X"]
     expect operator().get(replay).int_at("divergence_count") == if is_volatile { 1 } else { 2 }
@@ -315,7 +309,7 @@ test "the lowest maker at fault is named, and what a withheld request would make
     faults: [Str] = [`{"id":".."}`, `{}`]
     first = each(0, 1)
     answer_with([made_x, faults[first], faults[1 - first], `{"id":"D"}`])
-    replay = start(`{"in_replies":["/body/id"],"in_requests":["/path/*"]}`)
+    replay = start(Ids { in_replies: ["/body/id"], in_requests: ["/path/*"] })
     expect outcomes(replay)[3..] == ["/status", "/status", ""] and heard()[3..] == ["/latest"]
     expect [3, 4].map(index => operator().get("{replay}/verdicts/{index}").int_at("id_from"))
       == [1, 3]
@@ -401,7 +395,7 @@ test "an expected id has its field's type, and only a listed field has one" {
     read.reply.headers["x-order"] = "7"
     upload_session([recorded("POST /orders", `{"id":7}`), read])
     answer_with([`{"id":8}`, `{"id":8,"total":8}`])
-    replay = start(`{"in_replies":["/body/id","/headers/X-Order"]}`)
+    replay = start(Ids { in_replies: ["/body/id", "/headers/X-Order"] })
     expect outcomes(replay) == ["", "/body/id"]
     expect operator().get("{replay}/verdicts/1").json_at("differences")
       == `[{"path":"/body/id","recorded":"7","expected":"8","live":8},`

@@ -1,11 +1,11 @@
 // Runs the server against an upstream whose every byte and delay is scripted.
 import fake_net
+import json
 import system { FakeDisk, FakeEnv }
 import tasks
 import test_peers { PeerEvent, Step, with_peers }
 import server/fakes
-import ./samples { line }
-import ./scenes { plan }
+import ./samples { PlanBody, line }
 
 const token = "a-token-for-the-tests"
 
@@ -76,7 +76,7 @@ test "replies that come out of order are paired, and after SIGTERM only the rest
           "/recordings/monday",
           paths.map(path => line(path, 0, 9, reply_to(path))).join(""),
         )
-        call("POST", "/replays", plan("http://127.0.0.1:9000"))
+        call("POST", "/replays", json.encode(PlanBody { upstream: live }))
       })
 
       serve_until(2m, () => {
@@ -114,7 +114,7 @@ fn replay(calls: [Text]) -> Text {
   }
 
   _ = call("PUT", "/recordings/monday", file)
-  body = plan(live).replace("/headers/content-type", "/headers")
+  body = json.encode(PlanBody { upstream: live, volatile: ["/body/at", "/headers"] })
   id = call("POST", "/replays", body).split('"').get(3) else panic("a replay has an id")
   _ = tasks.sleep(5s)
   call("GET", "/replays/{id}")

@@ -1,10 +1,12 @@
 // Replays that skip their writes.
+import json
 import sim
 import server/scenarios { FakeResponse, PeerRequest, Peers, checkpoint, kill, power_loss, wait }
 import ./exchange { Exchange, Reply, Request }
 import ./recording_file
+import ./samples { Ids, PlanBody, reads_only }
 import ./scenes {
-  operator, plan_with, reads_only, report_when_done, start_replay, upload, with_server,
+  operator, post_plan, report_when_done, start_replay, upload, with_server, with_upstream,
 }
 
 // Answers a call, which is a method and a path, with `{}` unless it's listed.
@@ -143,7 +145,7 @@ test "a session with no reads is refused, even if another in its recording has o
         + recording_file.line_for("s1", recorded("DELETE /orders/7"))
         + recording_file.line_for("s2", recorded("GET /stock/9"))
     )
-    refused = operator().post("/replays", plan_with(reads_only))
+    refused = post_plan(reads_only)
     expect refused.status() == 400 and refused.contains("no_reads")
     expect operator().get("/replays").int_at("items.size") == 0 and Peers.heard.is_empty()
     expect report_when_done(start_replay()).text_at("status") == "matched"
@@ -154,7 +156,9 @@ test "a reads_only that isn't true or false is refused" {
   with_server(() => {
     upload_shop()
     for value in [`"yes"`, `"true"`, "1", "0", "null", "[]"] {
-      refused = operator().post("/replays", plan_with(",\"reads_only\":{value}"))
+      var plan = json.parse(json.encode(with_upstream(PlanBody {}))).tree()
+      _ = plan.put("reads_only", json.parse(value).tree())
+      refused = operator().post("/replays", plan.json())
       expect refused.status() == 400 and refused.text_at("field") == "reads_only"
     }
 
@@ -165,9 +169,10 @@ test "a reads_only that isn't true or false is refused" {
 test "if reads_only is false or left out, writes are sent and the report doesn't mention it" {
   with_server(() => {
     upload_shop()
-    report = report_when_done(start_replay(each(`,"reads_only":false`, "")))
+    report = report_when_done(start_replay(each(PlanBody { reads_only: false }, PlanBody {})))
     expect Peers.heard == shop_calls
-    expect report.text_at("status") == "matched" and report.json_at("plan") == plan_with("")
+    expect report.text_at("status") == "matched"
+    expect report.json_at("plan") == json.encode(with_upstream(PlanBody {}))
     expect not report.contains("skipped_count")
   })
 }
@@ -198,7 +203,10 @@ test "a read is reached after a long run of writes" {
   })
 }
 
-const with_ids = `,"reads_only":true,"ids":{"in_replies":["/body/id"],"in_requests":["/path/1"]}`
+const with_ids = PlanBody {
+  ..reads_only,
+  ids: Ids { in_replies: ["/body/id"], in_requests: ["/path/1"] },
+}
 
 test "a read's id is followed, and a skipped write that has it isn't shown as sent" {
   with_server(() => {
@@ -240,7 +248,7 @@ test "a reads_only in the query is refused, and starts nothing" {
   with_server(() => {
     upload_session([recorded("GET /orders/7"), recorded("DELETE /orders/7")])
     query = each("reads_only=true", "reads_only=false", "readsonly=1")
-    refused = operator().post("/replays?{query}", plan_with(""))
+    refused = post_plan(PlanBody {}, "?{query}")
     expect refused.status() == 400 and refused.text_at("message").contains("in the body")
     wait(1m)
     expect operator().get("/replays").int_at("items.size") == 0 and Peers.heard.is_empty()
@@ -262,7 +270,8 @@ test "no replay starts from a request that has an option outside its body" (
     parameter = if value is some(text) { "{word}={text.percent_encode()}" } else { word }
     if parameter.is_empty() { return }
 
-    refused = operator().post("/replays?{parameter}", if has_plan { plan_with("") } else { "" })
+    body: Text = if has_plan { json.encode(with_upstream(PlanBody {})) } else { "" }
+    refused = operator().post("/replays?{parameter}", body)
     expect refused.status() == 400 and refused.text_at("message").contains("in the body")
     expect operator().get("/replays").int_at("items.size") == 0
   })

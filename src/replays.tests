@@ -2,8 +2,8 @@ import json
 import server/scenarios {
   FakeResponse, PeerRequest, Peers, checkpoint, peer_address, set_peer, stored_rows, wait,
 }
-import ./samples { line }
-import ./scenes { operator, plan, report_when_done, start_replay, upload, with_server }
+import ./samples { PlanBody, line }
+import ./scenes { operator, post_plan, report_when_done, start_replay, upload, with_server }
 
 // Answers GET /orders/KEY with how many times it has been asked about that key, after `?ms`.
 shared type Orders { counts: Map<Text, Int> = Map() }
@@ -49,12 +49,10 @@ test "a replay goes on past a divergence, and logs it with its session and key" 
 test "a replay is refused unless its upstream, session and paths are valid" {
   with_server(() => {
     upload(line("/orders/a", 0, 1))
-    good = plan(peer_address("live"))
-    expect operator().post("/replays", plan(peer_address("other"))).status() == 400
-    expect operator().post("/replays", good.replace(`"s1"`, `"s9"`)).status() == 404
-    expect operator().post("/replays", good.replace("/body/at", "at")).text_at("field")
-      == "volatile[0]"
-    expect operator().post("/replays", good.replace("/path/1", "/path/*")).status() == 400
+    expect post_plan(PlanBody { upstream: peer_address("other") }).status() == 400
+    expect post_plan(PlanBody { session: "s9" }).status() == 404
+    expect post_plan(PlanBody { volatile: ["at"] }).text_at("field") == "volatile[0]"
+    expect post_plan(PlanBody { causal_key: ["/path/*"] }).status() == 400
     expect Peers.counts.is_empty()
   })
 }

@@ -3,8 +3,8 @@ import json
 import server/scenarios {
   Checkpoint, FakeResponse, PeerRequest, Peers, checkpoint, kill, power_loss, send_sigterm, wait,
 }
-import ./samples { line }
-import ./scenes { operator, reads_only, report_when_done, start_replay, upload, with_server }
+import ./samples { PlanBody, line, reads_only }
+import ./scenes { operator, report_when_done, start_replay, upload, with_server }
 
 // Answers /orders/KEY/INDEX with that index, after `?ms`. So a reply matches only its own
 // exchange, however many times that's sent.
@@ -54,7 +54,7 @@ fn begin(session: [Planned], is_reads_only: Bool = false) -> Watch {
 
   upload(file)
   started = checkpoint()
-  replay = start_replay(if is_reads_only { reads_only } else { "" })
+  replay = start_replay(if is_reads_only { reads_only } else { PlanBody {} })
   Watch { replay, session, is_reads_only, started, last_look: started }
 }
 

@@ -1,5 +1,5 @@
-// Builds recordings for the tests.
-import json
+// Builds recordings and the bodies of requests for the tests.
+import json { Json }
 
 // A line of a recording, for a request that ran from `start` to `end`, in milliseconds, and
 // got 200.
@@ -22,3 +22,21 @@ pub fn line(
       .finish()
     + "\n"
 }
+
+// A plan as an operator writes it. Unlike the server's own type, it can hold a bad path. A field
+// that's none is left out. By default, a request's key is its path's second segment.
+pub data PlanBody {
+  recording: Text = "monday",
+  session: Text = "s1",
+  upstream: Text? = none,
+  causal_key: List<Text> = ["/path/1"],
+  volatile: List<Text> = ["/body/at", "/headers/content-type"],
+  ids: Ids? = none,
+  reads_only: Bool? = none,
+}
+
+pub PlanBody is Json
+
+pub data Ids { in_replies: List<Text>? = none, in_requests: List<Text>? = none }
+
+pub const reads_only = PlanBody { reads_only: true }

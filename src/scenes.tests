@@ -2,6 +2,7 @@
 import json
 import server/scenarios { Reply, TestClient, as_user, becomes_true, peer_address }
 import ./main
+import ./samples { PlanBody }
 
 pub const token = "a-token-for-the-tests"
 
@@ -14,31 +15,22 @@ pub fn operator() -> TestClient {
   as_user("ann").with_header("authorization", "Bearer {token}")
 }
 
-// Replays session s1 of the recording "monday". A request's key is its path's second segment.
-pub fn plan(upstream: Str) -> Text {
-  json.object()
-    .put("recording", "monday")
-    .put("session", "s1")
-    .put("upstream", upstream)
-    .put("causal_key", ["/path/1"])
-    .put("volatile", ["/body/at", "/headers/content-type"])
-    .finish()
-}
-
-// The usual plan, and more members, each with a comma before it.
-pub fn plan_with(members: Str) -> Text {
-  plan(peer_address("live")).trim_suffix("\}") + members + "\}"
-}
-
-pub const reads_only = `,"reads_only":true`
-
 pub fn upload(file: Str) {
   expect operator().put("/recordings/monday", file, :text).status() == 201
 }
 
+// Gives a plan the fake upstream, unless it names another.
+pub fn with_upstream(plan: PlanBody) -> PlanBody {
+  PlanBody { ..plan, upstream: plan.upstream else peer_address("live") }
+}
+
+pub fn post_plan(plan: PlanBody, query: Str = "") -> Reply {
+  operator().post("/replays{query}", json.encode(with_upstream(plan)))
+}
+
 // Returns the replay's path.
-pub fn start_replay(members: Str = "") -> Text {
-  started = operator().post("/replays", plan_with(members))
+pub fn start_replay(plan: PlanBody = PlanBody {}) -> Text {
+  started = post_plan(plan)
   expect started.status() == 202
   "/replays/{started.text_at("id")}"
 }

@@ -1,11 +1,8 @@
 // Replays any session against a shop that makes up its own ids, through restarts and faults. The
 // shop's ids are also ones that were recorded, so an id that isn't followed hits the wrong order.
-import json
-import server/scenarios {
-  FakeResponse, PeerRequest, Peers, kill, peer_address, power_loss, send_sigterm, wait,
-}
-import ./samples { line }
-import ./scenes { operator, plan, report_when_done, upload, with_server }
+import server/scenarios { FakeResponse, PeerRequest, Peers, kill, power_loss, send_sigterm, wait }
+import ./samples { Ids, PlanBody, line }
+import ./scenes { operator, report_when_done, start_replay, upload, with_server }
 
 // GET /new/INDEX makes an order, and GET /read/INDEX/ID reads one. Each takes `?ms`. If it
 // `repeats_ids`, it gives each id to two orders.
@@ -52,9 +49,7 @@ fn begin(session: [Planned]) -> Text {
   }
 
   upload(file)
-  ids = json.object().put("in_replies", ["/body/0"]).put("in_requests", ["/path/2"]).finish()
-  body = plan(peer_address("live")).trim_suffix("\}") + ",\"ids\":{ids}}"
-  "/replays/{operator().post("/replays", body).text_at("id")}"
+  start_replay(PlanBody { ids: Ids { in_replies: ["/body/0"], in_requests: ["/path/2"] } })
 }
 
 // Reads the pairs, and checks them against those that were seen before.
