@@ -1,48 +1,19 @@
 // Replays that follow the ids that the live upstream makes up.
 import server/scenarios {
-  Checkpoint, FakeResponse, PeerRequest, Peers, checkpoint, kill, power_loss, stored_rows, wait,
+  Checkpoint, FakeResponse, Peers, checkpoint, kill, power_loss, stored_rows, wait,
 }
-import ./exchange { Exchange, Reply, Request }
-import ./recording_file
-import ./samples { Ids, PlanBody }
-import ./scenes { operator, post_plan, report_when_done, start_replay, upload, with_server }
-
-// Gives these answers in turn, and then `{}`.
-shared type Scripted { answers: List<FakeResponse> = [], heard: List<PeerRequest> = [] }
-
-Scripted is Peers {
-  fn respond(edit self, request: PeerRequest) -> FakeResponse {
-    @heard.push(request)
-    @answers.get(@heard.size - 1) else FakeResponse {}
-  }
-}
+import ./exchange { Exchange }
+import ./samples { Ids, PlanBody, recorded }
+import ./scenes { operator, post_plan, report_when_done, start_replay, upload_session, with_server }
+import ./scripted { Scripted }
 
 with scenarios, Peers = Scripted {}
 
-fn answer_with(bodies: [Str]) { Peers.answers = bodies.map(body => FakeResponse { body }) }
-
-// `call` is a method and a path.
-fn recorded(call: Str, reply: Str = `{}`, body: Str = "", from: Int = 0, to: Int = 0) -> Exchange {
-  (method, path) = call.cut(' ')
-  Exchange {
-    started_at: Moment.from_ms(from),
-    ended_at: Moment.from_ms(to),
-    request: Request { method, path: path else panic("a call has a path"), body: :text(body) },
-    reply: Reply { status: 200, body: :text(reply) },
-  }
-}
-
-fn upload_session(session: [Exchange]) {
-  upload(session.map(it => recording_file.line_for("s1", it)).join(""))
-}
+fn answer_with(bodies: [Str]) { Peers.in_turn = bodies.map(body => FakeResponse { body }) }
 
 const usual_ids = Ids { in_replies: ["/body/id"], in_requests: ["/path/1", "/body/order_id"] }
 
 fn start(ids: Ids = usual_ids) -> Text { start_replay(PlanBody { ids }) }
-
-fn heard() -> List<Text> {
-  Peers.heard.map(request => "/" + request.route[1..].join("/"))
-}
 
 // Whether the upstream was sent just these bytes as a path and query.
 fn was_sent(since: Checkpoint, method: Str, target: Str) -> Bool {
@@ -77,13 +48,13 @@ test "an exchange waits for the maker of an id in its request or reply, though t
       Exchange { ..user, started_at: Moment.from_ms(50), ended_at: Moment.from_ms(120) },
       recorded("GET /stock/9", from: 60, to: 110),
     ])
-    Peers.answers = List.filled(2, FakeResponse { body: made_x, delay_ms: 5_000 })
+    Peers.in_turn = List.filled(2, FakeResponse { body: made_x, delay_ms: 5_000 })
     replay = start()
     wait(4s)
-    expect heard().sorted() == ["/orders", "/stock/9"]
+    expect Peers.paths().sorted() == ["/orders", "/stock/9"]
 
     _ = report_when_done(replay)
-    expect heard()[2..] == [user.request.path.replace("A", "X")]
+    expect Peers.paths()[2..] == [user.request.path.replace("A", "X")]
   })
 }
 
@@ -146,12 +117,12 @@ test "of two makers that are given one id together, the later diverges, and neit
       recorded("POST /orders/a", made_a, to: 9),
       recorded("POST /orders/b", `{"id":"B"}`, to: 9),
     ])
-    Peers.answers =
+    Peers.in_turn =
       [1_000, each(1_000, 2_000)].map(delay_ms => FakeResponse { body: made_x, delay_ms })
     since = checkpoint()
     replay = start()
     found = outcomes(replay)
-    expect found.sorted() == ["", "/body/id"] and heard().size == 2
+    expect found.sorted() == ["", "/body/id"] and Peers.paths().size == 2
 
     listed = operator().get("{replay}/ids")
     expect listed.int_at("items.size") == 1 and found[listed.int_at("items.0.index")] == ""
@@ -230,7 +201,7 @@ test "ids are followed through a repeated query parameter and through headers" {
     batch.reply.headers["etag"] = `"v1"`
     ship.request.headers["if-match"] = `"v1"`
     upload_session([batch, ship])
-    Peers.answers = [
+    Peers.in_turn = [
       FakeResponse { body: `{"items":[{"id":"X"},{"id":"Y"}]}`, headers: [("ETag", `"w5"`)] },
     ]
     since = checkpoint()
@@ -264,7 +235,7 @@ test "a request that needs an id with no pair isn't sent" {
     if is_volatile { plan.volatile.push("/body/id") }
     replay = start_replay(plan)
     expect outcomes(replay) == ["", if is_volatile { "" } else { "/body/id" }, "/status", ""]
-    expect heard() == ["/orders", "/orders", "/orders/X"]
+    expect Peers.paths() == ["/orders", "/orders", "/orders/X"]
     expect operator().get(replay).int_at("divergence_count") == if is_volatile { 1 } else { 2 }
     expect since.was_logged(`key="B" index=2 path="/status"`)
 
@@ -279,7 +250,7 @@ test "a request that a live id makes unsendable isn't sent" {
     upload_payment()
     answer_with([`{"id":".."}`])
     replay = start()
-    expect outcomes(replay) == ["", "/status"] and heard() == ["/orders"]
+    expect outcomes(replay) == ["", "/status"] and Peers.paths() == ["/orders"]
     report = operator().get(replay)
     expect report.text_at("status") == "diverged" and report.int_at("first_divergence.id_from") == 0
     expect report.text_at("first_divergence.no_reply").contains("unsendable")
@@ -289,9 +260,9 @@ test "a request that a live id makes unsendable isn't sent" {
 test "if a maker fails, what needs its id isn't sent" {
   with_server(() => {
     upload_payment()
-    Peers.answers = [FakeResponse { status: each(500, 0), body: "" }]
+    Peers.in_turn = [FakeResponse { status: each(500, 0), body: "" }]
     replay = start()
-    expect outcomes(replay) == ["/status", "/status"] and heard() == ["/orders"]
+    expect outcomes(replay) == ["/status", "/status"] and Peers.paths() == ["/orders"]
     expect not operator().get("{replay}/verdicts/0").contains("id_from")
   })
 }
@@ -310,7 +281,7 @@ test "the lowest maker at fault is named, and what a withheld request would make
     first = each(0, 1)
     answer_with([made_x, faults[first], faults[1 - first], `{"id":"D"}`])
     replay = start(Ids { in_replies: ["/body/id"], in_requests: ["/path/*"] })
-    expect outcomes(replay)[3..] == ["/status", "/status", ""] and heard()[3..] == ["/latest"]
+    expect outcomes(replay)[3..] == ["/status", "/status", ""] and Peers.paths()[3..] == ["/latest"]
     expect [3, 4].map(index => operator().get("{replay}/verdicts/{index}").int_at("id_from"))
       == [1, 3]
   })
@@ -321,7 +292,7 @@ test "pairs outlast a restart, and each replay has its own" {
     upload_payment()
     paid = `{"id":"X","total":1200}`
     answer_with([made_x, paid, paid, made_x.replace("X", "Y"), paid.replace("X", "Y")])
-    Peers.answers[1].delay_ms = 10_000
+    Peers.in_turn[1].delay_ms = 10_000
     replay = start()
     wait(2s)
     expect operator().get(replay).int_at("checked_count") == 1
@@ -329,7 +300,8 @@ test "pairs outlast a restart, and each replay has its own" {
     if each(true, false) { kill() } else { power_loss() }
     scenarios.start([])
     expect outcomes(replay) == ["", ""] and outcomes(start()) == ["", ""]
-    expect heard() == ["/orders", "/orders/X/pay", "/orders/X/pay", "/orders", "/orders/Y/pay"]
+    expect Peers.paths()
+      == ["/orders", "/orders/X/pay", "/orders/X/pay", "/orders", "/orders/Y/pay"]
     expect pairs(replay) == a_is_x
   })
 }
@@ -358,7 +330,7 @@ test "a verdict has a sent request just if one was sent, and an id changed it" {
   with_server(() => {
     upload_payment()
     (live, status) = (each("X", "A", ".."), each(200, 0))
-    Peers.answers = [
+    Peers.in_turn = [
       FakeResponse { body: made_x.replace("X", live) },
       FakeResponse { status, body: `{"id":"X","total":1200}`.replace("X", live) },
     ]
@@ -381,7 +353,7 @@ test "the wrong order's id is a difference, which shows the id that was expected
     answer_with([eight, nine, "\{\"id\":{wrong}}", nine])
     replay = start()
     expect outcomes(replay) == ["", "", "/body/id", ""]
-      and heard()[2..] == ["/orders/8", "/orders/9"]
+      and Peers.paths()[2..] == ["/orders/8", "/orders/9"]
 
     difference = `"path":"/body/id","recorded":7,"expected":8,"live":` + "{wrong}"
     expect operator().get(replay).body.contains(difference)

@@ -1,40 +1,16 @@
 // Replays that skip their writes.
 import json
 import sim
-import server/scenarios { FakeResponse, PeerRequest, Peers, checkpoint, kill, power_loss, wait }
-import ./exchange { Exchange, Reply, Request }
+import server/scenarios { FakeResponse, Peers, checkpoint, kill, power_loss, wait }
 import ./recording_file
-import ./samples { Ids, PlanBody, reads_only }
+import ./samples { Ids, PlanBody, reads_only, recorded }
 import ./scenes {
-  operator, post_plan, report_when_done, start_replay, upload, with_server, with_upstream,
+  operator, post_plan, report_when_done, start_replay, upload, upload_session, with_server,
+  with_upstream,
 }
-
-// Answers a call, which is a method and a path, with `{}` unless it's listed.
-shared type Scripted { answers: Map<Text, FakeResponse> = Map(), heard: List<Text> = [] }
-
-Scripted is Peers {
-  fn respond(edit self, request: PeerRequest) -> FakeResponse {
-    call = "{request.route[0]} /{request.route[1..].join("/")}"
-    @heard.push(call)
-    @answers.get(call) else FakeResponse {}
-  }
-}
+import ./scripted { Scripted }
 
 with scenarios, Peers = Scripted {}
-
-fn recorded(call: Str, reply: Str = `{}`) -> Exchange {
-  (method, path) = call.cut(' ')
-  Exchange {
-    started_at: Moment.epoch(),
-    ended_at: Moment.epoch(),
-    request: Request { method, path: path else panic("a call has a path") },
-    reply: Reply { status: 200, body: :text(reply) },
-  }
-}
-
-fn upload_session(session: [Exchange]) {
-  upload(session.map(it => recording_file.line_for("s1", it)).join(""))
-}
 
 const shop_calls: List<Text> = [
   "GET /stock/9", "POST /orders", "PUT /orders/7", "GET /orders/7", "DELETE /orders/7",
@@ -49,7 +25,7 @@ fn upload_shop() {
     recorded(call)
   }))
 
-  Peers.answers["GET /orders/7"] = FakeResponse { body: total }
+  Peers.by_call["GET /orders/7"] = FakeResponse { body: total }
 }
 
 fn expect_shop_matches(replay: Str) {
@@ -71,7 +47,7 @@ test "writes are skipped, and keep their keys and positions" {
     upload_shop()
     since = checkpoint()
     expect_shop_matches(start_replay(reads_only))
-    expect Peers.heard == ["GET /stock/9", "GET /orders/7"]
+    expect Peers.calls() == ["GET /stock/9", "GET /orders/7"]
     expect not since.was_logged("divergence")
   })
 }
@@ -79,7 +55,7 @@ test "writes are skipped, and keep their keys and positions" {
 test "a read can diverge, with skipped writes leading up to it" {
   with_server(() => {
     upload_shop()
-    Peers.answers["GET /orders/7"] = FakeResponse { body: `{"total":1250}` }
+    Peers.by_call["GET /orders/7"] = FakeResponse { body: `{"total":1250}` }
     since = checkpoint()
     replay = start_replay(reads_only)
     report = report_when_done(replay)
@@ -110,7 +86,7 @@ test "HEAD and OPTIONS are reads, and any other method but GET is a write" {
     ]
     upload_session(calls.map(call => recorded(call)))
     expect report_when_done(start_replay(reads_only)).int_at("skipped_count") == 3
-    expect Peers.heard == ["HEAD /files/1", "OPTIONS /files/1"]
+    expect Peers.calls() == ["HEAD /files/1", "OPTIONS /files/1"]
   })
 }
 
@@ -124,12 +100,12 @@ test "a session of just reads has none skipped" {
 test "replays that run together each send and count their own writes" {
   with_server(() => {
     upload_shop()
-    Peers.answers["GET /stock/9"] = FakeResponse { delay_ms: 5_000 }
+    Peers.by_call["GET /stock/9"] = FakeResponse { delay_ms: 5_000 }
     (first, whole, last) = (start_replay(reads_only), start_replay(), start_replay(reads_only))
     expect operator().get(first).int_at("skipped_count") == 0
     for replay in [first, whole, last] { _ = report_when_done(replay) }
     for call in shop_calls {
-      expect Peers.heard.count(it => it == call) == if call.starts_with("GET") { 3 } else { 1 }
+      expect Peers.calls().count(it => it == call) == if call.starts_with("GET") { 3 } else { 1 }
     }
 
     listed = operator().get("/replays")
@@ -170,7 +146,7 @@ test "if reads_only is false or left out, writes are sent and the report doesn't
   with_server(() => {
     upload_shop()
     report = report_when_done(start_replay(each(PlanBody { reads_only: false }, PlanBody {})))
-    expect Peers.heard == shop_calls
+    expect Peers.calls() == shop_calls
     expect report.text_at("status") == "matched"
     expect report.json_at("plan") == json.encode(with_upstream(PlanBody {}))
     expect not report.contains("skipped_count")
@@ -180,16 +156,16 @@ test "if reads_only is false or left out, writes are sent and the report doesn't
 test "after a restart, only the read that was under way is sent again" {
   with_server(() => {
     upload_shop()
-    Peers.answers["GET /orders/7"] = FakeResponse { body: total, delay_ms: 10_000 }
+    Peers.by_call["GET /orders/7"] = FakeResponse { body: total, delay_ms: 10_000 }
     replay = start_replay(reads_only)
     wait(5s)
-    expect Peers.heard == ["GET /stock/9", "GET /orders/7"]
+    expect Peers.calls() == ["GET /stock/9", "GET /orders/7"]
 
     if each(true, false) { kill() } else { power_loss() }
     scenarios.start([])
     expect operator().get(replay).int_at("skipped_count") == 2
     expect_shop_matches(replay)
-    expect Peers.heard[2..] == ["GET /orders/7"]
+    expect Peers.calls()[2..] == ["GET /orders/7"]
   })
 }
 
@@ -199,7 +175,7 @@ test "a read is reached after a long run of writes" {
     upload_session(List.filled(1_000, recorded("POST /events")) + [recorded("GET /stock/9")])
     report = report_when_done(start_replay(reads_only))
     expect report.text_at("status") == "matched" and report.int_at("checked_count") == 1_001
-    expect report.int_at("skipped_count") == 1_000 and Peers.heard == ["GET /stock/9"]
+    expect report.int_at("skipped_count") == 1_000 and Peers.calls() == ["GET /stock/9"]
   })
 }
 
@@ -215,10 +191,10 @@ test "a read's id is followed, and a skipped write that has it isn't shown as se
       recorded("PUT /orders/A"),
       recorded("GET /orders/A"),
     ])
-    Peers.answers["GET /cart"] = FakeResponse { body: `{"id":"X"}` }
+    Peers.by_call["GET /cart"] = FakeResponse { body: `{"id":"X"}` }
     replay = start_replay(with_ids)
     expect report_when_done(replay).text_at("status") == "matched"
-    expect Peers.heard == ["GET /cart", "GET /orders/X"]
+    expect Peers.calls() == ["GET /cart", "GET /orders/X"]
     expect not operator().get("{replay}/verdicts/1").contains("sent_request")
     expect operator().get("{replay}/verdicts/2").text_at("sent_request.path") == "/orders/X"
   })
@@ -234,7 +210,7 @@ test "a read is withheld if a skipped write makes its id, and a write that has i
     ])
     replay = start_replay(with_ids)
     report = report_when_done(replay)
-    expect Peers.heard == ["GET /stock/9"] and report.int_at("divergence_count") == 1
+    expect Peers.calls() == ["GET /stock/9"] and report.int_at("divergence_count") == 1
     expect report.int_at("first_divergence.index") == 2
       and report.int_at("first_divergence.id_from") == 0
     expect operator().get("{replay}/ids").json_at("items") == "[]"
@@ -254,7 +230,7 @@ test "a reads_only in the query is refused, and starts nothing" {
     expect operator().get("/replays").int_at("items.size") == 0 and Peers.heard.is_empty()
 
     _ = report_when_done(start_replay(reads_only))
-    expect Peers.heard == ["GET /orders/7"]
+    expect Peers.calls() == ["GET /orders/7"]
   })
 }
 

@@ -1,5 +1,6 @@
 // Builds recordings and the bodies of requests for the tests.
 import json { Json }
+import ./exchange { Exchange, Reply, Request }
 
 // A line of a recording, for a request that ran from `start` to `end`, in milliseconds, and
 // got 200.
@@ -21,6 +22,23 @@ pub fn line(
       .object("reply", answer)
       .finish()
     + "\n"
+}
+
+// `call` is a method and a path.
+pub fn recorded(
+  call: Str,
+  reply: Str = `{}`,
+  body: Str = "",
+  from: Int = 0,
+  to: Int = 0,
+) -> Exchange {
+  (method, path) = call.cut(' ')
+  Exchange {
+    started_at: Moment.from_ms(from),
+    ended_at: Moment.from_ms(to),
+    request: Request { method, path: path else panic("a call has a path"), body: :text(body) },
+    reply: Reply { status: 200, body: :text(reply) },
+  }
 }
 
 // A plan as an operator writes it. Unlike the server's own type, it can hold a bad path. A field

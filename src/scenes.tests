@@ -1,7 +1,9 @@
 // What the tests that run the real server share.
 import json
 import server/scenarios { Reply, TestClient, as_user, becomes_true, peer_address }
+import ./exchange { Exchange }
 import ./main
+import ./recording_file
 import ./samples { PlanBody }
 
 pub const token = "a-token-for-the-tests"
@@ -17,6 +19,10 @@ pub fn operator() -> TestClient {
 
 pub fn upload(file: Str) {
   expect operator().put("/recordings/monday", file, :text).status() == 201
+}
+
+pub fn upload_session(session: [Exchange]) {
+  upload(session.map(it => recording_file.line_for("s1", it)).join(""))
 }
 
 // Gives a plan the fake upstream, unless it names another.
