@@ -1,5 +1,4 @@
 // These find each route by themselves, including any that's added later.
-import json
 import server/access_test { Customer }
 import server/request_search
 import server/scenarios {
@@ -7,8 +6,8 @@ import server/scenarios {
   served_routes,
 }
 import server/two_worlds
-import ./samples { line }
-import ./scenes { operator, report_when_done, start_replay, token, upload, with_server }
+import ./samples { line, recorder_body }
+import ./scenes { operator, report_when_done, start_replay, token, turn_on, upload, with_server }
 
 with scenarios
 
@@ -29,10 +28,7 @@ test "every route but the health check needs an operator's token" {
 test "a stranger can't tell that there's a recording, or a recorder" {
   (path, body): (Text, Text) = each(
     ("/recordings/monday", line("/orders/a", 0, 1)),
-    (
-      "/recorders/shop",
-      json.object().put("upstream", peer_address("live")).put("is_on", true).finish(),
-    ),
+    ("/recorders/shop", recorder_body(peer_address("live"))),
   )
 
   two_worlds.run(with_server, worlds => {
@@ -48,8 +44,7 @@ test "each token goes only where it should, and a recorded body is never logged"
   with_server(() => {
     since = checkpoint()
     scenarios.start(["UPSTREAM_TOKEN=the-upstream-secret"])
-    recorder = json.object().put("upstream", peer_address("live")).put("is_on", true).finish()
-    expect operator().put("/recorders/shop", recorder).status() == 200
+    turn_on("shop")
     service =
       operator().with_header("x-replay-session", "s1").with_header("cookie", "id=a-user-cookie")
     expect service.post("/via/shop/orders/a", `["a-card-number"]`).status() == 200
@@ -86,11 +81,7 @@ test "each token goes only where it should, and a recorded body is never logged"
 // Uses each part of the server once, so that the search has working requests to vary.
 fn set_up(name: Str) -> Customer {
   ann = operator()
-  upstream = peer_address("live")
-  _ = ann.put(
-    "/recorders/{name}",
-    json.object().put("upstream", upstream).put("is_on", true).finish(),
-  )
+  turn_on(name)
   _ = ann.post("/via/{name}/orders/a", "[]")
   _ = ann.put("/recordings/monday", line("/orders/a", 0, 2) + line("/orders/b", 1, 2, "[]"), :text)
   _ = ann.get("{start_replay()}/verdicts/0")

@@ -1,21 +1,13 @@
 // Deletes a recorder that has more lines than one change may remove, through crashes and faults.
-import json
-import server/scenarios {
-  Reply, becomes_true, kill, peer_address, power_loss, set_disk_fault, stored_rows, wait,
-}
+import server/scenarios { Reply, becomes_true, kill, power_loss, set_disk_fault, stored_rows, wait }
 import tasks
-import ./scenes { operator, with_server }
+import ./scenes { operator, set_recorder, turn_on, with_server }
 import ./state { max_lines_removed }
 
 with scenarios
 
-fn turn_on(name: Str) -> Reply {
-  settings = json.object().put("upstream", peer_address("live")).put("is_on", true).finish()
-  operator().put("/recorders/{name}", settings)
-}
-
 fn record(name: Str, count: Int, path: Str) {
-  expect turn_on(name).status() == 200
+  turn_on(name)
   for index in 0..count {
     service = operator().with_header("x-replay-session", "s{index % 3}")
     expect service.post("/via/{name}{path}", "[]").status() == 200
@@ -32,8 +24,8 @@ fn expect_whole_or_gone(count: Int, deletion: Reply) {
   expect becomes_true(2m, () => stored_rows("recorded_lines").size == kept + 2 + 3)
   lines = operator().get("/recorders/shop/recording").body
   expect lines.count("/old") == kept and lines.count("/new") == 2
-  expect turn_on("shop").int_at("exchange_count") == kept + 2
-  expect turn_on("shop-2").int_at("exchange_count") == 3
+  expect set_recorder("shop").int_at("exchange_count") == kept + 2
+  expect set_recorder("shop-2").int_at("exchange_count") == 3
 }
 
 test "a recorder of any size is deleted, and then the store has none of its lines" {

@@ -1,17 +1,11 @@
 // Downloads a recorder's lines to a client that stops reading part of the way through.
-import json
-import server/scenarios { Reply, peer_address, wait }
-import ./scenes { operator, token, with_server }
+import server/scenarios { Reply, wait }
+import ./scenes { operator, token, turn_off, turn_on, with_server }
 
 with scenarios
 
 // It's more than the server reads from the store at once.
 const line_count = 1_001
-
-fn set_recorder(name: Str, is_on: Bool = true) {
-  settings = json.object().put("upstream", peer_address("live")).put("is_on", is_on).finish()
-  expect operator().put("/recorders/{name}", settings).status() == 200
-}
 
 fn record(count: Int, path: Str) {
   service = operator().with_header("x-replay-session", "s")
@@ -32,11 +26,11 @@ fn download_around(query: Str, meanwhile: fn()) -> Reply {
 test "a download breaks off if its recorder is deleted, and never has a new one's lines" {
   set_time_limit(120s)
   with_server(() => {
-    set_recorder("shop")
+    turn_on("shop")
     record(line_count, "/old")
     download = download_around(each("", "?session=s"), () => {
       expect operator().delete("/recorders/shop").status() == 204
-      set_recorder("shop")
+      turn_on("shop")
       record(3, "/new")
     })
 
@@ -51,14 +45,14 @@ type Changes = List<Change> where it.size <= 3
 
 fn apply(change: Change) {
   match change {
-    :turn_off => set_recorder("shop", is_on: false)
+    :turn_off => turn_off("shop")
     :make_and_record => {
-      set_recorder("shop")
+      turn_on("shop")
       record(1, "/new")
     }
     :delete => _ = operator().delete("/recorders/shop")
     :delete_another => {
-      set_recorder("sho")
+      turn_on("sho")
       expect operator().delete("/recorders/sho").status() == 204
     }
   }
@@ -70,7 +64,7 @@ test "a download that ends cleanly is whole, whatever happens to its recorder me
 ) {
   set_time_limit(120s)
   with_server(() => {
-    set_recorder("shop")
+    turn_on("shop")
     record(line_count, "/old")
     whole = operator().get("/recorders/shop/recording").body
     expect whole.lines().size == line_count

@@ -5,7 +5,7 @@ import system { FakeDisk, FakeEnv }
 import tasks
 import test_peers { PeerEvent, Step, with_peers }
 import server/fakes
-import ./samples { PlanBody, line }
+import ./samples { PlanBody, line, recorder_body }
 
 const token = "a-token-for-the-tests"
 
@@ -122,7 +122,7 @@ fn replay(calls: [Text]) -> Text {
 
 // Passes the calls through a recorder, one after another, and returns its entry in the list.
 fn record(calls: [Text]) -> Text {
-  _ = call("PUT", "/recorders/shop", "\{\"upstream\":\"{live}\",\"is_on\":true}")
+  _ = call("PUT", "/recorders/shop", recorder_body(live))
   for it in calls {
     (method, path) = it.cut(' ')
     _ = call(method, "/via/shop{path else panic("a call has a path")}")

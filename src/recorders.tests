@@ -1,10 +1,12 @@
 import json
 import tasks
 import server/scenarios {
-  FakeResponse, PeerRequest, Peers, Reply, TestClient, anonymous, checkpoint, peer_address,
-  set_disk_fault, set_peer,
+  FakeResponse, PeerRequest, Peers, Reply, TestClient, anonymous, checkpoint, set_disk_fault,
+  set_peer,
 }
-import ./scenes { operator, report_when_done, start_replay, upload, with_server }
+import ./scenes {
+  operator, report_when_done, set_recorder, start_replay, turn_off, turn_on, upload, with_server,
+}
 
 // Echoes each request's body, and answers a path that ends in "slow" after a second.
 shared type Shop { version: Int = 1, more_headers: List<(Text, Text)> = [] }
@@ -23,13 +25,6 @@ Shop is Peers {
 
 with scenarios, Peers = Shop {}
 
-fn set_recorder(is_on: Bool, peer: Str = "live") -> Reply {
-  operator().put(
-    "/recorders/shop",
-    json.object().put("upstream", peer_address(peer)).put("is_on", is_on).finish(),
-  )
-}
-
 fn service(session: Str = "s1") -> TestClient {
   operator().with_header("x-replay-session", session)
 }
@@ -38,7 +33,7 @@ fn recorded(query: Str = "") -> Text { operator().get("/recorders/shop/recording
 
 test "what's recorded can be uploaded, and matches until the upstream changes" {
   with_server(() => {
-    expect set_recorder(true).status() == 200
+    turn_on("shop")
     reply = service().post("/via/shop/orders/7", `{"n":1}`)
     expect reply.status() == 201 and reply.header("location") == "/orders/7"
     expect reply.text_at("got") == `{"n":1}`
@@ -55,7 +50,7 @@ test "what's recorded can be uploaded, and matches until the upstream changes" {
 
 test "requests that overlap are recorded in the order that they started, each in its session" {
   with_server(() => {
-    expect set_recorder(true).status() == 200
+    turn_on("shop")
     paths: [Str] = ["/a/slow", "/b", "/c"]
     _ = simulate(only: [], () => tasks.map_index(3, i => {
       scenarios.wait(300ms * i)
@@ -71,7 +66,7 @@ test "requests that overlap are recorded in the order that they started, each in
 
 test "a request is passed on as it came, without the operator's token" {
   with_server(() => {
-    expect set_recorder(true).status() == 200
+    turn_on("shop")
     since = checkpoint()
     path = each("/", "/a%2Fb//c?x=%20&x=+", "/via/shop/")
     for _ in 0..2 {
@@ -91,21 +86,21 @@ test "a request is passed on as it came, without the operator's token" {
 
 test "a recorder that's off passes requests on, and keeps what it has until it's deleted" {
   with_server(() => {
-    expect set_recorder(true).status() == 200
+    turn_on("shop")
     expect operator().get("/via/shop/a").status() == 201
-    expect set_recorder(false).int_at("exchange_count") == 1
+    expect set_recorder("shop", is_on: false).int_at("exchange_count") == 1
     expect operator().get("/via/shop/b").status() == 201
     expect recorded().lines().size == 1 and recorded().contains(`"session":"unnamed"`)
 
     expect operator().delete("/recorders/shop").status() == 204
     expect operator().get("/via/shop/c").status() == 404
-    expect set_recorder(true).int_at("exchange_count") == 0
+    expect set_recorder("shop").int_at("exchange_count") == 0
   })
 }
 
 test "an exchange that can't be recorded isn't answered as if it had been" {
   with_server(() => {
-    expect set_recorder(true).status() == 200
+    turn_on("shop")
     set_peer("live", each(:down, :drop))
     expect service().post("/via/shop/a", "[]").status() == 502
 
@@ -119,8 +114,8 @@ test "an exchange that can't be recorded isn't answered as if it had been" {
 test "only an operator can record, and only a listed upstream" {
   with_server(() => {
     since = checkpoint()
-    expect set_recorder(true, peer: "other").status() == 400
-    expect set_recorder(true).status() == 200
+    expect set_recorder("shop", peer: "other").status() == 400
+    turn_on("shop")
     expect anonymous().get("/via/shop/a").status() == 401
     expect operator().get("/via/shop/a/%2e%2e/%2e%2e/b").status() == 400
     expect since.outgoing_calls("").is_empty()
@@ -136,7 +131,7 @@ test "a service gets each cookie that the upstream sets" {
   with_server(() => {
     cookies: List<Text> = ["id=1; Path=/; SameSite=Lax", "cart=2; Path=/cart; SameSite=Strict"]
     Peers.more_headers = cookies.map(cookie => ("set-cookie", cookie))
-    expect set_recorder(true).status() == 200
+    turn_on("shop")
     expect lines_named(service().post("/via/shop/login", "[]"), "set-cookie") == cookies
   })
 }
@@ -161,7 +156,7 @@ test "a service reads the upstream's headers as they were sent, and they match i
       (name.spelling(), "n={n}; Expires=Wed, 21 Oct 2037 07:28:00 GMT; SameSite=Lax")
     })
 
-    expect set_recorder(true).status() == 200
+    turn_on("shop")
     reply = service().get("/via/shop/a")
     for name in HeaderName.all {
       sent = Peers.more_headers.filter(it => it.0 == name.spelling()).map(it => it.1)
@@ -175,9 +170,9 @@ test "a service reads the upstream's headers as they were sent, and they match i
 
 test "the size that a HEAD asks for is passed on, and compared in a replay" {
   with_server(() => {
-    expect set_recorder(false).status() == 200
+    turn_off("shop")
     size = service().get("/via/shop/report").body.size
-    expect set_recorder(true).status() == 200
+    turn_on("shop")
     expect lines_named(service().call("HEAD", "/via/shop/report", ""), "content-length")
       == ["{size}"]
 
@@ -204,10 +199,10 @@ fn during_a_request(changes: concurrent fn()) {
 
 test "a recorder that's deleted and made again starts empty, even if a request was under way" {
   with_server(() => {
-    expect set_recorder(true).status() == 200
+    turn_on("shop")
     during_a_request(() => {
       expect operator().delete("/recorders/shop").status() == 204
-      expect set_recorder(false).status() == 200
+      turn_off("shop")
     })
 
     expect recorded().is_empty()
@@ -223,17 +218,17 @@ test "an exchange is kept just if its recorder was on as it began, and hasn't be
 ) {
   set_time_limit(120s)
   with_server(() => {
-    expect set_recorder(was_on).status() == 200
+    expect set_recorder("shop", is_on: was_on).status() == 200
     during_a_request(
       () => for change in changes {
         _ = if change is :delete {
           operator().delete("/recorders/shop")
         } else {
-          set_recorder(change is :turn_on)
+          set_recorder("shop", is_on: change is :turn_on)
         }
       }
     )
 
-    expect set_recorder(true).int_at("exchange_count") == Int(was_on and not changes.has(:delete))
+    expect set_recorder("shop").int_at("exchange_count") == Int(was_on and not changes.has(:delete))
   })
 }

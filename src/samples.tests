@@ -58,3 +58,7 @@ pub PlanBody is Json
 pub data Ids { in_replies: List<Text>? = none, in_requests: List<Text>? = none }
 
 pub const reads_only = PlanBody { reads_only: true }
+
+pub fn recorder_body(upstream: Str, is_on: Bool = true) -> Text {
+  json.object().put("upstream", upstream).put("is_on", is_on).finish()
+}

@@ -4,7 +4,7 @@ import server/scenarios { Reply, TestClient, as_user, becomes_true, peer_address
 import ./exchange { Exchange }
 import ./main
 import ./recording_file
-import ./samples { PlanBody }
+import ./samples { PlanBody, recorder_body }
 
 pub const token = "a-token-for-the-tests"
 
@@ -16,6 +16,14 @@ pub fn with_server(scene: fn()) {
 pub fn operator() -> TestClient {
   as_user("ann").with_header("authorization", "Bearer {token}")
 }
+
+pub fn set_recorder(name: Str, is_on: Bool = true, peer: Str = "live") -> Reply {
+  operator().put("/recorders/{name}", recorder_body(peer_address(peer), is_on))
+}
+
+pub fn turn_on(name: Str) { expect set_recorder(name).status() == 200 }
+
+pub fn turn_off(name: Str) { expect set_recorder(name, is_on: false).status() == 200 }
 
 pub fn upload(file: Str) {
   expect operator().put("/recordings/monday", file, :text).status() == 201
