@@ -1,6 +1,6 @@
 // Deletes a recorder that has more lines than one change may remove, through crashes and faults.
-import server/scenarios { Reply, becomes_true, kill, power_loss, set_disk_fault, stored_rows, wait }
 import tasks
+import server/scenarios { Reply, becomes_true, kill, power_loss, set_disk_fault, stored_rows, wait }
 import ./scenes { operator, set_recorder, turn_on, with_server }
 import ./state { max_lines_removed }
 

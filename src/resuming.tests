@@ -1,8 +1,9 @@
 // Replays sessions with several keys through crashes, and holds every report against a plain model.
 import json
 import server/scenarios {
-  Checkpoint, FakeResponse, PeerRequest, Peers, checkpoint, kill, power_loss, send_sigterm, wait,
+  Checkpoint, FakeResponse, PeerRequest, Peers, checkpoint, kill, power_loss, wait,
 }
+import ./restart_steps { Step, look_after_each }
 import ./samples { PlanBody, line, reads_only }
 import ./scenes { operator, report_when_done, start_replay, upload, with_server }
 
@@ -143,24 +144,12 @@ fn Watch.finish(edit self) {
   }
 }
 
-type Step = pass(Seconds) | kill | lose_power | shut_down
 type Steps = List<Step> where it.size <= 6
 type Session = List<Planned> where 1 <= it.size <= 7
 
 fn replay_through(steps: [Step], session: [Planned], is_reads_only: Bool) {
   var watch = begin(session, is_reads_only)
-  for step in steps {
-    match step {
-      :pass(seconds) => wait(1s * seconds + 300ms)
-      :kill => kill()
-      :lose_power => power_loss()
-      :shut_down => send_sigterm()
-    }
-
-    if step is not :pass(_) { scenarios.start([]) }
-    watch.look()
-  }
-
+  look_after_each(steps, () => watch.look())
   watch.finish()
   for index, planned in session {
     expect watch.diverged().has(index) == (planned.diverges and not watch.skips(index))

@@ -1,6 +1,7 @@
 // Replays any session against a shop that makes up its own ids, through restarts and faults. The
 // shop's ids are also ones that were recorded, so an id that isn't followed hits the wrong order.
-import server/scenarios { FakeResponse, PeerRequest, Peers, kill, power_loss, send_sigterm, wait }
+import server/scenarios { FakeResponse, PeerRequest, Peers, power_loss, wait }
+import ./restart_steps { Step, look_after_each }
 import ./samples { Ids, PlanBody, line }
 import ./scenes { operator, report_when_done, start_replay, upload, with_server }
 
@@ -87,7 +88,6 @@ fn finish(replay: Str, session: [Planned], edit pairs: Map<Int, Int>) -> List<In
     .filter(at => verdicts.text_at("items.{at}.verdict") == "diverged")
 }
 
-type Step = pass(Seconds) | kill | lose_power | shut_down
 type Steps = List<Step> where it.size <= 4
 type Session = List<Planned> where 1 <= it.size <= 7
 
@@ -101,17 +101,7 @@ test "each order is read by its own live id, whenever the server restarts" (
     Peers.repeats_ids = repeats_ids
     replay = begin(session)
     var pairs = Map<Int, Int>()
-    for step in steps {
-      match step {
-        :pass(seconds) => wait(1s * seconds + 300ms)
-        :kill => kill()
-        :lose_power => power_loss()
-        :shut_down => send_sigterm()
-      }
-
-      if step is not :pass(_) { scenarios.start([]) }
-      look(replay, edit pairs)
-    }
+    look_after_each(steps, () => look(replay, edit pairs))
 
     diverged = finish(replay, session, edit pairs)
     for index in 0..session.size {
