@@ -5,9 +5,11 @@ import http.server
 import json
 import os
 import threading
-import time
 
-from harness import PORT, UPSTREAM, UPSTREAM_TOKEN, call, line, report_when_done, start, start_replay, wait_for
+from harness import (
+    PORT, UPSTREAM, UPSTREAM_TOKEN, call, line, report_when_done, restart, run, shut_down, start_replay, turn_on,
+    wait_for,
+)
 
 MAX_BYTES = 16 << 20
 
@@ -55,8 +57,6 @@ def verdict_indexes(replay):
 
 
 def long_replay_survives_a_kill():
-    global server
-
     def path_of(index):
         return f"/{index % 5}/{index}"
 
@@ -74,9 +74,7 @@ def long_replay_survives_a_kill():
     replay = start_replay("long")
     wait_for(replay, lambda report: report["checked_count"] > count // 3)
     checked = verdict_indexes(replay)
-    server.kill()
-    server.wait()
-    server = start()
+    restart()
 
     report = report_when_done(replay)
     assert report["checked_count"] == count and report["divergence_count"] == 2, report
@@ -89,7 +87,6 @@ def long_replay_survives_a_kill():
 
 
 def long_run_of_writes_is_skipped_through_a_kill():
-    global server
     write, read = line("s", "/events", 0, posted="{}"), line("s", "/stock", 1)
     most = (MAX_BYTES - len(read)) // len(write)
     call("PUT", "/recordings/writes", write * most, 201)
@@ -101,9 +98,7 @@ def long_run_of_writes_is_skipped_through_a_kill():
     call("PUT", "/recordings/writes", write * count + read, 201)
     replay = start_replay("writes", reads_only=True)
     wait_for(replay, lambda report: report["skipped_count"] > count // 3)
-    server.kill()
-    server.wait()
-    server = start()
+    restart()
 
     report = report_when_done(replay)
     assert (report["status"], report["checked_count"], report["skipped_count"]) == ("matched", count + 1, count), report
@@ -173,11 +168,8 @@ def ids_of_largest_reply_are_followed():
 
 
 def write_that_makes_most_ids_is_sent_once():
-    global server
     count = 2_230_000
-    server.kill()
-    server.wait()
-    server = start(memory=f"{1_024 + count // 1_024}M")  # README.md asks for 1 KiB more for each id
+    restart(memory=f"{1_024 + count // 1_024}M")  # README.md asks for 1 KiB more for each id
 
     def numbers(first):
         return json.dumps(list(range(first, first + count)), separators=(",", ":"))
@@ -195,7 +187,7 @@ def write_that_makes_most_ids_is_sent_once():
 
 def largest_reply_is_recorded():
     bodies["/recorded"] = "x" * MAX_BYTES
-    call("PUT", "/recorders/shop", json.dumps({"upstream": UPSTREAM, "is_on": True}))
+    turn_on("shop")
     assert call("GET", "/via/shop/recorded") == bodies["/recorded"]
     assert json.loads(call("GET", "/recorders/shop/recording"))["reply"]["body"]["text"] == bodies["/recorded"]
 
@@ -205,24 +197,20 @@ def file_of_zeros_is_recorded():
     assert call("GET", "/via/shop/zeros") == bodies["/zeros"]
 
 
+def server_stops_cleanly():
+    assert shut_down() == 0
+
+
 threading.Thread(target=UpstreamServer(("127.0.0.1", PORT + 1), Upstream).serve_forever, daemon=True).start()
-server = start()
-try:
-    for check in (
-        long_replay_survives_a_kill,
-        long_run_of_writes_is_skipped_through_a_kill,
-        largest_reply_is_compared,
-        write_with_densest_reply_is_sent_once,
-        write_before_densest_request_is_sent_once,
-        ids_of_largest_reply_are_followed,
-        largest_reply_is_recorded,
-        file_of_zeros_is_recorded,
-        write_that_makes_most_ids_is_sent_once,
-    ):
-        began = time.monotonic()
-        check()
-        print(f"{check.__name__}: {time.monotonic() - began:.1f} s", flush=True)
-    server.terminate()
-    assert server.wait(30) == 0, "the server didn't stop cleanly"
-finally:
-    server.kill()
+run(
+    long_replay_survives_a_kill,
+    long_run_of_writes_is_skipped_through_a_kill,
+    largest_reply_is_compared,
+    write_with_densest_reply_is_sent_once,
+    write_before_densest_request_is_sent_once,
+    ids_of_largest_reply_are_followed,
+    largest_reply_is_recorded,
+    file_of_zeros_is_recorded,
+    write_that_makes_most_ids_is_sent_once,
+    server_stops_cleanly,
+)

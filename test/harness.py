@@ -1,7 +1,8 @@
-"""What the scripts share: starting the built server, and calling it as an operator."""
+"""What the scripts share: running their checks on the built server, and calling it as an operator."""
 import http.client
 import json
 import os
+import shutil
 import subprocess
 import time
 
@@ -11,14 +12,44 @@ DOWN = f"http://127.0.0.1:{PORT + 2}"  # an upstream that never listens
 TOKEN = "an-operator-token-for-the-test"
 UPSTREAM_TOKEN = "the-upstream-token-for-the-test"
 
+server = None
+
 
 def start(memory="1G", open_files=None, upstream_token=UPSTREAM_TOKEN):
+    global server
     settings = {"OPERATOR_TOKENS": f"ann:{TOKEN}", "UPSTREAMS": f"{UPSTREAM},{DOWN}", "UPSTREAM_TOKEN": upstream_token}
     settings["STET_MEMORY"] = memory  # what README.md asks for
     limit = ["sh", "-c", f'ulimit -n {open_files} && exec "$0"'] if open_files else []
     server = subprocess.Popen(limit + [os.environ["PROGRAM"]], env=os.environ | settings, stdout=subprocess.PIPE)
     assert server.stdout.readline(), "the server didn't start"
-    return server
+
+
+def restart(is_empty=False, **settings):
+    """Kills the server, and starts it with these arguments of `start`."""
+    server.kill()
+    server.wait()
+    if is_empty:
+        shutil.rmtree("data")
+    start(**settings)
+
+
+def shut_down():
+    """Sends SIGTERM, and returns the exit code."""
+    server.terminate()
+    return server.wait(30)
+
+
+def run(*checks):
+    """Starts the server, and runs the checks on it in turn."""
+    try:
+        start()
+        for check in checks:
+            began = time.monotonic()
+            check()
+            print(f"{check.__name__}: {time.monotonic() - began:.1f} s", flush=True)
+    finally:
+        if server:
+            server.kill()
 
 
 def send(method, path, body=None):
@@ -33,6 +64,10 @@ def call(method, path, body=None, status=200):
     got, text = send(method, path, body)
     assert got == status, (method, path, got, text[:500])
     return text
+
+
+def turn_on(recorder):
+    return json.loads(call("PUT", f"/recorders/{recorder}", json.dumps({"upstream": UPSTREAM, "is_on": True})))
 
 
 def line(session, path, second, reply="", posted=""):

@@ -4,12 +4,10 @@ import asyncio
 import http.client
 import itertools
 import json
-import shutil
 import socket
 import threading
-import time
 
-from harness import PORT, TOKEN, UPSTREAM, call, line, start, start_replay
+from harness import PORT, TOKEN, call, line, restart, run, start_replay, turn_on
 
 reply = b""
 
@@ -54,21 +52,8 @@ def begin_call(path):
     return connection
 
 
-def turn_on(name):
-    return json.loads(call("PUT", f"/recorders/{name}", json.dumps({"upstream": UPSTREAM, "is_on": True})))
-
-
 def counts():
     return {it["name"]: it["exchange_count"] for it in json.loads(call("GET", "/recorders"))["items"]}
-
-
-def restart(memory="1G", is_empty=False):
-    global server
-    server.kill()
-    server.wait()
-    if is_empty:
-        shutil.rmtree("data")
-    server = start(memory)
 
 
 def download_breaks_off_at_a_delete():
@@ -116,7 +101,7 @@ def recorder_with_long_session_names_is_deleted():
 def recorder_that_filled_memory_is_deleted():
     global reply
     reply = b"x" * 2_000
-    restart("256M", is_empty=True)
+    restart(is_empty=True, memory="256M")
     turn_on("shop")
     assert record("shop", range(60_000)) is None
 
@@ -137,15 +122,8 @@ def recorder_that_filled_memory_is_deleted():
 loop = asyncio.new_event_loop()
 loop.run_until_complete(loop.create_server(Upstream, "127.0.0.1", PORT + 1))
 threading.Thread(target=loop.run_forever, daemon=True).start()
-server = start()
-try:
-    for check in (
-        download_breaks_off_at_a_delete,
-        recorder_with_long_session_names_is_deleted,
-        recorder_that_filled_memory_is_deleted,
-    ):
-        began = time.monotonic()
-        check()
-        print(f"{check.__name__}: {time.monotonic() - began:.1f} s", flush=True)
-finally:
-    server.kill()
+run(
+    download_breaks_off_at_a_delete,
+    recorder_with_long_session_names_is_deleted,
+    recorder_that_filled_memory_is_deleted,
+)

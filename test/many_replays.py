@@ -5,11 +5,10 @@ import contextlib
 import http.server
 import json
 import resource
-import shutil
 import threading
 import time
 
-from harness import DOWN, PORT, UPSTREAM, UPSTREAM_TOKEN, call, line, report_when_done, send, start
+from harness import DOWN, PORT, UPSTREAM, UPSTREAM_TOKEN, call, line, report_when_done, restart, run, send
 
 # The upstream may read a killed server's requests long after the next server has started. So each
 # has a token of its own, and `heard` has only the paths that the latest one sent.
@@ -59,26 +58,21 @@ class UpstreamServer(http.server.ThreadingHTTPServer):
     request_queue_size = 2_048
 
 
-def start_with_new_token(open_files=None):
-    global server, heard
+def restart_with_new_token(open_files=None, is_empty=False):
+    global heard
     token = f"{UPSTREAM_TOKEN}-{len(heard_by_token)}"
     heard = heard_by_token[token] = []
     written_by_token[token] = threading.Event()
-    server = start(open_files=open_files, upstream_token=token)
+    restart(is_empty, open_files=open_files, upstream_token=token)
 
 
-def restart(open_files=None, is_empty=True):
-    server.kill()
-    server.wait()
-    if is_empty:
-        shutil.rmtree("data")
-    start_with_new_token(open_files)
-    if is_empty:
-        call("PUT", "/recordings/wide", "".join(line("s", f"/{key}", 0) for key in range(64)), 201)
-        poll = line("s", "/poll", 1, "event") + line("s", "/write", 1, posted="{}")
-        call("PUT", "/recordings/poll", poll, 201)
-        call("PUT", "/recordings/late_poll", line("s", "/slow", 0) + poll, 201)
-        call("PUT", "/recordings/narrow", "".join(line("s", "/quick", second) for second in range(5)), 201)
+def begin_afresh(open_files=None):
+    restart_with_new_token(open_files, is_empty=True)
+    call("PUT", "/recordings/wide", "".join(line("s", f"/{key}", 0) for key in range(64)), 201)
+    poll = line("s", "/poll", 1, "event") + line("s", "/write", 1, posted="{}")
+    call("PUT", "/recordings/poll", poll, 201)
+    call("PUT", "/recordings/late_poll", line("s", "/slow", 0) + poll, 201)
+    call("PUT", "/recordings/narrow", "".join(line("s", "/quick", second) for second in range(5)), 201)
 
 
 def try_replay(recording, upstream=UPSTREAM):
@@ -98,7 +92,7 @@ def wait_to_hear(count):
 
 def long_poll_is_never_held_apart_from_its_write():
     for others, open_files in (6, None), (10, None), (20, None), (2, 1_024), (4, 1_024):
-        restart(open_files)
+        begin_afresh(open_files)
         started = list(filter(None, (try_replay("wide") for _ in range(others))))
         wait_to_hear(64 * len(started))
         if replay := try_replay("poll"):
@@ -109,7 +103,7 @@ def long_poll_is_never_held_apart_from_its_write():
 
 
 def deleted_replays_give_their_room_back():
-    restart(open_files=1_024)
+    begin_afresh(open_files=1_024)
     for _ in range(6):  # Their requests together would take more files than there are.
         heard.clear()
         replays = [try_replay("wide") for _ in range(3)]
@@ -121,16 +115,16 @@ def deleted_replays_give_their_room_back():
 
 
 def resumed_replays_wait_their_turn_if_there_is_less_room():
-    restart()
+    begin_afresh()
     others = [try_replay("wide") for _ in range(15)]
     replay = try_replay("late_poll")
-    restart(open_files=512, is_empty=False)
+    restart_with_new_token(open_files=512)
     wait_to_hear(64)
     time.sleep(1.5)
     assert len(heard) == 64 and not try_replay("narrow")
     assert "retrying_because" not in call("GET", others[-1])
 
-    restart(open_files=1_024, is_empty=False)
+    restart_with_new_token(open_files=1_024)
     wait_to_hear(3 * 64)
     for other in others:
         call("DELETE", other, status=204)
@@ -138,7 +132,7 @@ def resumed_replays_wait_their_turn_if_there_is_less_room():
 
 
 def replies_that_come_all_at_once_are_kept():
-    restart()
+    begin_afresh()
     reply = "[%s0]" % ("0," * 20_000)
     call("PUT", "/recordings/burst", "".join(line("s", f"/{key}/burst", 0, reply, posted="{}") for key in range(64)), 201)
     replays = list(filter(None, (try_replay("burst") for _ in range(16))))
@@ -149,7 +143,7 @@ def replies_that_come_all_at_once_are_kept():
 
 
 def narrow_replays_run_side_by_side():
-    restart()
+    begin_afresh()
     began = time.monotonic()
     with concurrent.futures.ThreadPoolExecutor(60) as pool:
         replays = list(pool.map(try_replay, ["narrow"] * 60))
@@ -165,17 +159,10 @@ def narrow_replays_run_side_by_side():
 most_files = resource.getrlimit(resource.RLIMIT_NOFILE)[1]
 resource.setrlimit(resource.RLIMIT_NOFILE, (most_files, most_files))
 threading.Thread(target=UpstreamServer(("127.0.0.1", PORT + 1), Upstream).serve_forever, daemon=True).start()
-start_with_new_token()
-try:
-    for check in (
-        narrow_replays_run_side_by_side,
-        long_poll_is_never_held_apart_from_its_write,
-        deleted_replays_give_their_room_back,
-        resumed_replays_wait_their_turn_if_there_is_less_room,
-        replies_that_come_all_at_once_are_kept,
-    ):
-        began = time.monotonic()
-        check()
-        print(f"{check.__name__}: {time.monotonic() - began:.1f} s", flush=True)
-finally:
-    server.kill()
+run(
+    narrow_replays_run_side_by_side,
+    long_poll_is_never_held_apart_from_its_write,
+    deleted_replays_give_their_room_back,
+    resumed_replays_wait_their_turn_if_there_is_less_room,
+    replies_that_come_all_at_once_are_kept,
+)
