@@ -1,4 +1,4 @@
-// Replays through restarts, outages and a failing disk.
+// Replays a session with one key through restarts, outages and a failing disk.
 import server/scenarios {
   Checkpoint, checkpoint, kill, power_loss, send_sigterm, set_disk_fault, set_peer, wait,
 }
