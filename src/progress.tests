@@ -1,20 +1,4 @@
-import ./room
-
-type Millisecond = Int where 0 <= it <= 6
-data Recorded { key: u8, start: Millisecond, length: Millisecond, diverges: Bool }
-
-fn Recorded.key_text(self) -> Text { "{@key % 3}" }
-
-fn open_all(edit progress: Progress, session: [Recorded]) {
-  while session.get(progress.opened_count) is some(next)
-      and progress.can_open(Moment.from_ms(next.start)) {
-    progress.open_next(next.key_text(), Moment.from_ms(next.start + next.length))
-  }
-}
-
-fn timed(key: u8, start: Millisecond, length: Millisecond) -> Recorded {
-  Recorded { key, start, length, diverges: false }
-}
+import ./timelines { Recorded, open_all, timed }
 
 test "requests that overlapped are due together, unless they share a key" {
   var progress = Progress()
@@ -41,7 +25,6 @@ test "in any order of replies, each exchange is checked once, after all that it 
     open_all(edit progress, session)
     due = progress.due_indexes()
     if due.is_empty() { break }
-    expect due.size <= width_of(session)
 
     for index in due {
       expect not checked.has(index)
@@ -78,18 +61,4 @@ test "an exchange waits for its ids' makers, and holds back only those with its 
   progress.close(0, true)
   progress.open_next("e", Moment.epoch(), makers: [0])
   expect progress.due_indexes() == [2, 4, 5]
-}
-
-fn width_of(session: [Recorded]) -> Size {
-  room.width_of(session.size, index => {
-    it = session[index]
-    (it.key_text(), Moment.from_ms(it.start), Moment.from_ms(it.start + it.length))
-  })
-}
-
-test "a session's width is the most keys that overlapped, and at most 64" {
-  expect width_of([timed(0, 0, 1), timed(1, 1, 1), timed(2, 2, 0), timed(0, 2, 1)]) == 1
-  expect width_of([timed(0, 0, 6), timed(0, 1, 5), timed(0, 2, 4)]) == 1
-  expect width_of([timed(0, 0, 6), timed(0, 0, 1), timed(1, 2, 1), timed(2, 3, 1)]) == 2
-  expect room.width_of(100, index => ("{index}", Moment.epoch(), Moment.from_ms(1))) == 64
 }

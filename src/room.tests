@@ -1,7 +1,40 @@
-// Runs replays beside one another, until the server has no room for more.
 import server/scenarios { FakeResponse, PeerRequest, Peers, wait }
+import ./progress { Progress }
 import ./samples { PlanBody, line }
 import ./scenes { operator, post_plan, with_server }
+import ./timelines { Recorded, open_all, timed }
+
+// Widths
+
+fn width_of_session(session: [Recorded]) -> Size {
+  width_of(session.size, index => {
+    it = session[index]
+    (it.key_text(), Moment.from_ms(it.start), Moment.from_ms(it.start + it.length))
+  })
+}
+
+test "a session's width is the most keys that overlapped, and at most 64" {
+  expect width_of_session([timed(0, 0, 1), timed(1, 1, 1), timed(2, 2, 0), timed(0, 2, 1)]) == 1
+  expect width_of_session([timed(0, 0, 6), timed(0, 1, 5), timed(0, 2, 4)]) == 1
+  expect width_of_session([timed(0, 0, 6), timed(0, 0, 1), timed(1, 2, 1), timed(2, 3, 1)]) == 2
+  expect width_of(100, index => ("{index}", Moment.epoch(), Moment.from_ms(1))) == 64
+}
+
+test "in any order of replies, no more exchanges are due at once than the session's width" (
+  unsorted: List<Recorded>,
+  choices: List<u8>,
+) {
+  session = unsorted.sorted_by(it => it.start)
+  var progress = Progress()
+  for checked_count in 0..session.size {
+    open_all(edit progress, session)
+    due = progress.due_indexes()
+    expect 1 <= due.size <= width_of_session(session)
+    progress.close(due[Int(choices.get(checked_count) else 0) % due.size], false)
+  }
+}
+
+// Replays beside one another, until the server has no room for more
 
 // Takes 30 s over each request. Each replay has a path of its own there, which is its number.
 shared type Slow { heard_at: Map<Text, List<Moment>> = Map() }
