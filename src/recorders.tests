@@ -1,9 +1,10 @@
 import json
 import tasks
 import server/scenarios {
-  FakeResponse, PeerRequest, Peers, Reply, TestClient, anonymous, checkpoint, set_disk_fault,
-  set_peer,
+  FakeResponse, PeerRequest, Peers, Reply, TestClient, anonymous, checkpoint, peer_address,
+  set_disk_fault, set_peer,
 }
+import ./samples { recorder_body }
 import ./scenes {
   operator, report_when_done, set_recorder, start_replay, turn_off, turn_on, upload, with_server,
 }
@@ -81,6 +82,22 @@ test "a request is passed on as it came, without the operator's token" {
     expect not calls[1].contains("x-replay-session") and not calls[1].contains("Bearer")
     expect recording_file.read_sessions(recorded())["s1"].map(it => it.request.path) == [path, path]
     expect not recorded().contains("Bearer")
+  })
+}
+
+test "a recorder passes on only what's below its name, to below its upstream's path" {
+  with_server(() => {
+    expect operator().put("/recorders/shop", recorder_body("{peer_address("live")}/v2")).status()
+      == 200
+    since = checkpoint()
+    for path in ["/via/shop", "/via/shop?x=1"] { expect service().get(path).status() == 404 }
+    expect since.outgoing_calls("").is_empty()
+
+    for path in ["/via/shop/", "/via/shop/?x=1"] { expect service().get(path).status() == 201 }
+    calls = since.outgoing_calls("")
+    expect calls.size == 2 and calls[0].contains("GET /v2/ ") and calls[1].contains("GET /v2/?x=1 ")
+    expect recording_file.read_sessions(recorded())["s1"].map(it => it.request.path)
+      == ["/", "/?x=1"]
   })
 }
 

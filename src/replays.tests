@@ -4,6 +4,7 @@ import server/scenarios {
 }
 import ./samples { PlanBody, line }
 import ./scenes { operator, post_plan, report_when_done, start_replay, upload, with_server }
+import ./scripted { Scripted }
 
 // Answers GET /orders/KEY with how many times it has been asked about that key, after `?ms`.
 shared type Orders { counts: Map<Text, Int> = Map() }
@@ -185,6 +186,44 @@ test "a verdict lists each of its differences" {
     expect operator().get("{replay}/verdicts/0?limit=3").json_at("has_more_differences") == "false"
     expect operator().get("{replay}/verdicts/0?limit=2").json_at("has_more_differences") == "true"
     expect operator().get("{replay}/verdicts/1").status() == 404
+  })
+}
+
+test "a body that isn't JSON diverges as a whole, unless all of it is volatile"
+    with Peers = Scripted {} {
+  with_server(() => {
+    upload(line("/orders/a", 0, 1, "<at>1</at>"))
+    Peers.by_call["GET /orders/a"] = FakeResponse { body: "<at>2</at>" }
+    replay = start_replay(PlanBody { volatile: ["/body/at", "/headers"] })
+    report = report_when_done(replay)
+    expect report.text_at("first_divergence.path") == "/body"
+    expect report.json_at("first_divergence.recorded") == `{"text":"<at>1</at>"}`
+    expect report.json_at("first_divergence.live") == `{"text":"<at>2</at>"}`
+
+    verdict = operator().get("{replay}/verdicts/0?limit=0")
+    expect verdict.json_at("differences") == "[]"
+      and verdict.json_at("has_more_differences") == "true"
+
+    hidden = start_replay(PlanBody { volatile: ["/body", "/headers"] })
+    expect report_when_done(hidden).text_at("status") == "matched"
+  })
+}
+
+fn replays_in(page: scenarios.Reply) -> List<Text> {
+  List.filled_by(Size(page.int_at("items.size")), at => "/replays/{page.text_at("items.{at}.id")}")
+}
+
+test "replays are listed newest first, in pages of 1 to 1,000" {
+  with_server(() => {
+    upload(line("/orders/a", 0, 1))
+    (a, b, c) = (start_replay(), start_replay(), start_replay())
+    first = operator().get("/replays?limit=2")
+    expect replays_in(first) == [c, b]
+
+    second = operator().get("/replays?limit=2&from={first.text_at("next")}")
+    expect replays_in(second) == [a] and second.json_at("next") == "null"
+    expect [1_000, 0, 1_001].map(limit => operator().get("/replays?limit={limit}").status())
+      == [200, 400, 400]
   })
 }
 

@@ -1,7 +1,8 @@
 import server/scenarios { FakeResponse, PeerRequest, Peers, wait }
 import ./progress { Progress }
 import ./samples { PlanBody, line }
-import ./scenes { operator, post_plan, with_server }
+import ./scenes { operator, post_plan, report_when_done, start_replay, upload, with_server }
+import ./scripted { Scripted }
 import ./timelines { Recorded, open_all, timed }
 
 // Widths
@@ -32,6 +33,28 @@ test "in any order of replies, no more exchanges are due at once than the sessio
     expect 1 <= due.size <= width_of_session(session)
     progress.close(due[Int(choices.get(checked_count) else 0) % due.size], false)
   }
+}
+
+test "a replay's own 65th request waits for one of the first 64 to be answered"
+    with Peers = Scripted {} {
+  with_server(() => {
+    paths = List.filled_by(65, key => "/{key}")
+    upload(paths.map(path => line(path, 0, 1)).join(""))
+    for path in paths {
+      Peers.by_call["GET {path}"] = FakeResponse {
+        delay_ms: if path == "/5" { 10_000 } else { 30_000 },
+      }
+    }
+
+    replay = start_replay(PlanBody { causal_key: ["/path/0"] })
+    wait(9s)
+    expect Peers.paths().sorted() == paths[..64].sorted()
+    wait(2s)
+    expect Peers.paths()[64..] == ["/64"]
+
+    expect report_when_done(replay).text_at("status") == "matched"
+    expect Peers.paths().sorted() == paths.sorted()
+  })
 }
 
 // Replays beside one another, until the server has no room for more

@@ -1,6 +1,7 @@
 #!/usr/bin/env python3
 """Runs the built server with real sockets and files, on the largest recordings that it accepts."""
 import collections
+import contextlib
 import http.server
 import json
 import os
@@ -31,7 +32,8 @@ class Upstream(http.server.BaseHTTPRequestHandler):
         self.send_response_only(200 if is_ours else 401)
         self.send_header("content-length", len(body))
         self.end_headers()
-        self.wfile.write(body)
+        with contextlib.suppress(ConnectionError):  # The server hangs up on a reply that's too large.
+            self.wfile.write(body)
 
     do_POST = do_GET
 
@@ -197,6 +199,18 @@ def file_of_zeros_is_recorded():
     assert call("GET", "/via/shop/zeros") == bodies["/zeros"]
 
 
+def reply_that_is_too_large_is_no_reply():
+    bodies["/big"] = "x" * (MAX_BYTES + 1)
+    turn_on("big")
+    call("GET", "/via/big/big", status=502)
+    assert heard["/big"] == 1 and turn_on("big")["exchange_count"] == 0
+
+    call("PUT", "/recordings/big", line("s", "/big", 0, "ok"), 201)
+    divergence = report_when_done(start_replay("big", ["/body"]))["first_divergence"]
+    assert (divergence["path"], divergence["recorded"]) == ("/status", 200) and "live" not in divergence
+    assert divergence["no_reply"] == "the reply was too large" and heard["/big"] == 2
+
+
 def server_stops_cleanly():
     assert shut_down() == 0
 
@@ -211,6 +225,7 @@ run(
     ids_of_largest_reply_are_followed,
     largest_reply_is_recorded,
     file_of_zeros_is_recorded,
+    reply_that_is_too_large_is_no_reply,
     write_that_makes_most_ids_is_sent_once,
     server_stops_cleanly,
 )

@@ -79,7 +79,7 @@ def try_replay(recording, upstream=UPSTREAM):
     """Returns the replay's path, or None if it's refused for lack of room."""
     plan = {"recording": recording, "session": "s", "upstream": upstream, "causal_key": ["/path/0"]}
     status, text = send("POST", "/replays", json.dumps(plan))
-    assert status in (202, 503), (status, text)
+    assert status == 202 or (status == 503 and "no_room" in text), (status, text)
     return "/replays/" + json.loads(text)["id"] if status == 202 else None
 
 
@@ -112,6 +112,20 @@ def deleted_replays_give_their_room_back():
         for replay in replays:
             call("DELETE", replay, status=204)
     assert report_when_done(try_replay("poll"))["status"] == "matched"
+
+
+def replays_keep_their_room_while_their_upstream_is_down():
+    begin_afresh()
+    call("PUT", "/recordings/one", line("s", "/quick", 0), 201)
+    others = [try_replay("wide", DOWN) for _ in range(16)]
+    assert all(others) and not try_replay("one")
+    restart_with_new_token()
+    assert not try_replay("one")
+    assert len(json.loads(call("GET", "/replays"))["items"]) == 16
+
+    call("DELETE", others[0], status=204)
+    assert report_when_done(try_replay("one"))["status"] == "matched"
+    assert sum(paths.count("/quick") for paths in list(heard_by_token.values())[-2:]) == 1, "a refused replay was sent"
 
 
 def resumed_replays_wait_their_turn_if_there_is_less_room():
@@ -163,6 +177,7 @@ run(
     narrow_replays_run_side_by_side,
     long_poll_is_never_held_apart_from_its_write,
     deleted_replays_give_their_room_back,
+    replays_keep_their_room_while_their_upstream_is_down,
     resumed_replays_wait_their_turn_if_there_is_less_room,
     replies_that_come_all_at_once_are_kept,
 )
