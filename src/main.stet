@@ -21,7 +21,7 @@ fn add_routes(edit router: http.Router<Text>) {
   recorders.add_routes(edit router)
   recordings.add_routes(edit router)
   replays.add_routes(edit router)
-  runner.add_jobs(edit router)
+  runner.add_background_tasks(edit router)
   router.health("/healthz", () => true)
 }
 

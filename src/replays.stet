@@ -14,6 +14,7 @@ import ./runner
 import ./state { Replay, State, database }
 import ./tally
 import ./upstream { Upstreams }
+import ./check_queue
 
 pub fn add_routes(edit router: http.Router<Text>) {
   router.read("GET /replays", list)
@@ -180,7 +181,7 @@ fn show(_: SignedIn<Text>, request: Request, id: Str) -> Report {
     replay = error.found(state.replays.get(id))
     Report {
       summary: format.Flat(summary_of(state, id)),
-      retrying_because: runner.last_failure(queues, id),
+      retrying_because: check_queue.last_failure(queues, id),
       first_divergence: report.first_divergence(state, id, replay),
     }
   })

@@ -4,13 +4,11 @@
 // that have room (see room.stet).
 import cores
 import error
-import json { Json }
 import logging
 import settings
-import system
 import tasks
 import server/http
-import server/jobs
+import server/jobs { Queue }
 import server/rules
 import server/saved_state { Tx }
 import ./causal_key
@@ -25,16 +23,7 @@ import ./state { Replay, State, database, wait_until }
 import ./tally
 import ./upstream { Outcome, Upstreams }
 import ./verdict { Finding, Verdict }
-
-data Check { replay: Text, index: Size }
-Check is Json { is_saved = true }
-
-data Checks {}
-
-Checks is jobs.Queue {
-  name = "checks"
-  Value = Check
-}
+import ./check_queue { Check, Checks, is_job_added }
 
 // What a job found, and what came of its request if that was sent.
 data Checked { finding: Finding, made: Made = Made {}, outcome: Outcome? = none }
@@ -42,19 +31,10 @@ data Checked { finding: Finding, made: Made = Made {}, outcome: Outcome? = none 
 // A request may take this much longer than it did in the recording.
 const extra_time = 60s
 
-pub fn add_jobs(edit router: http.Router<Text>) {
-  options = jobs.Options {
-    waits: jobs.doubling(1s, 1m),
-    give_up: :not_ever,
-    max_concurrent: system.no_limit,  // It would split up a replay's requests. See room.stet.
-    max_concurrent_per_owner: progress.max_open,
-    try_timeout: forever,  // Each request has a limit of its own.
-    limits: tasks.Limits { cpu: :total(60s) },
-  }
-
+pub fn add_background_tasks(edit router: http.Router<Text>) {
   router.background(() => {
     share_room()
-    Checks {}.run(database, :exact, check_until_deleted, save_verdict, options)
+    Checks {}.run(database, :exact, check_until_deleted, save_verdict, check_queue.options())
   })
 
   router.background(resume_waiting_replays)
@@ -83,10 +63,10 @@ fn share_room() {
     for id in room.misplaced(state, room_size) {
       if state.waiting.has(id) {
         state.waiting.remove(id)
-        add_jobs_for(edit tx, id, state.progress_of(id), were_due: [])
+        check_queue.add_newly_due_jobs(edit tx, id, state.progress_of(id), were_due: [])
       } else {
         state.waiting.insert(id, ())
-        Checks {}.remove_for(edit tx, id)
+        check_queue.remove_jobs(edit tx, id)
       }
     }
   })
@@ -110,7 +90,7 @@ pub fn start(edit state: State, edit tx: Tx, id: Str, replay: Replay) {
 
   var progress = Progress()
   open_exchanges(state, id, replay, edit progress)
-  add_jobs_for(edit tx, id, progress, were_due: [])
+  check_queue.add_newly_due_jobs(edit tx, id, progress, were_due: [])
   state.replays.insert(id, replay)
   state.progress.insert(id, progress)
   state.widths.insert(id, room.width_of_replay(state, replay))
@@ -128,7 +108,7 @@ pub fn cut_off_deleted() { deleted.wake_all() }
 
 // No more of its requests are sent.
 pub fn remove(edit state: State, edit tx: Tx, id: Str) {
-  Checks {}.remove_for(edit tx, id)
+  check_queue.remove_jobs(edit tx, id)
   state.replays.remove(id)
   state.progress.remove(id)
   state.widths.remove(id)
@@ -163,38 +143,8 @@ pub fn prepare_resumed_replays() {
   }
 }
 
-// Says why one of the replay's exchanges is waiting to be tried again, if one is.
-pub fn last_failure(queues: jobs.Snapshot, id: Str) -> Text? {
-  queues.stuck(Checks {}, most: system.no_limit)
-    .first_where(job => job.value.replay == id)?.last_error
-}
-
-pub fn job_count(tx: Tx, id: Str) -> Int { Checks {}.count_for(tx, id) }
-
 spec fn is_due(state: State, id: Str, index: Size) -> Bool {
   state.progress.row(id) is some(progress) and progress.due_turn(index) is not none
-}
-
-spec fn is_job_added(id: Str, index: Size) -> Bool { add_job(_, id, index) returned _ }
-
-// Adds a job for each exchange that has become due.
-pub fn add_jobs_for(edit tx: Tx, id: Str, progress: Progress, were_due: [Size]) {
-  claim every index: Size {
-    is_job_added(id, index) == (progress.due_turn(index) is not none and not were_due.has(index))
-  }
-
-  due = progress.due_indexes()
-  for done, index in due {
-    invariant every other: Size {
-      is_job_added(id, other) == (due[..done].has(other) and not were_due.has(other))
-    }
-
-    if not were_due.has(index) { add_job(edit tx, id, index) }
-  }
-}
-
-fn add_job(edit tx: Tx, id: Str, index: Size) {
-  Checks {}.add(edit tx, id, Check { replay: id, index })
 }
 
 spec fn waits_for_makers(state: State, id: Str, progress: Progress, turn: Turn) -> Bool {
@@ -521,7 +471,7 @@ fn save_verdict(edit state: State, edit tx: Tx, job: Check, answer: Checked?) {
   were_due = progress.due_indexes()
   progress.close(index, has_diverged: finding.is_divergence())
   open_exchanges(state, id, replay, edit progress)
-  add_jobs_for(edit tx, id, progress, were_due)
+  check_queue.add_newly_due_jobs(edit tx, id, progress, were_due)
   if progress.open.is_empty() { state.widths.remove(id) }
 
   // The count of divergences goes up by this verdict alone.

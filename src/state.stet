@@ -13,6 +13,7 @@ import ./progress { Progress, Turn }
 import ./runner
 import ./tally
 import ./verdict { Verdict }
+import ./check_queue
 
 // `id` tells it apart from a deleted one that had the same name. Only a recorder that was made by
 // an earlier release lacks `has_own_tape`.
@@ -295,7 +296,7 @@ pub State is saved_state.Stored {
 
     // A proof can't see into the queue, so the claims in runner.stet end at its `add`.
     has_its_jobs = progress.all_changes(before.progress, (id, _, now) => {
-      runner.job_count(tx, id) == (now?.due_indexes().size else 0)
+      check_queue.job_count(tx, id) == (now?.due_indexes().size else 0)
     })
 
     tx.guard_rule("a replay has as many jobs as it has exchanges that are due", has_its_jobs)
@@ -309,7 +310,7 @@ pub State is saved_state.Stored {
 
     waits_jobless = waiting.all_changes(before.waiting, (id, _, now) => {
       due_count = progress.get(id)?.due_indexes().size else 0
-      runner.job_count(tx, id) == if now is none { due_count } else { 0 }
+      check_queue.job_count(tx, id) == if now is none { due_count } else { 0 }
     })
 
     tx.guard_rule(

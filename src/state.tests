@@ -2,6 +2,7 @@
 // would notice if a rule were weakened or removed.
 import ./exchange { Reply, Request }
 import ./verdict { Finding }
+import ./check_queue
 
 const now = Moment.epoch()
 const diverged: Finding = :no_reply("lost")
@@ -62,7 +63,7 @@ fn broken_rule(
   var after = copy before, tx = saved_state.fake_tx("ann", now)
   make_edit(edit after)
   if after.progress.get("r") is some(progress) {
-    runner.add_jobs_for(edit tx, "r", progress, jobless)
+    check_queue.add_newly_due_jobs(edit tx, "r", progress, jobless)
     if not progress.open.is_empty() { after.widths.put("r", width) }
   }
 
