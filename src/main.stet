@@ -13,6 +13,7 @@ import ./errors
 import ./recorders
 import ./recordings
 import ./replays
+import ./room
 import ./runner
 import ./state { database }
 import ./upstream
@@ -36,7 +37,8 @@ fn main() {
   // Check the settings first, since opening the data may upgrade it, and that can't be undone.
   http_config.validate(host)
   with saved_state.Store = database.open() {
-    runner.prepare_resumed_replays()
+    runner.log_resumed_replays()
+    room.add_missing_widths()
     cores.each(config.core_count(port), _ => {
       with settings.Given = settings.give(copy upstreams), Http = client.new_pool() {
         http.serve(

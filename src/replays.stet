@@ -153,10 +153,7 @@ fn start(caller: SignedIn<Text>, request: Request, body: http.Later<Plan>) -> Re
     }
 
     runner.start(edit state, edit tx, id, replay)
-    if room.in_use(state) > room_size {
-      fail error.new(503, "there's no room for another replay", code: "no_room")
-    }
-
+    room.reserve(edit state, id, replay, room_size)
     http.json_of(202, summary_of(state, id))
   })
 }

@@ -9,9 +9,9 @@ import settings
 import tasks
 import server/http
 import server/jobs { Queue }
-import server/rules
 import server/saved_state { Tx }
 import ./causal_key
+import ./check_queue { Check, Checks, is_job_added }
 import ./exchange { Reply, Request }
 import ./following { Expectation, Outgoing }
 import ./makers
@@ -19,11 +19,10 @@ import ./pairs { Made }
 import ./plan { Plan }
 import ./progress { Progress, Turn }
 import ./room
-import ./state { Replay, State, database, wait_until }
+import ./state { Replay, State, database }
 import ./tally
 import ./upstream { Outcome, Upstreams }
 import ./verdict { Finding, Verdict }
-import ./check_queue { Check, Checks, is_job_added }
 
 // What a job found, and what came of its request if that was sent.
 data Checked { finding: Finding, made: Made = Made {}, outcome: Outcome? = none }
@@ -33,43 +32,11 @@ const extra_time = 60s
 
 pub fn add_background_tasks(edit router: http.Router<Text>) {
   router.background(() => {
-    share_room()
+    room.share()
     Checks {}.run(database, :exact, check_until_deleted, save_verdict, check_queue.options())
   })
 
-  router.background(resume_waiting_replays)
-}
-
-// Replays begin waiting only as the server starts, so this ends when none is left.
-fn resume_waiting_replays() {
-  room_size = room.size()
-  loop {
-    share_room()
-    if database.state().waiting.size() == 0 { return }
-    has_news = wait_until(
-      state => state.waiting.size() == 0 or not room.misplaced(state, room_size).is_empty()
-    )
-    if not has_news { return }
-  }
-}
-
-// A replay that's waiting for room has no jobs, since they would crowd out those of the others.
-// It gets them all back in one change, so they go together.
-fn share_room() {
-  room_size = room.size()
-  if room.misplaced(database.state(), room_size).is_empty() { return }
-  database.change(rules.no_caller(), (state, tx) => {
-    tx.allow_when_full()
-    for id in room.misplaced(state, room_size) {
-      if state.waiting.has(id) {
-        state.waiting.remove(id)
-        check_queue.add_newly_due_jobs(edit tx, id, state.progress_of(id), were_due: [])
-      } else {
-        state.waiting.insert(id, ())
-        check_queue.remove_jobs(edit tx, id)
-      }
-    }
-  })
+  router.background(room.resume_waiting_replays)
 }
 
 pub fn start(edit state: State, edit tx: Tx, id: Str, replay: Replay) {
@@ -93,7 +60,6 @@ pub fn start(edit state: State, edit tx: Tx, id: Str, replay: Replay) {
   check_queue.add_newly_due_jobs(edit tx, id, progress, were_due: [])
   state.replays.insert(id, replay)
   state.progress.insert(id, progress)
-  state.widths.insert(id, room.width_of_replay(state, replay))
   proof tally.unchecked_add_nothing(state.verdicts, id, 0, state.progress_of(id).opened_count)
 }
 
@@ -111,15 +77,14 @@ pub fn remove(edit state: State, edit tx: Tx, id: Str) {
   check_queue.remove_jobs(edit tx, id)
   state.replays.remove(id)
   state.progress.remove(id)
-  state.widths.remove(id)
-  state.waiting.remove(id)
+  room.release(edit state, id)
   state.makers.remove(id)
   _ = state.made.remove_range(:under(id))
   _ = state.verdicts.remove_range(:under(id))
 }
 
 // Call this once as the server starts. The saved jobs are what resume each replay.
-pub fn prepare_resumed_replays() {
+pub fn log_resumed_replays() {
   state = database.state()
   for row in state.replays.all() {
     (id, replay) = (row.key(), row.value())
@@ -131,15 +96,6 @@ pub fn prepare_resumed_replays() {
       ("key", "{next.key}"),
       ("index", "{next.index}"),
     ])
-
-    // An earlier release kept no room for a replay.
-    if not state.widths.has(id) {
-      width = room.width_of_replay(state, replay)
-      database.change(rules.no_caller(), (saved, tx) => {
-        tx.allow_when_full()
-        saved.widths.insert(id, width)
-      })
-    }
   }
 }
 
@@ -472,7 +428,7 @@ fn save_verdict(edit state: State, edit tx: Tx, job: Check, answer: Checked?) {
   progress.close(index, has_diverged: finding.is_divergence())
   open_exchanges(state, id, replay, edit progress)
   check_queue.add_newly_due_jobs(edit tx, id, progress, were_due)
-  if progress.open.is_empty() { state.widths.remove(id) }
+  if progress.open.is_empty() { room.release(edit state, id) }
 
   // The count of divergences goes up by this verdict alone.
   prove if tally.adds_up(old state) {
