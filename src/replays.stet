@@ -6,6 +6,8 @@ import settings
 import system
 import server/http { Request, Response, SignedIn }
 import server/verbs { Verbs }
+import ./check_queue
+import ./cutoff
 import ./paging { Page, Wanted }
 import ./plan { IdPaths, KeyPlace, Plan, VolatileField }
 import ./report { VerdictDetail, VerdictSummary }
@@ -14,7 +16,6 @@ import ./runner
 import ./state { Replay, State, database }
 import ./tally
 import ./upstream { Upstreams }
-import ./check_queue
 
 pub fn add_routes(edit router: http.Router<Text>) {
   router.read("GET /replays", list)
@@ -241,6 +242,6 @@ fn delete(caller: SignedIn<Text>, request: Request, id: Str) -> Response {
     http.empty(204)
   })
 
-  runner.cut_off_deleted()
+  cutoff.stop_deleted_replays()
   response
 }
