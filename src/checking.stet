@@ -8,7 +8,7 @@ import tasks
 import server/jobs
 import server/saved_state
 import ./check_queue { Check }
-import ./exchange { Reply, Request }
+import ./exchange { Exchange, Reply, Request }
 import ./following { Expectation, Outgoing }
 import ./pairs { Made }
 import ./plan { Plan }
@@ -30,6 +30,24 @@ fn state_to_send_from() -> Frozen<State> {
   database.state()
 }
 
+// What that read had for a job: its replay's plan, and its own exchange as it was recorded. Both
+// are none if the replay had been deleted.
+spec fn saved_plan(job: Check) -> Plan? {
+  if last state_to_send_from returned saved { saved.replays.row(job.replay)?.plan } else { none }
+}
+
+spec fn saved_exchange(job: Check) -> Exchange? {
+  if last state_to_send_from returned saved and saved_plan(job) is some(plan) {
+    saved.exchanges.row((plan.recording, plan.session, job.index))
+  } else {
+    none
+  }
+}
+
+spec fn is_what_came(live: Outcome) -> Bool {
+  last Upstreams.send returned sent and identical(live, sent)
+}
+
 // Returns none if the replay has been deleted.
 pub fn check_exchange(job: jobs.Job<Check>) -> Checked? {
   // An exchange is sent only if the saved progress has it as due, and so as having no verdict.
@@ -37,18 +55,15 @@ pub fn check_exchange(job: jobs.Job<Check>) -> Checked? {
 
   // A replay of the reads never sends a write, whatever its ids do to a request.
   claim before Upstreams.send(_, _, request, _) {
-    last state_to_send_from returned saved
-      and saved.replays.row(job.value.replay) is some(it)
-      and (not it.plan.reads_only or request.method is "GET" | "HEAD" | "OPTIONS")
+    saved_plan(job.value) is some(plan)
+      and (not plan.reads_only or request.method is "GET" | "HEAD" | "OPTIONS")
   }
 
   // It skips each of its writes, and nothing else is ever skipped.
   claim if succeeds and result is some(answer) {
-    last state_to_send_from returned saved
-      and saved.replays.row(job.value.replay) is some(it)
-      and saved.exchanges.row((it.plan.recording, it.plan.session, job.value.index)) is some(own)
+    (saved_plan(job.value), saved_exchange(job.value)) is (some(plan), some(own))
       and (answer.finding is :skipped)
-        == (it.plan.reads_only and own.request.method is not "GET" | "HEAD" | "OPTIONS")
+        == (plan.reads_only and own.request.method is not "GET" | "HEAD" | "OPTIONS")
   }
 
   claim if succeeds and result is some(answer) and answer.finding is :skipped {
@@ -59,15 +74,14 @@ pub fn check_exchange(job: jobs.Job<Check>) -> Checked? {
   claim Upstreams.send.calls.size <= 1
   claim before outgoing_for(given, replay_id, plan, request) {
     last state_to_send_from returned saved
-      and saved.replays.row(job.value.replay) is some(it)
-      and identical((given, replay_id, plan), (saved, job.value.replay, it.plan))
-      and identical(request, saved.exchange(it, job.value.index).request)
+      and identical(given, saved)
+      and replay_id == job.value.replay
+      and identical(some(plan), saved_plan(job.value))
+      and identical(some(request), saved_exchange(job.value)?.request)
   }
 
   claim before Upstreams.send(_, base, request, _) {
-    last state_to_send_from returned saved
-      and saved.replays.row(job.value.replay) is some(it)
-      and base == it.plan.upstream
+    saved_plan(job.value)?.upstream == base
       and last outgoing_for returned :send(followed)
       and identical(request, followed)
   }
@@ -75,23 +89,18 @@ pub fn check_exchange(job: jobs.Job<Check>) -> Checked? {
   // What comes of it is judged against the same exchange's reply, as its ids leave that, by that
   // replay's volatile fields.
   claim before expectation_for(replay_id, plan, at, reply, live) {
-    last state_to_send_from returned saved
-      and saved.replays.row(job.value.replay) is some(it)
-      and identical((replay_id, plan), (job.value.replay, it.plan))
+    replay_id == job.value.replay
       and at == job.value.index
-      and identical(reply, saved.exchange(it, job.value.index).reply)
-      and last Upstreams.send returned sent
-      and identical(live, sent)
+      and identical(some(plan), saved_plan(job.value))
+      and identical(some(reply), saved_exchange(job.value)?.reply)
+      and is_what_came(live)
   }
 
   claim before verdict.judge(expected, live, patterns) {
-    last state_to_send_from returned saved
-      and saved.replays.row(job.value.replay) is some(it)
+    saved_plan(job.value)?.patterns() == patterns
       and last expectation_for returned followed
       and identical(expected, followed.reply)
-      and patterns == it.plan.patterns()
-      and last Upstreams.send returned sent
-      and identical(live, sent)
+      and is_what_came(live)
   }
 
   // That finding is the job's answer, unless the request was skipped or withheld. Only a deleted
@@ -116,7 +125,7 @@ pub fn check_exchange(job: jobs.Job<Check>) -> Checked? {
   }
 
   claim if succeeds and result is none {
-    last state_to_send_from returned saved and saved.replays.row(job.value.replay) is none
+    state_to_send_from returned _ and saved_plan(job.value) is none
   }
 
   Check { replay: id, index } = job.value
