@@ -7,6 +7,7 @@ import ./makers { Makers }
 import ./pairs { Made, Pairing }
 import ./plan { IdPaths, Plan }
 import ./pointers
+import ./sendable
 import ./state { State, key_for_live_id }
 import ./upstream { Outcome }
 
@@ -34,7 +35,7 @@ pub fn outgoing(state: State, replay_id: Str, paths: IdPaths, recorded: Request)
   if fault is some(found) { return :withhold(found) }
 
   // Each id fits its place. But a request that the client refused would never get a verdict.
-  if lowest_maker is some(maker) and upstream.why_unsendable(request) is not none {
+  if lowest_maker is some(maker) and sendable.why_unsendable(request) is not none {
     return :withhold(Fault { reason: unsendable, maker })
   }
 

@@ -4,7 +4,7 @@ import json
 import ./exchange { Body, Headers, Reply, Request }
 import ./fields { Field }
 import ./pointers { Pattern }
-import ./upstream
+import ./sendable
 
 // `name` is a number as it's written, or a string as JSON spells it, without the quotes. So 7 and
 // "7" have one name, and halves of surrogate pairs stay apart.
@@ -63,7 +63,7 @@ pub fn Id.fits(self, place: Place) -> Bool {
     }
   }
 
-  not json.has_lone_surrogate(@json()) and upstream.why_unsendable(request) is none
+  not json.has_lone_surrogate(@json()) and sendable.why_unsendable(request) is none
 }
 
 // Visits the ids at the listed places, in the order of the fields.

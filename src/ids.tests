@@ -152,7 +152,7 @@ test "a live id that fits its places makes a sendable request, and is read back 
     none
   })
 
-  expect upstream.why_unsendable(sent) is none
+  expect sendable.why_unsendable(sent) is none
   expect found(sent, listed)
     == Place.all.map(place => if live.fits(place) { live.json() } else { `"A"` })
 }

@@ -13,6 +13,7 @@ import ./errors
 import ./exchange { Body, Exchange }
 import ./paging { Page, Wanted }
 import ./recording_file { SessionName }
+import ./sendable
 import ./state { Recorder, State, database, max_lines_removed, wait_until }
 import ./upstream { Upstreams }
 
@@ -179,7 +180,7 @@ fn request_to_pass_on(request: Request, body: http.Body) -> exchange.Request {
     body: Body.of(body.bytes),
   }
 
-  if upstream.why_unsendable(outgoing) is some(reason) {
+  if sendable.why_unsendable(outgoing) is some(reason) {
     fail errors.with_detail(error.bad_request("this request can't be passed on"), reason)
   }
 

@@ -1,7 +1,7 @@
 // The format of a recording, which has one exchange on each line, as JSON.
 import json { Json }
 import ./exchange { Exchange, Reply, Request }
-import ./upstream
+import ./sendable
 
 pub type SessionName = Text where 1 <= it.size <= 1_000
 
@@ -37,7 +37,7 @@ pub fn read_sessions(file: [u8]) -> Map<Text, List<Exchange>> {
     }
 
     recorded = exchange_in(line)
-    if upstream.why_unsendable(recorded.request) is some(reason) { fail BadLine { number, reason } }
+    if sendable.why_unsendable(recorded.request) is some(reason) { fail BadLine { number, reason } }
     sessions.get_or_insert(line.session, []).push(recorded)
   }
 

@@ -4,6 +4,7 @@ import sim
 import system { FakeEnv }
 import tasks
 import server/fakes
+import ./sendable { names_a_host, why_unsendable }
 
 fn environment() -> FakeEnv {
   FakeEnv {
@@ -180,13 +181,6 @@ test "a well-known header is refused or sent, however its name is punctuated" {
   }
 }
 
-test "a header with an underscore is refused only if it could pass for a guarded one" {
-  name = each("content_length", "proxy_authorization", "keep.alive", "order_id", "content_type")
-  headers: exchange.Headers = Map.of_pairs([(name, "1")])
-  expect (why_unsendable(Request { ..get, headers }) is none)
-    == (name is "order_id" | "content_type")
-}
-
 test "a header that names a host is left out only if a credential is sent" {
   name = each("forwarded", "x-forwarded-host", "x_forwarded_host")
   request = Request { ..get, headers: Map.of_pairs([(name, "staging")]) }
@@ -196,10 +190,6 @@ test "a header that names a host is left out only if a credential is sent" {
 
   _ = Env.vars.swap_remove("UPSTREAM_TOKEN")
   expect send_once(request, answer).0.contains("{name}: staging")
-}
-
-test "a method that the client may not send is refused" {
-  expect why_unsendable(Request { ..get, method: each("CONNECT", "TRACE") }) is not none
 }
 
 test "a method, a header and a body that are accepted at upload can be sent" (
