@@ -31,36 +31,21 @@ pub fn Upstreams.require_allowed(self, base: Str) {
   }
 }
 
-// The upstreams that have ever answered without `Connection: close`, by host and port. The client
-// doesn't say whether a lost request was on a reused connection, but only these can have had one.
-pub type Hosts { names: Set<Text> = Set() }
-
-fn Hosts.add(edit self, host: Str) { @names.add(host.lower_ascii()) }
-fn Hosts.has(self, host: Str) -> Bool { @names.has(host.lower_ascii()) }
-
-pub locked port KeptAlive = Hosts { add, has }
-default KeptAlive = Hosts {}
-
 // `no_reply` says why a request that the upstream may have acted on got no whole reply.
 pub type Outcome = reply(Reply) | no_reply(Text)
 
 // Fails if the request never reached the upstream, or this server is stopping. Neither says
 // anything about what the upstream would answer.
 pub fn Upstreams.send(self, base: Str, request: Request, timeout: Duration) -> Outcome {
-  // The upstream gets no other request twice.
+  // Only a GET or a HEAD is ever handed to the client twice.
   claim if request.method is not "GET" | "HEAD" { web.send_listed.calls.size <= 1 }
 
   // An upstream may close a connection just as it's reused. That looks the same as hanging up on a
   // request that it has read, so only one that's safe to send again may take the risk.
-  may_reuse = request.method is "GET" | "HEAD"
-  (site, began) = (web.full_url(copy base), Clock.monotonic())
-  var sent = @send_once(base, request, timeout, may_reuse)
-  if may_reuse and KeptAlive.has(site.host_and_port()) {
-    if sent is :lost(:no_response) {
-      sent = @send_once(base, request, timeout - (Clock.monotonic() - began), may_reuse: false)
-    }
-  } else if may_reuse and sent is :response(it) and it.header("connection") != "close" {
-    KeptAlive.add(site.host_and_port())
+  sent = if request.method is "GET" | "HEAD" {
+    @send_reusing_connection(base, request, timeout)
+  } else {
+    @send_once(base, request, timeout, may_reuse: false)
   }
 
   match take sent {
@@ -73,6 +58,33 @@ pub fn Upstreams.send(self, base: Str, request: Request, timeout: Duration) -> O
     :invalid(reason) => fail error.other("the request can't be sent: {reason}")
     :canceled(_) => fail error.other("the request was canceled")
   }
+}
+
+// If a connection that may have been reused ends with no reply, this tries once more on a new one.
+fn Upstreams.send_reusing_connection(
+  self,
+  base: Str,
+  request: Request,
+  timeout: Duration,
+) -> web.SendResult {
+  (host, began) = (web.full_url(copy base).host_and_port().lower_ascii(), Clock.monotonic())
+  sent = @send_once(base, request, timeout, may_reuse: true)
+  if sent is :lost(:no_response) and KeptAliveHosts.has(host) {
+    return @send_once(base, request, timeout - (Clock.monotonic() - began), may_reuse: false)
+  }
+
+  remember_if_kept_alive(host, sent)
+  sent
+}
+
+// The upstreams that have ever answered without `Connection: close`, by host and port. The client
+// doesn't say whether a lost request was on a reused connection, but only these can have had one.
+pub locked port KeptAliveHosts = Set<Text> { add, has }
+default KeptAliveHosts = Set<Text>()
+
+fn remember_if_kept_alive(host: Str, sent: web.SendResult) {
+  if KeptAliveHosts.has(host) { return }  // Adding it again would hold up the other cores.
+  if sent is :response(it) and it.header("connection") != "close" { _ = KeptAliveHosts.add(host) }
 }
 
 fn Upstreams.send_once(
