@@ -97,7 +97,7 @@ pub fn check_exchange(job: jobs.Job<Check>) -> Checked? {
   }
 
   claim before verdict.judge(expected, live, patterns) {
-    saved_plan(job.value)?.patterns() == patterns
+    saved_plan(job.value)?.volatile_patterns() == patterns
       and last expectation_for returned followed
       and identical(expected, followed.reply)
       and is_what_came(live)
@@ -150,7 +150,7 @@ pub fn check_exchange(job: jobs.Job<Check>) -> Checked? {
   timeout = (recorded.ended_at - recorded.started_at) + extra_time
   outcome = settings.Given<Upstreams>.get().send(replay.plan.upstream, request, timeout)
   expected = expectation_for(id, replay.plan, index, recorded.reply, outcome)
-  volatile = replay.plan.patterns()
+  volatile = replay.plan.volatile_patterns()
   finding = compute(() => verdict.judge(expected.reply, outcome, volatile))
   prove finding is not :skipped
 
@@ -239,7 +239,7 @@ pub fn settled(
     last following.expectation returned followed
       and identical(expected, followed.reply)
       and identical(some(live), (old checked).outcome)
-      and patterns == replay.plan.patterns()
+      and patterns == replay.plan.volatile_patterns()
   }
 
   paths = replay.plan.ids else return checked
@@ -248,7 +248,7 @@ pub fn settled(
   outcome = checked.outcome else panic("only a reply makes pairs")
   recorded = state.exchange(replay, turn.index).reply
   expected = following.expectation(state, id, paths, turn.index, recorded, outcome)
-  finding = verdict.judge(expected.reply, outcome, replay.plan.patterns())
+  finding = verdict.judge(expected.reply, outcome, replay.plan.volatile_patterns())
   if finding.pointer() != checked.finding.pointer() { log_divergence(id, replay, turn, finding) }
   Checked { finding, made: expected.made, outcome }
 }

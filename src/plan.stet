@@ -42,7 +42,7 @@ pub fn Plan.key_places(self) -> List<FieldPath> {
   @causal_key.map(it => parse_path(it, request_parts) else panic("a KeyPlace can be parsed"))
 }
 
-pub fn Plan.patterns(self) -> List<Pattern> {
+pub fn Plan.volatile_patterns(self) -> List<Pattern> {
   @volatile.map(it => parse_pattern(it, reply_parts) else panic("a VolatileField can be parsed"))
 }
 

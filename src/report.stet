@@ -2,12 +2,13 @@
 import format
 import json { Json }
 import ./compare
-import ./exchange { Reply, Request }
+import ./exchange { Exchange, Reply, Request }
 import ./fields
 import ./following
 import ./ids { Id }
 import ./paging { Page, Wanted }
 import ./pairs { Made }
+import ./plan { IdPaths, Plan }
 import ./pointers
 import ./state { Replay, State, has_diverged }
 import ./tally
@@ -23,78 +24,61 @@ pub data Difference {
 
 pub Difference is Json
 
-fn Difference.of(
-  path: [Text],
-  recorded: Text?,
-  live: Text?,
-  expected_id: fn([Text], Text?) -> Id?,
-) -> Difference {
+// An exchange that has a verdict, with what it takes to work out again how its ids were followed.
+data Judged {
+  state: read State,
+  replay_id: Str,
+  plan: read Plan,
+  index: Int,
+  recorded: read Exchange,
+  finding: read Finding,
+}
+
+// Returns the difference that the finding was saved with, without comparing the replies again.
+fn Judged.first_difference(self) -> Difference? {
+  path = try @finding.path()
+  :differed(_, live) = @finding else return @difference_at(path, "{@recorded.reply.status}", none)
+  was = fields.of_reply(@recorded.reply).value_at(path)
+  now = fields.of_reply(live).value_at(path)
+  @difference_at(path, was, now)
+}
+
+// Returns the first `most` of its differences.
+fn Judged.differences(self, most: Size) -> List<Difference> {
+  :differed(_, live) = @finding else {
+    return if @first_difference() is some(only) { [only] } else { [] }
+  }
+
+  (was, now) = (fields.of_reply(@recorded.reply), fields.of_reply(live))
+  volatile = @plan.volatile_patterns()
+  paths = if @plan.ids is some(listed) {
+    expected = fields.of_reply(@expected_reply(listed))
+    compare.differences(expected.root(), now.root(), volatile, most)
+  } else {
+    compare.differences(was.root(), now.root(), volatile, most)
+  }
+
+  (old_values, new_values) = (was.values_at(paths), now.values_at(paths))
+  List.filled_by(paths.size, at => @difference_at(paths[at], old_values[at], new_values[at]))
+}
+
+fn Judged.difference_at(self, path: [Text], recorded: Text?, live: Text?) -> Difference {
+  expected = following.expected_id(@state, @replay_id, @plan, path, recorded)
   Difference {
     path: pointers.format(path),
     recorded: raw(recorded),
-    expected: raw(expected_id(path, recorded)?.json()),
+    expected: raw(expected?.json()),
     live: raw(live),
   }
 }
 
-// Returns the difference that a finding was saved with, without comparing the replies again.
-fn first_difference(
-  recorded: Reply,
-  finding: Finding,
-  expected_id: fn([Text], Text?) -> Id?,
-) -> Difference? {
-  match finding {
-    :matched | :skipped => none
-    :no_reply(_) | :withheld(_, _) => Difference {
-      path: "/status",
-      recorded: raw("{recorded.status}"),
-      live: none,
-    }
-    :differed(path, live) => {
-      was = fields.of_reply(recorded).value_at(path)
-      now = fields.of_reply(live).value_at(path)
-      Difference.of(path, was, now, expected_id)
-    }
-  }
+fn Judged.expected_reply(self, paths: IdPaths) -> Reply {
+  made = @state.made.get((@replay_id, @index)) else Frozen.of(Made {})
+  following.expected_reply(@state, @replay_id, paths, @recorded.reply, made)
 }
 
-// Returns the first `most` of a finding's differences.
-fn differences(
-  state: State,
-  id: Str,
-  replay: Replay,
-  index: Int,
-  recorded: Reply,
-  finding: Finding,
-  most: Size,
-) -> List<Difference> {
-  :differed(_, live) = finding else {
-    return if first_difference(recorded, finding, (_, _) => none) is some(only) {
-      [only]
-    } else {
-      []
-    }
-  }
-
-  (was, now) = (fields.of_reply(recorded), fields.of_reply(live))
-  paths = if replay.plan.ids is some(listed) {
-    made = state.made.get((id, index)) else Frozen.of(Made {})
-    expected = fields.of_reply(following.expected_reply(state, id, listed, recorded, made))
-    compare.differences(expected.root(), now.root(), replay.plan.patterns(), most)
-  } else {
-    compare.differences(was.root(), now.root(), replay.plan.patterns(), most)
-  }
-
-  (old_values, new_values) = (was.values_at(paths), now.values_at(paths))
-  List.filled_by(
-    paths.size,
-    at => Difference.of(
-      paths[at],
-      old_values[at],
-      new_values[at],
-      (path, value) => following.expected_id(state, id, replay.plan, path, value),
-    ),
-  )
+fn Judged.sent_request(self) -> Request? {
+  following.changed_request(@state, @replay_id, @plan, @recorded.request)
 }
 
 fn raw(value: Text?) -> json.RawJson? {
@@ -154,11 +138,16 @@ pub fn first_divergence(state: State, id: Str, replay: Replay) -> Divergence? {
   index = try progress.first_divergence
   verdict = state.verdicts.get((id, index)) else panic("a divergence has a verdict")
   recorded = state.exchange(replay, index)
-  difference = first_difference(
-    recorded.reply,
-    verdict.finding,
-    (path, value) => following.expected_id(state, id, replay.plan, path, value),
-  ) else panic("a divergence has a difference")
+  judged = Judged {
+    state,
+    replay_id: id,
+    plan: replay.plan,
+    index,
+    recorded,
+    finding: verdict.finding,
+  }
+
+  difference = judged.first_difference() else panic("a divergence has a difference")
 
   prove if tally.adds_up(state)
       and progress.open.first_where(turn => turn.index <= index) is some(turn) {
@@ -171,7 +160,7 @@ pub fn first_divergence(state: State, id: Str, replay: Replay) -> Divergence? {
     position: verdict.position,
     is_final: progress.has_final_divergence(),
     request: recorded.request,
-    sent_request: following.changed_request(state, id, replay.plan, recorded.request),
+    sent_request: judged.sent_request(),
     path: difference.path,
     recorded: difference.recorded,
     expected: difference.expected,
@@ -241,11 +230,20 @@ pub fn verdict_detail(
   limit: Size,
 ) -> VerdictDetail {
   recorded = state.exchange(replay, index)
-  found = differences(state, id, replay, index, recorded.reply, verdict.finding, limit + 1)
+  judged = Judged {
+    state,
+    replay_id: id,
+    plan: replay.plan,
+    index,
+    recorded,
+    finding: verdict.finding,
+  }
+
+  found = judged.differences(limit + 1)
   VerdictDetail {
     summary: format.Flat(verdict_summary(index, verdict)),
     request: recorded.request,
-    sent_request: following.changed_request(state, id, replay.plan, recorded.request),
+    sent_request: judged.sent_request(),
     recorded_reply: recorded.reply,
     live_reply: if verdict.finding is :differed(_, live) { live } else { none },
     no_reply: verdict.finding.reason_for_no_reply(),

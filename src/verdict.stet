@@ -58,13 +58,15 @@ pub fn Finding.is_divergence(self) -> Bool {
 }
 
 // Returns where the replies first differ. If none came, it's the status that's missing.
-pub fn Finding.pointer(self) -> Text? {
+pub fn Finding.path(self) -> FieldPath? {
   match self {
     :matched | :skipped => none
-    :differed(path, _) => pointers.format(path)
-    :no_reply(_) | :withheld(_, _) => "/status"
+    :differed(path, _) => path
+    :no_reply(_) | :withheld(_, _) => ["status"]
   }
 }
+
+pub fn Finding.pointer(self) -> Text? { pointers.format(try @path()) }
 
 pub fn Finding.reason_for_no_reply(self) -> Text? {
   if self is :no_reply(reason) | :withheld(reason, _) { reason } else { none }
