@@ -4,6 +4,7 @@
 import ./exchange { Reply, Request }
 import ./ids { Id, Place }
 import ./makers { Makers }
+import ./message_ids
 import ./pairs { Made, Pairing }
 import ./plan { IdPaths, Plan }
 import ./pointers
@@ -21,7 +22,7 @@ pub fn outgoing(state: State, replay_id: Str, paths: IdPaths, recorded: Request)
 
   makers = state.makers_of(replay_id)
   var fault: Fault? = none, lowest_maker: Size? = none
-  request = ids.replace_in_request(recorded, paths.request_patterns(), (id, place) => {
+  request = message_ids.replace_in_request(recorded, paths.request_patterns(), (id, place) => {
     maker = try makers.by_id.get(id.name)
     lowest_maker = min(maker, lowest_maker else maker)
     live = pair_of(state, replay_id, makers, id)
@@ -71,7 +72,7 @@ pub fn expectation(
   :reply(live) = outcome else return Expectation { reply: recorded }
   makers = state.makers_of(replay_id)
   var pairing = Pairing()
-  ids.each_beside_live(recorded, live, paths.reply_patterns(), (id, its_live) => {
+  message_ids.each_beside_live(recorded, live, paths.reply_patterns(), (id, its_live) => {
     if makers.by_id.get(id.name) is some(maker) and maker == index {
       pairing.add_field(id, its_live, its_live is some(it) and is_taken(state, replay_id, it))
     }
@@ -93,7 +94,7 @@ pub fn expected_reply(
 ) -> Reply {
   makers = state.makers_of(replay_id)
   var clashes = copy made.clashes
-  ids.replace_in_reply(recorded, paths.reply_patterns(), id => {
+  message_ids.replace_in_reply(recorded, paths.reply_patterns(), id => {
     // The reply has to differ here, though the live id may be the very one that was recorded. An
     // empty string sees to that, since it's no id.
     if clashes.swap_remove(id.name) { return Id { name: "" } }

@@ -1,6 +1,6 @@
 // Works out, from the recording alone, which exchange of a session makes each id.
 import ./exchange { Exchange }
-import ./ids
+import ./message_ids
 import ./pointers { Pattern }
 
 pub data Makers {
@@ -21,7 +21,7 @@ pub fn of(
   for index in 0..exchange_count {
     recorded = exchange_at(index)
     var needed = Set<Size>()
-    ids.each_in_request(recorded.request, in_requests, id => {
+    message_ids.each_in_request(recorded.request, in_requests, id => {
       if makers.by_id.get(id.name) is some(maker) {
         needed.add(maker)
       } else {
@@ -29,7 +29,7 @@ pub fn of(
       }
     })
 
-    ids.each_in_reply(recorded.reply, in_replies, id => {
+    message_ids.each_in_reply(recorded.reply, in_replies, id => {
       if known_already.has(id.name) { return }
       maker = makers.by_id.get_or_insert(id.name, index)
       if maker != index { needed.add(maker) }

@@ -22,6 +22,13 @@ pub fn names(pattern: [Step], path: [Text]) -> Bool {
   true
 }
 
+// Returns the rest of each pattern that goes through the child called `name`.
+pub fn inside(patterns: [Pattern], name: Str) -> List<Pattern> {
+  patterns
+    .filter(pattern => pattern.first() is some(step) and step.matches(name))
+    .map(pattern => copy pattern[1..])
+}
+
 pub fn format(path: [Text]) -> Text {
   var pointer = ""
   for name in path {
