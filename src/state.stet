@@ -6,6 +6,7 @@ import server/store
 import ./causal_key
 import ./exchange { Exchange, Request }
 import ./ids { Id }
+import ./index_keys
 import ./makers { Makers }
 import ./pairs { Made }
 import ./plan { Plan }
@@ -69,7 +70,7 @@ pub MadeIndexes is store.Indexes<(Text, Int), Frozen<Made>> {
 
 // The quote keeps a short id apart from a long one's hash.
 pub fn key_for_live_id(replay_id: Str, live: Id) -> (Text, Text) {
-  (replay_id, causal_key.shortened("\"{live.name}"))
+  (replay_id, index_keys.shortened("\"{live.name}"))
 }
 
 // An exchange's index is its place in its session's recording order, from 0.
