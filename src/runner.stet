@@ -19,7 +19,7 @@ import ./verdict { Verdict }
 
 pub fn add_background_tasks(edit router: http.Router<Text>) {
   router.background(() => {
-    room.share()
+    room.share()  // This comes first, so that a replay which has to wait sends nothing.
     Checks {}.run(database, :exact, check_until_deleted, save_verdict, check_queue.options())
   })
 
