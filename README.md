@@ -1,47 +1,64 @@
 # Session Replay Divergence Checker
 
-An HTTP service that says whether a service would still get the same answers from a new version of
-its upstream. It records the service's exchanges, replays a session of them against the live
-upstream, and reports the first divergence.
+When a service's upstream moves to a new version, this checker tells you whether the service would
+still get the same answers. It's an HTTP service of its own. It records the service's *exchanges*,
+each of which is a request and its reply. Later it replays a *session* of them against the live
+upstream, and reports the first *divergence*, where a reply differs from the recorded one.
 
-## Running it
+## A first replay
+Run these commands in one shell, from the top of the project. They need `stet`, `curl` and
+`python3`, and the ports 8080, 9001 and 9002.
+
+First build the checker, and start it beside two small upstreams. The old one, on port 9001, says
+that order 7 costs 1200. The new one, on port 9002, says 1250.
 
     stet build
-    export TOKEN=a-long-random-operator-token
-    OPERATOR_TOKENS=ann:$TOKEN UPSTREAMS=http://127.0.0.1:9001,http://127.0.0.1:9002 tmp/main
+    demo=$(mktemp -d)
+    mkdir -p $demo/old/orders $demo/new/orders
+    echo '{"total": 1200}' > $demo/old/orders/7
+    echo '{"total": 1250}' > $demo/new/orders/7
+    python3 -m http.server 9001 --bind 127.0.0.1 --directory $demo/old > $demo/old.log 2>&1 &
+    old=$!
+    python3 -m http.server 9002 --bind 127.0.0.1 --directory $demo/new > $demo/new.log 2>&1 &
+    new=$!
 
-| Setting | Meaning |
-|-|-|
-| `OPERATOR_TOKENS` | `name:token` pairs, with commas between. Each request needs one as its bearer token |
-| `UPSTREAMS` | The origins that requests may be sent to, with commas between |
-| `UPSTREAM_TOKEN` | Optional. It's sent as a bearer token to each of those, which must then be https or local. An upstream that echoes its headers reveals it to every operator, in reports and recordings |
-| `HOST`, `PORT`, `DATA` | Where it listens and keeps its data. The defaults are 127.0.0.1, 8080 and ./data |
+    TOKEN=a-long-random-operator-token
+    OPERATOR_TOKENS=ann:$TOKEN UPSTREAMS=http://127.0.0.1:9001,http://127.0.0.1:9002 \
+      DATA=$demo/data tmp/main > $demo/checker.log 2>&1 &
+    checker=$!
+    sleep 2
 
-Give it at least 1 GiB of memory, which is enough to compare the largest replies. It also holds what
-it stores in memory, so add twice the size of that, and 1 KiB for each id that a replay follows.
+    api() {
+      route=$1; shift
+      curl -sS -w '\n' -H "Authorization: Bearer $TOKEN" -H 'Content-Type: application/json' \
+        "127.0.0.1:8080$route" "$@"
+    }
 
-## An example
-With the old upstream on port 9001 and the new one on 9002:
+Turn on a recorder named `shop`, and send a request through it to the old upstream. A real service
+would call `/via/shop` in place of its upstream, with the same token, and name its session in a
+header.
 
-    api() { path=$1; shift; curl -sS -H "Authorization: Bearer $TOKEN" "127.0.0.1:8080$path" "$@"; }
-
-    # Turn recording on. The service then calls /via/shop in place of its upstream.
-    api /recorders/shop -X PUT --json '{"upstream": "http://127.0.0.1:9001", "is_on": true}'
+    api /recorders/shop -X PUT -d '{"upstream": "http://127.0.0.1:9001", "is_on": true}'
     api /via/shop/orders/7 -H 'X-Replay-Session: checkout-1'
 
-    # Upload the recording, to this checker or to another.
-    api /recorders/shop/recording -o monday.jsonl
-    api /recordings/monday -T monday.jsonl
+Download what it recorded, and upload that as the recording `monday`. You could also upload it to
+another checker.
 
-    # Replay a session, and read the report.
-    id=$(api /replays --json '{
+    api /recorders/shop/recording -o $demo/monday.jsonl
+    api /recordings/monday -T $demo/monday.jsonl
+
+Replay the session against the new upstream, and read the report. The `causal_key` says which
+requests have to keep their order, and here it's the 7 in `/orders/7`. The `volatile` fields may
+differ.
+
+    id=$(api /replays -d '{
       "recording": "monday", "session": "checkout-1", "upstream": "http://127.0.0.1:9002",
-      "causal_key": ["/body/order_id", "/path/1"],
-      "volatile": ["/body/created_at", "/headers/date", "/headers/last-modified"]
+      "causal_key": ["/path/1"], "volatile": ["/headers/date", "/headers/last-modified"]
     }' | cut -d '"' -f 4)
+    sleep 1
     api /replays/$id
 
-The report's `status` is `running`, `matched` or `diverged`. Once a reply has differed, it has:
+A report's `status` is `running`, `matched` or `diverged`. This one has diverged, and it says where:
 
     "first_divergence": {
       "index": 0, "key": "7", "position": 0, "is_final": true,
@@ -52,15 +69,31 @@ The report's `status` is `running`, `matched` or `diverged`. Once a reply has di
 
 `index` is the exchange's place in the session, and `position` is its place within its key.
 `recorded` or `live` is left out if that reply has no such field. `is_final` is false while an
-earlier exchange is still unchecked.
+earlier exchange is still unchecked. Each exchange that has been checked has a *verdict*, which
+`/replays/$id/verdicts` lists.
+
+When you've finished, stop the three servers and remove their files.
+
+    kill $checker $old $new
+    wait $checker
+    rm -r $demo
+
+## Settings
+The checker reads these from its environment.
+
+| Setting | Meaning |
+|-|-|
+| `OPERATOR_TOKENS` | These are `name:token` pairs, with commas between. Each request needs one as its bearer token. |
+| `UPSTREAMS` | Requests may be sent only to these origins, which have commas between them. |
+| `UPSTREAM_TOKEN` | If it's set, it's sent as a bearer token to each of those, which must then be https or local. An upstream that echoes its headers reveals it to every operator, in reports and recordings. |
+| `HOST`, `PORT`, `DATA` | These say where it listens and keeps its data. The defaults are 127.0.0.1, 8080 and ./data. |
+
+Give it at least 1 GiB of memory, which is enough to compare the largest replies. It also holds what
+it stores in memory, so add twice the size of that, and 1 KiB for each id that a replay follows.
 
 ## Replaying only the reads
-To check an upstream whose data mustn't change, add `"reads_only": true`:
-
-    id=$(api /replays --json '{
-      "recording": "monday", "session": "checkout-1", "upstream": "http://127.0.0.1:9002",
-      "causal_key": ["/path/1"], "volatile": ["/headers/date"], "reads_only": true
-    }' | cut -d '"' -f 4)
+To check an upstream whose data mustn't change, add `"reads_only": true` to the replay's *plan*,
+which is the body of `POST /replays`.
 
 A read is a GET, HEAD or OPTIONS request. Any other is a write, even a POST that only searches. A
 write isn't sent, and its verdict is `skipped`. The report has a `skipped_count`, which
@@ -73,18 +106,13 @@ And with `ids`, below, a skipped write pairs no ids. A read that needs one of th
 diverges with the write's index as `id_from`. Leave `ids` out to send it as it was recorded.
 
 ## Following ids
-If the live upstream makes up new ids, as for each order, say where they are. The replay then
-carries on with the live ones:
+If the live upstream makes up new ids, as for each order, say in the plan where they are. The replay
+then carries on with the live ones.
 
-    id=$(api /replays --json '{
-      "recording": "monday", "session": "checkout-1", "upstream": "http://127.0.0.1:9002",
-      "causal_key": ["/path/1"], "volatile": ["/headers/date"],
-      "ids": {"in_replies": ["/body/id"], "in_requests": ["/path/1", "/body/order_id"]}
-    }' | cut -d '"' -f 4)
-    api /replays/$id/ids
+    "ids": {"in_replies": ["/body/id"], "in_requests": ["/path/1", "/body/order_id"]}
 
 Say that `POST /orders` was answered `{"id":"A"}`, and is now answered `{"id":"X"}`. That exchange
-is the id's *maker*, and the list has its *pair*:
+is the id's *maker*, and `GET /replays/ID/ids` lists its *pair*:
 
     {"items": [{"recorded": "A", "live": "X", "index": 0}], "next": null}
 
@@ -97,7 +125,7 @@ now have "X" where it had "A". The first divergence and a single verdict can als
 | `expected` | The difference is at a paired id. This is its pair, beside `recorded` and `live` |
 | `id_from` | The request wasn't sent, because an id got no pair or made it unsendable. This is the maker's index, and `no_reply` has the reason |
 
-The limits:
+Following ids has these limits:
 - An id inside a longer string, such as the header `Location: /orders/A`, isn't followed.
   Listing that header in `in_replies` hides its change, and `/orders/A` is still sent as recorded.
 - Ids are told apart only by value, so order 7 and customer 7 count as one id. If order 7 is now 9,
@@ -114,15 +142,16 @@ The limits:
 | `PUT`, `GET /recordings/NAME` | Uploads or downloads a recording, of up to 16 MiB |
 | `GET /recordings/NAME/sessions` | Lists its sessions |
 | `POST /replays` | Starts a replay. Its options all go in the body |
-| `GET /replays/ID` | The report |
+| `GET /replays/ID` | Returns the report |
 | `GET /replays/ID/verdicts` | Lists the checked exchanges in recording order |
-| `GET /replays/ID/verdicts/INDEX` | One exchange, with its first 100 differences, or `?limit=` of them |
+| `GET /replays/ID/verdicts/INDEX` | Returns one exchange, with its first 100 differences, or `?limit=` of them |
 | `GET /replays/ID/ids` | Lists the pairs of ids, by their maker's index and then in the order of its fields |
-| `GET /recorders`, `/recordings`, `/replays` | Lists them |
+| `GET /recorders`, `/recordings`, `/replays` | Lists them. The newest replay comes first |
 | `DELETE /recorders/NAME` | Deletes the recorder with **all of its sessions, whatever the query**, so `?session=` doesn't narrow it. This works at any size, even when memory is full |
 | `DELETE /recordings/NAME`, `/replays/ID` | Deletes it. A running replay stops, and its requests are cut off |
 
-A list has `items`, and a `next` to pass as `?from=` for the following page.
+A list has `items`, and a `next` to pass as `?from=` for the following page, or null on the last.
+A page has up to 100 items, unless you ask for a `?limit=` from 1 to 1,000.
 
 `POST /replays` answers 400 to any query parameter. Other routes ignore those that they don't know.
 
@@ -187,42 +216,39 @@ No idempotency key is added, and the second answer may be reported as a divergen
 90,000 exchanges gets 507. Delete a recorder first, or restart with more memory.
 
 ## What's proved, and what's tested
-The proofs start from the exchanges and the plan as they're saved, and end at the report's values.
-The steps on either side are only tested: reading an upload into sessions in recording order,
-reading and saving a plan (`reads_only` included), writing a request as bytes, reading a reply into
-fields, and sending the report as JSON. The proofs also trust the library's store, queue of jobs and
-HTTP client, and hold only for data that this server has written, starting from an empty folder.
+`stet prove --thorough` checks the proofs, and `stet test --thorough --scripts` runs the tests.
 
-Proved:
+### Proved
+The proofs start from the exchanges and the plan as they're saved, and end at the report's values.
+They trust the library's store, queue of jobs and HTTP client, and hold only for data that this
+server has written, starting from an empty folder.
+
 - **Comparing.** A reply matches just when it differs from the recorded one only in volatile fields.
-  Otherwise the two do differ at the field that's reported. Parsing the volatile paths, and showing
-  the path and the two values, are only tested.
+  Otherwise the two do differ at the field that's reported.
 - **The right reply.** Each request goes to its replay's upstream. The answer is compared with that
-  same exchange's recorded reply, and the verdict is saved for that exchange. With `ids`, putting in
-  the live ids, or holding a request back for want of one, is only tested.
+  same exchange's recorded reply, after any live ids have been put in, and the verdict is saved for
+  that exchange.
 - **Order.** An exchange is *due* only while it has no verdict and every earlier one with its key has
-  one. Only a due exchange gets a verdict, which then never changes. That it's due is checked each
-  time that it's sent. Reading a key out of a request, and its `position`, are only tested.
+  one. Only a due exchange gets a verdict, which then never changes.
 - **Going on.** A running replay always has an exchange that's due, and each is queued when it
-  becomes due. That it's then sent and gets its verdict, after any wait for room, is only tested.
+  becomes due.
+- **Repeats.** Only a GET or a HEAD is ever handed to the HTTP client twice in one try. "Limits" says
+  when any request may be tried again.
 - **Only the reads.** With `reads_only`, nothing but a GET, HEAD or OPTIONS is sent. A write's
   verdict is `skipped`, and nothing else is ever skipped. A skipped write isn't logged as a
-  divergence, counted in `divergence_count` or given as the `first_divergence`. `skipped_count`, how
-  a skipped verdict is shown, and refusing a session with no reads are only tested.
+  divergence, counted in `divergence_count` or given as the `first_divergence`.
 - **Ids.** An exchange isn't due until the makers that were found for its ids have their verdicts.
   Within one reply, an id is paired at its first field or not at all, with a live id of the same JSON
-  type that no other has. A saved pair never changes. Finding the ids, their makers and their live
-  values, saving the pairs, and sending an id only as its pair are only tested.
+  type that no other has. A saved pair never changes.
 - **Status.** `status` is `running` just while an exchange has no verdict, and `matched` just when
   all have one and none diverged. `divergence_count` is the number that diverged.
 - **The first divergence.** It's the earliest in recording order that has diverged so far. `is_final`
   is true just when every earlier exchange has a verdict, and from then on no other takes its place.
-  Its other fields are only tested.
 
-None of this says that the upstream hears a request just once, and "Limits" says when it may not.
-It's proved that only a GET or a HEAD is ever handed to the HTTP client twice in one try.
+### Checked as it runs
+The runtime refuses a connection to anything but `UPSTREAMS`, and an exchange is checked to be due
+each time that it's sent. These rules are checked on every change to the data:
 
-Checked on every change to the data:
 - A recording and a replay's plan never change, and a recording is kept while it has replays.
 - A session's count is that of its exchanges, and a replay has as many queued as are due, or none
   while it waits for room. It never has more due than its width.
@@ -231,18 +257,28 @@ Checked on every change to the data:
 - An id's maker never changes, an id is paired only along with its maker's verdict, and no two of a
   replay's pairs share a live id.
 
-The runtime refuses a connection to anything but `UPSTREAMS`.
+### Only tested
+Nothing in this list is proved.
 
-Also only tested:
-- A replay resumes and checks every exchange after a kill, a power loss, a full disk or an outage,
-  with one key under way or several.
-- Every request that an upload accepts can be sent, and overlapping ones are sent together,
-  whatever other replays are running.
-- An upstream that closes its connections without saying so hears each request once.
-- The largest bodies fit in memory.
-- Recorders, and what the log says. A download that ends cleanly is whole, and a delete leaves a
-  recorder whole or gone.
-- A query parameter keeps a replay from starting.
-- Only operators get in, and strangers can't tell what's stored.
-- No token or whole body is logged. A causal key is, even if it's from a body, and so is the path of
-  a difference.
+- **What comes in.** An upload is read into sessions in recording order. A plan is read and saved as
+  it was written, with its volatile paths and its `reads_only`. A query parameter keeps a replay from
+  starting, and so does `reads_only` on a session with no reads.
+- **Sending.** A request's key is read out of it, the request is written as bytes, and its reply is
+  read into fields. Every request that an upload accepts can be sent, and overlapping ones are sent
+  together, whatever other replays are running. An upstream that closes its connections without
+  saying so hears each request once.
+- **Going on.** A queued exchange is sent and gets its verdict, after any wait for room. A replay
+  resumes and checks every exchange after a kill, a power loss, a full disk or an outage, with one
+  key under way or several.
+- **Ids.** The ids, their makers and their live values are found, and the pairs are saved. The live
+  ids are put into requests and recorded replies. An id is sent only as its pair, and a request is
+  held back for want of one.
+- **The report.** It's sent as JSON, and shows a difference's path and two values, each `position`,
+  the skipped verdicts and `skipped_count`. Of the first divergence's fields, all but `index` and
+  `is_final` belong here.
+- **Recorders.** They pass requests on and record them. A download that ends cleanly is whole, and a
+  delete leaves a recorder whole or gone.
+- **Memory.** The largest bodies fit in it.
+- **Access.** Only operators get in, and strangers can't tell what's stored.
+- **The log.** Each divergence and each resumed replay is logged. No token or whole body is logged. A
+  causal key is, even if it's from a body, and so is the path of a difference.
